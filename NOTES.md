@@ -1,0 +1,15 @@
+# Notes
+
+## Open questions
+1. **What wins when an official spelling could also mean another door?** A building can have both 12-2 and 12-II. The official spelling wins, but only as a whole line, letter for letter: `Kerkstraat 12-2, 1017 GC Amsterdam`. Any looser text, even `1017GC 12-2`, lists both.
+2. **Could a plain `12` mean 12A?** Not if 12 is itself registered: a suffix that is complete as typed isn't taken to be missing something. Likewise `12A` is 12A and not 12A-1. If 12 isn't registered, its doors are listed, even when there is only one.
+3. **Is a misspelled street a disagreement?** Yes, since mending it would be a guess. The reply offers the postcode's doors.
+4. **What if the register has one spelling twice?** It couldn't resolve to both, so the server refuses to start, and names the line.
+
+## Rules that always hold
+1. An address in its official spelling always resolves to itself.
+2. Text that could mean two dwellings is never settled by a guess.
+3. When the street and the postcode disagree, the reply says so.
+4. No word that I typed is ignored to get a match, and one town's conventions never apply to another's doors.
+5. Every door that I'm offered is in the register, and a list that was cut short says so.
+6. No datagram stops the server, or makes it flood a stranger on the internet.
