@@ -1,0 +1,46 @@
+// A registered dwelling. Its parts have the forms that the national register, the BAG, gives them.
+
+pub type DoorId = Text where 1 <= it.size <= 64, "must be 1 to 64 bytes"
+pub type Name = Text where 1 <= it.size <= 200, "must be 1 to 200 bytes"
+pub type HouseNumber = Int where 1 <= it <= 99_999
+
+pub type Letter = Text
+  where it.size <= 1 and it.bytes.all(byte => byte.is_letter()), "must be one letter, or empty"
+
+pub const max_addition_size = 4
+
+pub type Addition = Text
+  where it.size <= max_addition_size and it.bytes.all(byte => byte.is_letter() or byte.is_digit()),
+    "must be at most 4 letters and digits"
+
+pub type Postcode { digits: u16, first: u8, second: u8 }
+
+pub fn Postcode.of(digits: [u8], letters: [u8]) -> Postcode? {
+  if digits.size != 4 or digits[0] == '0' { return none }
+  [first, second] = letters.upper_ascii()[..] else return none
+  if not first.is_letter() or not second.is_letter() { return none }
+  Postcode { digits: try u16.of(try digits.parse_digits(10)), first, second }
+}
+
+// Reads "1017GC" or "1017 GC".
+pub fn Postcode.parse(text: [u8]) -> Postcode? {
+  Postcode.of(try text.slice(0, 4), (try text.slice(4, text.size)).trim())
+}
+
+pub fn Postcode.spelling(self) -> Text { "{@digits} {Char(@first)}{Char(@second)}" }
+
+pub data Door {
+  id: DoorId,
+  street: Name,
+  number: HouseNumber,
+  letter: Letter,
+  addition: Addition,
+  postcode: Postcode,
+  town: Name,
+}
+
+// The official spelling, such as "Kerkstraat 12A-2, 1017 GC Amsterdam".
+pub fn Door.spelling(self) -> Text {
+  dash = if @addition.is_empty() { "" } else { "-" }
+  "{@street} {@number}{@letter}{dash}{@addition}, {@postcode.spelling()} {@town}"
+}
