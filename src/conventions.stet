@@ -1,0 +1,97 @@
+// A town's suffix conventions, and what a typed suffix could mean under them.
+import ./floors
+import ./suffix { Suffix, without_leading_zeros }
+
+// Says that these words may stand for this suffix, as "huis" does for -H in Amsterdam.
+pub data Phrase { words: List<Text>, suffix: Suffix }
+
+pub data Conventions {
+  floors: Map<Int, List<Suffix>> = Map(),  // how each floor may be registered
+  phrases: List<Phrase> = [],
+}
+
+// A suffix that was reached by naming a floor `is_floor`, and could mean any door on that floor.
+pub data Meaning { suffix: Suffix, is_floor: Bool = false }
+
+// One way to read the next `size` words.
+type Piece { size: Size, meaning: Meaning }
+
+// A lone letter can be registered as the house letter or as an addition, and nobody types them
+// differently.
+fn literal_suffixes(word: Str) -> List<Suffix> {
+  addition = Suffix { addition: without_leading_zeros(word) }
+  if word.size == 1 and word[0].is_letter() { return [Suffix { letter: word }, addition] }
+  if word.bytes.all(byte => byte.is_letter() or byte.is_digit()) { [addition] } else { [] }
+}
+
+// What follows one of these is written on the door, so "app. 2" isn't the second floor.
+fn is_label(word: Str) -> Bool {
+  word is "app" | "appt" | "apt" | "appartement" | "apartment" | "flat" | "nr" | "unit"
+}
+
+fn Conventions.pieces_at_start(self, words: [Text]) -> List<Piece> {
+  var pieces = List<Piece>()
+  for at, word in words.first_items(2) {
+    for suffix in literal_suffixes(word) {
+      pieces.push(Piece { size: at + 1, meaning: Meaning { suffix } })
+    }
+
+    if not is_label(word) { break }
+  }
+
+  for phrase in @phrases {
+    if words.first_items(phrase.words.size) == phrase.words {
+      pieces.push(Piece { size: phrase.words.size, meaning: Meaning { suffix: phrase.suffix } })
+    }
+  }
+
+  for phrase in floors.phrases_at_start(words) {
+    for suffix in @floors.get(phrase.floor) else continue {
+      // No suffix at all is one door, and doesn't begin the suffixes of the doors above it.
+      meaning = Meaning { suffix, is_floor: not suffix.is_empty() }
+      pieces.push(Piece { size: phrase.size, meaning })
+    }
+  }
+
+  pieces
+}
+
+// Tries every way to divide the words into pieces.
+fn Conventions.join_pieces(self, words: [Text]) -> List<Meaning> {
+  // `reached[n]` has the meanings of the first n words.
+  var reached = List.filled(words.size + 1, Set<Meaning>())
+  reached[0].add(Meaning { suffix: Suffix {} })
+  for at in 0..words.size {
+    starts = reached[at].keys()
+    if starts.is_empty() { continue }
+    for piece in @pieces_at_start(words[at..]) {
+      // Words that mean "no suffix" contradict any others, as in "bis, ground floor".
+      if piece.meaning.suffix.is_empty() and piece.size < words.size { continue }
+      for start in starts {
+        suffix = start.suffix.followed_by(piece.meaning.suffix) else continue
+        reached[at + piece.size].add(Meaning { suffix, is_floor: piece.meaning.is_floor })
+      }
+    }
+  }
+
+  reached[words.size].keys()
+}
+
+// The house letter may have been typed against what follows it, as in "12AII".
+fn Conventions.with_letter_split_off(self, words: [Text]) -> List<Meaning> {
+  first = words.first() else return []
+  if first.size < 2 or not first[0].is_letter() { return [] }
+  letter = first.first_bytes(1)
+  var apart: List<Text> = [letter, first.trim_prefix(letter)]
+  apart.extend(words[1..])
+  @join_pieces(apart).filter(meaning => meaning.suffix.letter == letter)
+}
+
+// Returns everything that the words could mean. Each meaning accounts for all of them.
+pub fn Conventions.meanings(self, words: [Text]) -> List<Meaning> {
+  all = Set.of(@join_pieces(words) + @with_letter_split_off(words))
+
+  // Where floor 2 is registered as -2, someone who types "2" has named that very door.
+  all.keys()
+    .filter(meaning => not (meaning.is_floor and all.has(Meaning { suffix: meaning.suffix })))
+}

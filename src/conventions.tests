@@ -1,0 +1,57 @@
+import ./words { split }
+
+const numbered = Conventions {
+  floors: Map.of_pairs([(1, [Suffix { addition: "1" }]), (2, [Suffix { addition: "2" }])]),
+  phrases: [
+    Phrase { words: ["huis"], suffix: Suffix { addition: "h" } },
+    Phrase { words: ["voor"], suffix: Suffix { addition: "v" } },
+  ],
+}
+
+const lettered = Conventions {
+  floors: Map.of_pairs([(0, [Suffix {}]), (2, [Suffix { letter: "b" }])]),
+}
+
+// Writes each meaning as the register would, with a star if it stands for a whole floor.
+fn Conventions.shown(self, text: Str) -> List<Text> {
+  @meanings(split(text))
+    .map(meaning => {
+      dash = if meaning.suffix.addition.is_empty() { "" } else { "-" }
+      star = if meaning.is_floor { "*" } else { "" }
+      "{meaning.suffix.letter}{dash}{meaning.suffix.addition}{star}"
+    })
+    .sorted()
+}
+
+test "without conventions, a suffix means what it says" {
+  expect Conventions {}.shown("") == [""]
+  expect Conventions {}.shown("A") == ["-a", "a"]
+  expect Conventions {}.shown("a 02") == ["-a2", "a-2"]
+  expect Conventions {}.shown("II") == ["-ii", "i-i"]
+  expect Conventions {}.shown("second floor").is_empty()
+}
+
+test "the town says which door a floor is" {
+  expect numbered.shown("second floor") == ["-2*"]
+  expect lettered.shown("second floor") == ["b*"]
+  expect numbered.shown("2") == ["-2"]
+  expect lettered.shown("2") == ["-2", "b*"]
+  expect lettered.shown("begane grond") == [""]
+}
+
+test "a letter, a floor and a town's words combine" {
+  expect numbered.shown("2 hoog voor") == ["-2v"]
+  expect numbered.shown("B huis").has("b-h")
+  expect numbered.shown("BII").has("b-2*")
+  expect numbered.shown("I") == ["-1*", "-i", "i"]
+  expect not numbered.shown("IV").has("-1v")
+}
+
+test "words that can't all be accounted for mean nothing" {
+  expect numbered.shown(each("2 hoog zolder", "1 2", "2½", "etage -1", "third floor")).is_empty()
+  expect lettered.shown("B begane grond").is_empty()
+}
+
+test "a label introduces a door and not a floor, and could itself be part of the suffix" {
+  expect lettered.shown("app. 2") == ["-2", "-app2", "a-pp2"]
+}

@@ -1,0 +1,38 @@
+// What follows a house number, in a form that can be compared.
+import ./door { max_addition_size }
+import ./words { is_number, split }
+
+// Both parts are in lower case, and the addition's numbers have no leading zeros.
+pub data Suffix { letter: Text = "", addition: Text = "" }
+
+pub fn without_leading_zeros(word: Str) -> Text {
+  if is_number(word) and word.to_int() is some(number) { "{number}" } else { word }
+}
+
+pub fn Suffix.of(letter: Str, addition: Str) -> Suffix {
+  Suffix {
+    letter: letter.lower_ascii(),
+    addition: split(addition).map(word => without_leading_zeros(word)).join(""),
+  }
+}
+
+pub fn Suffix.is_empty(self) -> Bool { @letter.is_empty() and @addition.is_empty() }
+
+fn ends_with_digit(text: [u8]) -> Bool { text.last() is some(byte) and byte.is_digit() }
+fn starts_with_digit(text: [u8]) -> Bool { text.first() is some(byte) and byte.is_digit() }
+
+// Returns none if no door could have the result. Two numbers never run together: 1-2 isn't 12.
+pub fn Suffix.followed_by(self, next: Suffix) -> Suffix? {
+  if not next.letter.is_empty() and not @is_empty() { return none }
+  if ends_with_digit(@addition) and starts_with_digit(next.addition) { return none }
+  if @addition.size + next.addition.size > max_addition_size { return none }
+  Suffix { letter: @letter + next.letter, addition: @addition + next.addition }
+}
+
+// Whether this is `full` with its letter or the end of its addition left out. So -2 is short for
+// A-2 and for -2L, but not for -21.
+pub fn Suffix.is_short_for(self, full: Suffix) -> Bool {
+  if self == full or not (@letter.is_empty() or @letter == full.letter) { return false }
+  rest = full.addition.bytes.strip_prefix(@addition) else return false
+  @addition.is_empty() or rest.is_empty() or ends_with_digit(@addition) != starts_with_digit(rest)
+}
