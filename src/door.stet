@@ -1,4 +1,6 @@
 // A registered dwelling. Its parts have the forms that the national register, the BAG, gives them.
+import ./names
+import ./towns { Town }
 
 pub type DoorId = Text where 1 <= it.size <= 64, "must be 1 to 64 bytes"
 pub type Name = Text where 1 <= it.size <= 200, "must be 1 to 200 bytes"
@@ -29,18 +31,23 @@ pub fn Postcode.parse(text: [u8]) -> Postcode? {
 
 pub fn Postcode.spelling(self) -> Text { "{@digits} {Char(@first)}{Char(@second)}" }
 
+pub data Street { name: Name, key: Text, town: Frozen<Town> }
+
+pub fn Street.new(name: Name, town: Frozen<Town>) -> Street {
+  Street { name, key: names.key_of(name), town }
+}
+
 pub data Door {
   id: DoorId,
-  street: Name,
+  street: Frozen<Street>,
   number: HouseNumber,
   letter: Letter,
   addition: Addition,
   postcode: Postcode,
-  town: Name,
 }
 
 // The official spelling, such as "Kerkstraat 12A-2, 1017 GC Amsterdam".
 pub fn Door.spelling(self) -> Text {
   dash = if @addition.is_empty() { "" } else { "-" }
-  "{@street} {@number}{@letter}{dash}{@addition}, {@postcode.spelling()} {@town}"
+  "{@street.name} {@number}{@letter}{dash}{@addition}, {@postcode.spelling()} {@street.town.name}"
 }

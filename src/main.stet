@@ -1,4 +1,4 @@
-// which-front-door --listen HOST:PORT --register FILE
+// which-front-door --listen HOST:PORT --register FILE --towns FILE
 //
 // A UDP server that resolves a typed Dutch address to one registered dwelling.
 
@@ -10,12 +10,14 @@ import tasks
 import ./protocol
 import ./register { Register }
 import ./register_file
+import ./towns
 
 const max_datagram_size = 8192
 
 data Options is cli.Cli {
   listen: net.Address,  // where forms send their datagrams
   register: cli.File,   // the registered dwellings, as CSV
+  towns: cli.File,      // each town's suffix conventions, as JSON
 }
 
 data Datagram { sender: net.Peer, bytes: List<u8> }
@@ -49,7 +51,11 @@ fn serve(socket: net.Socket, register: Register) -> Bool {
 // The exit code is 2 for a bad option or file, and 1 for any other failure.
 fn main() -> u8 {
   options = cli.read<Options>("which-front-door") catch e { return cli.report(e) }
-  register = register_file.parse(io.read_text(options.register.path())) catch e {
+  all_towns = towns.parse(io.read(options.towns.path())) catch e {
+    return io.report(2, "can't use the towns file: {e}")
+  }
+
+  register = register_file.parse(io.read_text(options.register.path()), all_towns) catch e {
     return io.report(2, "can't use the register: {e}")
   }
 

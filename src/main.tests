@@ -2,16 +2,15 @@
 import json
 import tasks
 import server/scenarios { checkpoint, send_sigterm, udp_connect_to, write_bytes }
+import ./samples
 
 with scenarios
-
-const sample_register: [u8] = embed "../sample/register.csv"
 
 fn with_server(scenario: fn()) {
   scenarios.run(
     main,
-    settings: ["--listen", "127.0.0.1:8090", "--register", "register.csv"],
-    files: [("register.csv", sample_register)],
+    settings: ["--listen", "127.0.0.1:8090", "--register", "register.csv", "--towns", "towns.json"],
+    files: [("register.csv", samples.register_csv), ("towns.json", samples.towns_json)],
     scenario,
   )
 }

@@ -1,8 +1,9 @@
 // Reads the supplied register from CSV. One bad row refuses the whole file, because a door that's
 // left out could make an ambiguous address look certain.
 import csv
-import ./door { Addition, Door, DoorId, HouseNumber, Letter, Name, Postcode }
+import ./door { Addition, Door, DoorId, HouseNumber, Letter, Name, Postcode, Street }
 import ./register { Register }
+import ./towns { Towns }
 
 data Row is csv.Csv {
   id: DoorId,
@@ -20,7 +21,8 @@ BadRow is Shown {
   fn text(self) -> Text { "line {@line}: {@problem}" }
 }
 
-pub fn parse(text: Str) -> Register {
+pub fn parse(text: Str, towns: Towns) -> Register {
+  var streets = Map<(Text, Text), Frozen<Street>>()  // so that a street's doors share one copy
   var register = Register(), rows = csv.named_reader(text, csv.guess_separator(text))
   while rows.next() {
     line = rows.line
@@ -28,8 +30,14 @@ pub fn parse(text: Str) -> Register {
     postcode = Postcode.parse(row.postcode)
       else fail BadRow { line, problem: "the postcode must be like 1017GC" }
 
-    Row { id, street, number, letter, addition, town, .. } = take row
-    register.add(Door { id, street, number, letter, addition, postcode, town }) catch duplicate {
+    // Without this, a town that's misspelled in one file would silently lose its conventions.
+    town = towns.get(row.town)
+      else fail BadRow { line, problem: "{row.town} isn't in the towns file" }
+    street =
+      streets.get_or_insert_by((row.street, row.town), () => Frozen.of(Street(row.street, town)))
+
+    Row { id, number, letter, addition, .. } = take row
+    register.add(Door { id, street, number, letter, addition, postcode }) catch duplicate {
       fail BadRow { line, problem: "an earlier row has the same {duplicate.name}" }
     }
   }

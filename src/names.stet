@@ -1,0 +1,55 @@
+// Compares the names of streets and towns, whatever their spacing and common abbreviations.
+import ./words { dutch_ordinals, is_number, is_ordinal_ending, split }
+
+// Each ending comes with its abbreviation.
+const street_endings: [(Str, Str)] = [
+  ("straat", "str"),
+  ("plein", "pln"),
+  ("plein", "pl"),
+  ("laan", "ln"),
+  ("gracht", "gr"),
+  ("weg", "wg"),
+  ("kade", "kd"),
+  ("singel", "sngl"),
+  ("dijk", "dk"),
+  ("steeg", "stg"),
+]
+
+table written_out(word: Str) -> Str? {
+  "burg" => "burgemeester"
+  "dr"   => "dokter"
+  "mr"   => "meester"
+  "prof" => "professor"
+  "st"   => "sint"
+  "v"    => "van"
+  else   => none
+}
+
+fn standard_form(word: Str) -> Text {
+  if written_out(word) is some(full) { return full }
+  if dutch_ordinals.find(word) is some(index) { return "{index + 1}e" }
+  for (ending, abbreviation) in street_endings {
+    if word.strip_suffix(abbreviation) is some(stem) { return stem + ending }
+  }
+
+  word
+}
+
+// Two names count as the same if their keys are equal. A misspelling has a different key.
+pub fn key(words: [Text]) -> Text {
+  var joined = "", follows_number = false
+  for word in words {
+    if follows_number and is_number(word) { joined.push(' ') }
+    joined.add(if follows_number and is_ordinal_ending(word) { "e" } else { standard_form(word) })
+    follows_number = is_number(word)
+  }
+
+  joined
+}
+
+pub fn key_of(name: Str) -> Text { key(split(name)) }
+
+// Tells a street that isn't in the register from a suffix that isn't understood.
+pub fn ends_like_street(name_key: Str) -> Bool {
+  street_endings.any(((ending, _)) => name_key.ends_with(ending))
+}
