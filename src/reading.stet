@@ -1,0 +1,119 @@
+// Separates typed text into street, number, suffix, postcode and town. There's often more than one
+// way to do that: "Plein 1944 12" has two numbers, and "Zwanenveld 1234 HS" seems to have a
+// postcode. So this gives every reading, and leaves it to the register to rule them out.
+import ./door { HouseNumber, Postcode, Street }
+import ./names
+import ./words { split }
+
+// These bound the work for one datagram, and are far more than an address needs.
+const max_words = 40
+const max_postcodes = 3
+
+// The keys of the street and the town that were typed. One that was left out is empty.
+pub data Place { street: Text = "", town: Text = "" }
+
+pub data Reading { postcode: Postcode, place: Place, number: HouseNumber, suffix: List<Text> }
+
+pub type Unreadable = no_postcode | no_number | too_long
+
+// The keys of all the register's streets and towns.
+pub type KnownNames { streets: Set<Text> = Set(), towns: Set<Text> = Set() }
+
+pub fn KnownNames.new() -> KnownNames { KnownNames {} }
+
+pub fn KnownNames.add(edit self, street: Street) {
+  @streets.add(street.key)
+  @towns.extend(street.town.keys)
+}
+
+// Counts how many bytes of the place are in names that the register has.
+pub fn KnownNames.recognized_size(self, place: Place) -> Int {
+  street = if @streets.has(place.street) { place.street.size } else { 0 }
+  town = if @towns.has(place.town) { place.town.size } else { 0 }
+  street + town
+}
+
+// One run of words is a street, which may have a town at either end, or just a town.
+fn KnownNames.places_in_run(self, words: [Text]) -> List<Place> {
+  var places: List<Place> = [Place { street: names.key(words) }]
+  for cut in 0..words.size {
+    (left, right) = (names.key(words[..cut]), names.key(words[cut..]))
+    if @towns.has(right) { places.push(Place { street: left, town: right }) }
+    if @towns.has(left) { places.push(Place { street: right, town: left }) }
+  }
+
+  places
+}
+
+// `runs` are the words before, between and after the postcode and the number with its suffix.
+fn KnownNames.places(self, runs: [[Text]]) -> List<Place> {
+  match runs.filter(run => not run.is_empty()) {
+    [] => [Place {}]
+    [run] => @places_in_run(run)
+    [first, second] => {
+      (street, town) = (names.key(first), names.key(second))
+      var places: List<Place> = [Place { street, town }]
+      if @towns.has(street) { places.push(Place { street: town, town: street }) }
+      places
+    }
+    else => []
+  }
+}
+
+// Whether words that come straight after a suffix could be names, and not more of that suffix.
+fn KnownNames.could_be_names(self, words: [Text]) -> Bool {
+  if words.size == 1 and names.ends_like_street(names.key(words)) { return true }
+  @places_in_run(words).any(place => @recognized_size(place) == place.street.size + place.town.size)
+}
+
+// Returns the positions in `from..=to` where a suffix could end, the last one first.
+fn KnownNames.suffix_ends(self, words: [Text], from: Size, to: Size) -> List<Size> {
+  var ends: List<Size> = [to]
+  for at in reverse from..to {
+    if @could_be_names(words[at..to]) { ends.push(at) }
+  }
+
+  ends
+}
+
+// Returns the readings in which the two words at `at` are the postcode.
+fn KnownNames.readings_around(self, words: [Text], at: Size, postcode: Postcode) -> List<Reading> {
+  var readings = List<Reading>()
+  for (from, to) in [(0, at), (at + 2, words.size)] {
+    ends = @suffix_ends(words, from, to)
+    for start in from..to {
+      number = HouseNumber.of(words[start].parse_digits(10) else continue) else continue
+      for end in ends {
+        if end <= start { break }
+        runs = if start < at {
+          [words[..start], words[end..at], words[at + 2..]]
+        } else {
+          [words[..at], words[at + 2..start], words[end..]]
+        }
+
+        for place in @places(runs) {
+          readings.push(Reading { postcode, place, number, suffix: words[start + 1..end] })
+        }
+      }
+    }
+  }
+
+  readings
+}
+
+pub fn KnownNames.readings(self, text: Str) -> List<Reading> fails Unreadable {
+  words = split(text)
+  if words.size > max_words { fail :too_long }
+
+  var readings = List<Reading>(), postcode_count = 0
+  for next in 1..words.size {
+    postcode = Postcode.of(words[next - 1], words[next]) else continue
+    postcode_count += 1
+    if postcode_count > max_postcodes { fail :too_long }
+    readings.append(@readings_around(words, next - 1, postcode))
+  }
+
+  if postcode_count == 0 { fail :no_postcode }
+  if readings.is_empty() { fail :no_number }
+  readings
+}
