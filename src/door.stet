@@ -1,5 +1,6 @@
 // A registered dwelling. Its parts have the forms that the national register, the BAG, gives them.
 import ./names
+import ./suffix { Suffix }
 import ./towns { Town }
 
 pub type DoorId = Text where 1 <= it.size <= 64, "must be 1 to 64 bytes"
@@ -50,4 +51,14 @@ pub data Door {
 pub fn Door.spelling(self) -> Text {
   dash = if @addition.is_empty() { "" } else { "-" }
   "{@street.name} {@number}{@letter}{dash}{@addition}, {@postcode.spelling()} {@street.town.name}"
+}
+
+pub fn Door.suffix(self) -> Suffix { Suffix.of(@letter, @addition) }
+
+// Whether this door's address is the other's with more added, as 12A-1 is to 12A and to 12.
+pub fn Door.extends(self, other: Door) -> Bool {
+  @postcode == other.postcode
+    and @street.name == other.street.name
+    and @number == other.number
+    and other.suffix().is_short_for(@suffix())
 }

@@ -1,7 +1,7 @@
 // Separates typed text into street, number, suffix, postcode and town. There's often more than one
 // way to do that: "Plein 1944 12" has two numbers, and "Zwanenveld 1234 HS" seems to have a
 // postcode. So this gives every reading, and leaves it to the register to rule them out.
-import ./door { HouseNumber, Postcode, Street }
+import ./door { Door, HouseNumber, Postcode, Street }
 import ./names
 import ./words { split }
 
@@ -13,6 +13,19 @@ const max_postcodes = 3
 pub data Place { street: Text = "", town: Text = "" }
 
 pub data Reading { postcode: Postcode, place: Place, number: HouseNumber, suffix: List<Text> }
+
+pub fn Place.agrees_on_street(self, street: Street) -> Bool {
+  @street.is_empty() or @street == street.key
+}
+
+pub fn Place.agrees_with(self, street: Street) -> Bool {
+  @agrees_on_street(street) and (@town.is_empty() or street.town.keys.has(@town))
+}
+
+// Whether the reading and the door agree on everything but perhaps the suffix.
+pub fn Reading.is_at_house_of(self, door: Door) -> Bool {
+  @postcode == door.postcode and @number == door.number and @place.agrees_with(door.street)
+}
 
 pub type Unreadable = no_postcode | no_number | too_long
 

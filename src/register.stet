@@ -1,13 +1,16 @@
 // All the registered doors, with the indexes that find them.
-import ./door { Door }
+import ./door { Door, Postcode }
+import ./reading { KnownNames }
 
 // A door's position in `Register.doors`.
 pub type Position = Size
 
 pub type Register {
   pub readonly doors: List<Door> = [],
+  pub readonly names: KnownNames = KnownNames(),
   ids: Set<Text> = Set(),
   by_spelling: Map<Text, Position> = Map(),
+  by_postcode: Map<Postcode, List<Position>> = Map(),
 }
 
 pub fn Register.new() -> Register { Register {} }
@@ -21,7 +24,13 @@ pub fn Register.add(edit self, take door: Door) fails Duplicate {
 
   @ids.add(door.id)
   @by_spelling[spelling] = @doors.size
+  @by_postcode.get_or_insert(door.postcode, []).push(@doors.size)
+  @names.add(door.street)
   @doors.push(door)
 }
 
 pub fn Register.spelled(self, text: Str) -> Position? { @by_spelling.get(text) }
+
+pub fn Register.in_postcode(self, postcode: Postcode) -> [Position] {
+  @by_postcode.get(postcode) else []
+}

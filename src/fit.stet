@@ -1,0 +1,46 @@
+// How well typed text fits one door.
+import ./conventions { Meaning }
+import ./door { Door }
+import ./reading { Reading }
+import ./suffix { Suffix }
+
+// From best to worst. The text could mean the door in all but the last case.
+pub type Fit =
+  | exact
+  | same_floor  // "third floor" for -3L
+  | incomplete  // "12" for 12A
+  | unrelated
+
+fn of_meaning(meaning: Meaning, registered: Suffix) -> Fit {
+  if meaning.suffix == registered { return :exact }
+  if not meaning.suffix.is_short_for(registered) { return :unrelated }
+  if meaning.is_floor and meaning.suffix.letter == registered.letter {
+    :same_floor
+  } else {
+    :incomplete
+  }
+}
+
+fn better(a: Fit, b: Fit) -> Fit {
+  if Int(a) <= Int(b) { a } else { b }
+}
+
+// The conventions are those of the door's own town, whichever town was typed.
+pub fn of_suffix(words: [Text], door: Door) -> Fit {
+  registered = door.suffix()
+  var best = Fit.unrelated
+  for meaning in door.street.town.conventions.meanings(words) {
+    best = better(best, of_meaning(meaning, registered))
+  }
+
+  best
+}
+
+pub fn of_readings(readings: [Reading], door: Door) -> Fit {
+  var best = Fit.unrelated
+  for reading in readings {
+    if reading.is_at_house_of(door) { best = better(best, of_suffix(reading.suffix, door)) }
+  }
+
+  best
+}
