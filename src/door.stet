@@ -62,3 +62,11 @@ pub fn Door.extends(self, other: Door) -> Bool {
     and @number == other.number
     and other.suffix().is_short_for(@suffix())
 }
+
+const decimal_digits = ascii_set("0123456789")
+
+// A key that sorts a house's doors by letter and then by addition, with 2 before 10.
+pub fn Door.list_order(self) -> (Text, Int, Text) {
+  addition = @suffix().addition
+  (@letter.lower_ascii(), addition.skip(0, decimal_digits), addition)
+}

@@ -2,7 +2,11 @@
 import format
 import json { Json }
 import ./door { Door }
+import ./reading { Unreadable }
 import ./register { Register }
+import ./resolve { Candidate, resolve }
+
+const max_listed = 10
 
 // The reply repeats the tag, since datagrams can arrive late, twice or out of order.
 type Tag = Text where it.size <= 128, "must be at most 128 bytes"
@@ -15,18 +19,40 @@ data Request is Json { tag: Tag?, address: TypedAddress }
 
 data Reply is Json { tag: Tag?, body: format.Flat<Body> }
 
-type Body = found(Listing) | not_found | bad_request(BadRequest)
+type Body =
+  | found(Listing)
+  | choose(Shortlist)
+  | not_found
+  | unreadable(Unread)
+  | bad_request(BadRequest)
+
 Body is Json { tag = :member("status") }
 
 data Listing { id: Text, spelling: Text }
+data Shortlist { total: Size, doors: List<Listing> }
+data Unread { reason: Unreadable }
 data BadRequest { message: Text }
 
 fn listing(door: Door) -> Listing { Listing { id: door.id, spelling: door.spelling() } }
 
+// The best fits come first, so that they're the last to be cut.
+fn shortlist(register: Register, candidates: [Candidate]) -> Shortlist {
+  ranked = candidates.sorted_by(
+    candidate => (Int(candidate.fit), register.doors[candidate.position].list_order())
+  )
+  doors =
+    ranked.first_items(max_listed).map(candidate => listing(register.doors[candidate.position]))
+  Shortlist { total: candidates.size, doors }
+}
+
 fn answer(register: Register, message: json.Node) -> Body {
   request = message.decode<Request>() catch e { return :bad_request(BadRequest { message: "{e}" }) }
-  position = register.spelled(request.address.trim()) else return :not_found
-  :found(listing(register.doors[position]))
+  match resolve(register, request.address.trim()) {
+    :found(position) => :found(listing(register.doors[position]))
+    :choose(candidates) => :choose(shortlist(register, candidates))
+    :unmatched(_) => :not_found
+    :unreadable(reason) => :unreadable(Unread { reason })
+  }
 }
 
 // Only a JSON object with an "address" gets a reply. No reply has that member, so two servers can't

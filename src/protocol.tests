@@ -1,0 +1,68 @@
+import ./register_file
+import ./samples { sample_register }
+import ./towns
+
+fn ask(address: Str, register: Register = sample_register()) -> Text {
+  reply_to(register, json.object().text("address", address).finish())
+    else panic("a request gets a reply")
+}
+
+test "a door that's found comes with its identifier and official spelling" {
+  expect ask("1017GC 12 II")
+    == `{"status":"found","id":"0363200000000005","spelling":"Kerkstraat 12-2, 1017 GC Amsterdam"}`
+}
+
+test "every official spelling resolves to itself, even with space around it" {
+  register = sample_register()
+  for door in register.doors {
+    reply = json.decode<Body>(ask(" {door.spelling()}\n", register))
+    expect reply == :found(Listing { id: door.id, spelling: door.spelling() })
+  }
+}
+
+test "the longest official spelling fits in a request" {
+  name = "a 1 ".repeat(49) + "end."
+  register = register_file.parse(
+    "id,street,number,letter,addition,postcode,town\nx,{name},99999,A,1234,1234AB,{name}",
+    towns.parse("\{\"{name}\": \{}}"),
+  )
+  expect ask(register.doors[0].spelling(), register).starts_with(`{"status":"found","id":"x"`)
+}
+
+test "a choice lists its doors" {
+  expect ask("1015DV 12")
+    == `{"status":"choose","total":1,"doors":[`
+      + `{"id":"0363200000000013","spelling":"Prinsengracht 12-2, 1015 DV Amsterdam"}]}`
+}
+
+test "a long list is cut short, says so, and keeps the best fits in order" {
+  var rows = ""
+  for number in reverse 1..31 { rows.add("{number},Dam,7,A,{number},1012JS,Amsterdam\n") }
+  rows.add("exact,Dam,7,,A,1012JS,Amsterdam\n")
+
+  :choose(list) =
+    json.decode<Body>(ask("1012JS 7a", sample_register(rows))) else panic("it should be a choice")
+  expect list.total == 31
+  expect list.doors.map(door => door.id).join(" ") == "exact 1 2 3 4 5 6 7 8 9"
+}
+
+expect ask("Kerkstraat 12") == `{"status":"unreadable","reason":"no_postcode"}`
+expect ask("Kerkstraat, 1017GC") == `{"status":"unreadable","reason":"no_number"}`
+
+test "a bad request is told what's wrong, with its tag if that's usable" {
+  register = sample_register()
+  expect reply_to(register, `{"tag":"a","address":12}`)
+      ?.starts_with(`{"status":"bad_request","tag":"a","message":`)
+    == true
+  expect reply_to(register, `{"tag":1,"address":"1017GC 10"}`)
+      ?.starts_with(`{"status":"bad_request","message":`)
+    == true
+  expect ask("1017GC 10".pad_end(513)).contains("must be at most 512 bytes")
+}
+
+test "any text gets a reply that isn't itself a request" (before: Text, after: Text) {
+  register = sample_register()
+  reply = ask("{before} 1017GC 12{after}", register)
+  _ = json.decode<Reply>(reply)
+  expect reply_to(register, reply) is none
+}
