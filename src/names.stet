@@ -53,3 +53,13 @@ pub fn key_of(name: Str) -> Text { key(split(name)) }
 pub fn ends_like_street(name_key: Str) -> Bool {
   street_endings.any(((ending, _)) => name_key.ends_with(ending))
 }
+
+pub type Plausibility = unlikely | possible | likely
+
+// A number with only a few letters, such as "99 app", is more likely a house than a street.
+pub fn plausibility_as_street(name_key: Str) -> Plausibility {
+  if ends_like_street(name_key) { return :likely }
+  starts_with_number = name_key.get(0) is some(first) and first.is_digit()
+  has_few_letters = name_key.bytes.count(byte => byte.is_letter()) < 5
+  if starts_with_number and has_few_letters { :unlikely } else { :possible }
+}

@@ -2,6 +2,7 @@
 import format
 import json { Json }
 import ./door { Door }
+import ./explain { Disagreement, Subject, Unknown, explain }
 import ./reading { Unreadable }
 import ./register { Register }
 import ./resolve { Candidate, resolve }
@@ -22,7 +23,8 @@ data Reply is Json { tag: Tag?, body: format.Flat<Body> }
 type Body =
   | found(Listing)
   | choose(Shortlist)
-  | not_found
+  | disagreement(Report)
+  | not_found(NotFound)
   | unreadable(Unread)
   | bad_request(BadRequest)
 
@@ -30,8 +32,17 @@ Body is Json { tag = :member("status") }
 
 data Listing { id: Text, spelling: Text }
 data Shortlist { total: Size, doors: List<Listing> }
+data NotFound { reason: Unknown, nearby: Shortlist }
 data Unread { reason: Unreadable }
 data BadRequest { message: Text }
+
+data Report {
+  about: Subject,
+  postcode: Text,
+  postcode_covers: List<Text>,
+  by_postcode: Shortlist,
+  by_street: Shortlist,
+}
 
 fn listing(door: Door) -> Listing { Listing { id: door.id, spelling: door.spelling() } }
 
@@ -45,12 +56,33 @@ fn shortlist(register: Register, candidates: [Candidate]) -> Shortlist {
   Shortlist { total: candidates.size, doors }
 }
 
+fn report(register: Register, disagreement: Disagreement) -> Report {
+  var streets = Set<Text>()
+  for position in register.in_postcode(disagreement.postcode) {
+    street = register.doors[position].street
+    streets.add("{street.name}, {street.town.name}")
+    if streets.size == max_listed { break }
+  }
+
+  Report {
+    about: disagreement.about,
+    postcode: disagreement.postcode.spelling(),
+    postcode_covers: streets.keys(),
+    by_postcode: shortlist(register, disagreement.by_postcode),
+    by_street: shortlist(register, disagreement.by_street),
+  }
+}
+
 fn answer(register: Register, message: json.Node) -> Body {
   request = message.decode<Request>() catch e { return :bad_request(BadRequest { message: "{e}" }) }
   match resolve(register, request.address.trim()) {
     :found(position) => :found(listing(register.doors[position]))
     :choose(candidates) => :choose(shortlist(register, candidates))
-    :unmatched(_) => :not_found
+    :unmatched(readings) => match explain(register, readings) {
+      :disagreement(disagreement) => :disagreement(report(register, disagreement))
+      :not_found(reason, nearby) =>
+        :not_found(NotFound { reason, nearby: shortlist(register, nearby) })
+    }
     :unreadable(reason) => :unreadable(Unread { reason })
   }
 }

@@ -46,6 +46,21 @@ test "a long list is cut short, says so, and keeps the best fits in order" {
   expect list.doors.map(door => door.id).join(" ") == "exact 1 2 3 4 5 6 7 8 9"
 }
 
+test "a disagreement says where the postcode is, and offers both sides" {
+  expect ask("2e Helmersstraat 12, 1015DV")
+    == `{"status":"disagreement","about":"street","postcode":"1015 DV",`
+      + `"postcode_covers":["Prinsengracht, Amsterdam"],"by_postcode":{"total":1,"doors":[`
+      + `{"id":"0363200000000013","spelling":"Prinsengracht 12-2, 1015 DV Amsterdam"}]},`
+      + `"by_street":{"total":1,"doors":[`
+      + `{"id":"0363200000000014","spelling":"Tweede Helmersstraat 12, 1054 CH Amsterdam"}]}}`
+}
+
+test "a suffix that isn't registered is answered with the doors that are" {
+  expect ask("1017GA 11B")
+    == `{"status":"not_found","reason":"unknown_suffix","nearby":{"total":1,"doors":[`
+      + `{"id":"0363200000000012","spelling":"Kerkstraat 11, 1017 GA Amsterdam"}]}}`
+}
+
 expect ask("Kerkstraat 12") == `{"status":"unreadable","reason":"no_postcode"}`
 expect ask("Kerkstraat, 1017GC") == `{"status":"unreadable","reason":"no_number"}`
 

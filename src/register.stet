@@ -11,6 +11,7 @@ pub type Register {
   ids: Set<Text> = Set(),
   by_spelling: Map<Text, Position> = Map(),
   by_postcode: Map<Postcode, List<Position>> = Map(),
+  by_street: Map<Text, List<Position>> = Map(),
 }
 
 pub fn Register.new() -> Register { Register {} }
@@ -25,6 +26,7 @@ pub fn Register.add(edit self, take door: Door) fails Duplicate {
   @ids.add(door.id)
   @by_spelling[spelling] = @doors.size
   @by_postcode.get_or_insert(door.postcode, []).push(@doors.size)
+  @by_street.get_or_insert(door.street.key, []).push(@doors.size)
   @names.add(door.street)
   @doors.push(door)
 }
@@ -34,3 +36,6 @@ pub fn Register.spelled(self, text: Str) -> Position? { @by_spelling.get(text) }
 pub fn Register.in_postcode(self, postcode: Postcode) -> [Position] {
   @by_postcode.get(postcode) else []
 }
+
+// Covers the streets that have this key in all of the towns.
+pub fn Register.on_street(self, key: Str) -> [Position] { @by_street.get(key) else [] }

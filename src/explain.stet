@@ -1,0 +1,81 @@
+// Says why text matched no door. It goes by the likeliest reading, which is safe because nothing
+// here can settle on a door.
+import ./door { Postcode }
+import ./fit
+import ./names
+import ./reading { Reading }
+import ./register { Position, Register }
+import ./resolve { Candidate }
+
+// What was typed that doesn't go with the postcode. With `number`, the postcode covers part of the
+// street, but not that house.
+pub type Subject = street | town | number
+
+pub data Disagreement {
+  about: Subject,
+  postcode: Postcode,
+  by_postcode: List<Candidate>,  // the doors with that number if the postcode is right
+  by_street: List<Candidate>,    // and if the street is
+}
+
+pub type Unknown = unknown_postcode | unknown_number | unknown_suffix
+
+pub type Explanation =
+  | disagreement(Disagreement)
+  | not_found(reason: Unknown, nearby: List<Candidate>)
+
+// Prefers a postcode, and then names, and then a house that the register has.
+fn likelihood(register: Register, reading: Reading) -> (Bool, Int, Int, Bool, Bool) {
+  positions = register.in_postcode(reading.postcode)
+  (
+    not positions.is_empty(),
+    register.names.recognized_size(reading.place),
+    Int(names.plausibility_as_street(reading.place.street)),
+    positions.any(position => register.doors[position].number == reading.number),
+    positions.any(position => reading.place.agrees_with(register.doors[position].street)),
+  )
+}
+
+fn with_number(register: Register, positions: [Position], reading: Reading) -> List<Candidate> {
+  var candidates = List<Candidate>()
+  for position in positions {
+    door = register.doors[position]
+    if door.number != reading.number { continue }
+    candidates.push(Candidate { position, fit: fit.of_suffix(reading.suffix, door) })
+  }
+
+  candidates
+}
+
+fn explain_reading(register: Register, reading: Reading) -> Explanation {
+  Reading { postcode, place, .. } = reading
+  doors = register.doors
+  positions = register.in_postcode(postcode)
+  by_street = with_number(register, register.on_street(place.street), reading)
+    .filter(candidate => place.agrees_with(doors[candidate.position].street))
+  if positions.is_empty() { return :not_found(:unknown_postcode, by_street) }
+
+  by_postcode = with_number(register, positions, reading)
+  disagreement = Disagreement { about: :street, postcode, by_postcode, by_street }
+  if not positions.any(position => place.agrees_on_street(doors[position].street)) {
+    return :disagreement(disagreement)
+  }
+
+  neighbor = positions.first_where(position => place.agrees_with(doors[position].street))
+    else return :disagreement(Disagreement { ..disagreement, about: :town })
+
+  house = by_postcode.filter(candidate => reading.is_at_house_of(doors[candidate.position]))
+  if not house.is_empty() { return :not_found(:unknown_suffix, house) }
+
+  // A street of the same name in another town is no reason to doubt the postcode.
+  town = doors[neighbor].street.town.name
+  is_elsewhere = by_street.any(candidate => doors[candidate.position].street.town.name == town)
+  if by_postcode.is_empty() and not is_elsewhere { return :not_found(:unknown_number, []) }
+  :disagreement(Disagreement { ..disagreement, about: :number })
+}
+
+pub fn explain(register: Register, readings: [Reading]) -> Explanation {
+  likeliest = readings.max_by(reading => likelihood(register, reading))
+    else panic("text with no reading is refused as unreadable")
+  explain_reading(register, likeliest)
+}
