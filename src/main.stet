@@ -32,7 +32,8 @@ fn next_datagram(socket: net.Socket) -> tasks.Next<Datagram> {
 }
 
 fn handle(socket: net.Socket, register: Register, datagram: Datagram) {
-  reply = protocol.reply_to(register, datagram.bytes) else return
+  sender = datagram.sender.endpoint() else panic("main only listens on an IP address")
+  reply = protocol.reply_to(register, datagram.bytes, sender.address.scope()) else return
 
   // A reply that can't be sent is like one that's lost on the way: the form asks again.
   _ = Udp.reply(socket, datagram.sender, reply)

@@ -1,4 +1,5 @@
 // The wire format: one JSON object in a datagram, and one in reply.
+import addr
 import format
 import json { Json }
 import ./door { Door }
@@ -8,6 +9,10 @@ import ./register { Register }
 import ./resolve { Candidate, resolve }
 
 const max_listed = 10
+
+// A sender's address can be forged, to aim large replies at a stranger. So a reply that would leave
+// the local networks is at most this many times the size of its request.
+const max_amplification = 3
 
 // The reply repeats the tag, since datagrams can arrive late, twice or out of order.
 type Tag = Text where it.size <= 128, "must be at most 128 bytes"
@@ -27,6 +32,7 @@ type Body =
   | not_found(NotFound)
   | unreadable(Unread)
   | bad_request(BadRequest)
+  | pad(Padding)
 
 Body is Json { tag = :member("status") }
 
@@ -35,6 +41,7 @@ data Shortlist { total: Size, doors: List<Listing> }
 data NotFound { reason: Unknown, nearby: Shortlist }
 data Unread { reason: Unreadable }
 data BadRequest { message: Text }
+data Padding { to: Size }
 
 data Report {
   about: Subject,
@@ -87,14 +94,23 @@ fn answer(register: Register, message: json.Node) -> Body {
   }
 }
 
+fn encode(tag: Tag?, body: Body) -> Text { json.encode(Reply { tag, body: format.Flat(body) }) }
+
 // Only a JSON object with an "address" gets a reply. No reply has that member, so two servers can't
 // be set answering each other forever.
-pub fn reply_to(register: Register, datagram: [u8]) -> Text? {
+pub fn reply_to(register: Register, datagram: [u8], sender: addr.Scope) -> Text? {
+  claim if sender is :public and result is some(reply) { reply.size <= 3 * datagram.size }
+
   document = try json.parse_object(datagram)
   message = document.root()
   if message.get("address") is none { return none }
 
   // A bad tag isn't repeated, and `answer` says what's wrong with it.
   tag = (message.decode<Tagged>().tag) catch _ { none }
-  json.encode(Reply { tag, body: format.Flat { value: answer(register, message) } })
+  reply = encode(tag, answer(register, message))
+  allowance = max_amplification * datagram.size
+  if sender is :loopback | :private | :link_local or reply.size <= allowance { return reply }
+
+  advice = encode(tag, :pad(Padding { to: reply.size.ceil_div(max_amplification) }))
+  if advice.size <= allowance { advice } else { none }
 }

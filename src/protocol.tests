@@ -3,7 +3,7 @@ import ./samples { sample_register }
 import ./towns
 
 fn ask(address: Str, register: Register = sample_register()) -> Text {
-  reply_to(register, json.object().text("address", address).finish())
+  reply_to(register, json.object().text("address", address).finish(), :private)
     else panic("a request gets a reply")
 }
 
@@ -66,10 +66,10 @@ expect ask("Kerkstraat, 1017GC") == `{"status":"unreadable","reason":"no_number"
 
 test "a bad request is told what's wrong, with its tag if that's usable" {
   register = sample_register()
-  expect reply_to(register, `{"tag":"a","address":12}`)
+  expect reply_to(register, `{"tag":"a","address":12}`, :private)
       ?.starts_with(`{"status":"bad_request","tag":"a","message":`)
     == true
-  expect reply_to(register, `{"tag":1,"address":"1017GC 10"}`)
+  expect reply_to(register, `{"tag":1,"address":"1017GC 10"}`, :private)
       ?.starts_with(`{"status":"bad_request","message":`)
     == true
   expect ask("1017GC 10".pad_end(513)).contains("must be at most 512 bytes")
@@ -79,5 +79,16 @@ test "any text gets a reply that isn't itself a request" (before: Text, after: T
   register = sample_register()
   reply = ask("{before} 1017GC 12{after}", register)
   _ = json.decode<Reply>(reply)
-  expect reply_to(register, reply) is none
+  expect reply_to(register, reply, :private) is none
 }
+
+test "a sender on the internet has to pad its request to get a long reply" {
+  register = sample_register()
+  request = `{"address":"1017GC 12"}`
+  advice = reply_to(register, request, :public) else panic("a request gets a reply")
+  :pad(padding) = json.decode<Body>(advice) else panic("it should ask for padding")
+  expect reply_to(register, request.pad_end(padding.to - 1), :public) == advice
+  expect reply_to(register, request.pad_end(padding.to), :public) == ask("1017GC 12")
+}
+
+expect reply_to(sample_register(), `{"address":1}`, :public) is not none
