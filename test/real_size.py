@@ -1,0 +1,130 @@
+#!/usr/bin/env python3
+"""Runs the built server on a large register, over a real socket. The argument is the number of streets."""
+import json
+import os
+import random
+import socket
+import subprocess
+import sys
+import time
+
+STREETS = int(sys.argv[1]) if len(sys.argv) > 1 else 1000
+PORT = int(os.environ["PORT"])
+COMMAND = [
+    os.environ["PROGRAM"],
+    "--listen", f"127.0.0.1:{PORT}",
+    "--register", "register.csv",
+    "--towns", "towns.json",
+]
+HEADER = "id,street,number,letter,addition,postcode,town\n"
+LONGEST_NAME = "é" * 100
+TOWER_DOORS = 2000
+FLOORS = {
+    "H": ["-H", " huis", " begane grond"],
+    "1": ["-1", " I", " first floor"],
+    "2": ["-2", " II", " 2e verdieping"],
+    "3": ["/3", "iii", " drie hoog"],
+}
+
+
+def postcode(street, number):
+    return f"{1000 + street // 26}{chr(65 + street % 26)}{chr(65 + number // 10)}"
+
+
+def write_towns():
+    floors = {"0": ["-H"], "1": ["-1", "-I"], "2": ["-2", "-II"], "3": ["-3", "-III"]}
+    with open("towns.json", "w") as file:
+        json.dump({"Stad": {"floors": floors, "words": {"huis": ["-H"]}}, LONGEST_NAME: {}}, file)
+
+
+def write_register():
+    with open("register.csv", "w", encoding="utf-8") as file:
+        file.write(HEADER)
+        for street in range(STREETS):
+            for number in range(1, 51):
+                for floor in FLOORS:
+                    file.write(f"{street}.{number}.{floor},Laan {street},{number},,{floor},")
+                    file.write(f"{postcode(street, number)},Stad\n")
+        for door in range(TOWER_DOORS):
+            file.write(f"tower{door},Toren,1,,{door},9999ZZ,Stad\n")
+        for door in range(1000, 1020):
+            file.write(f"{door:064},{LONGEST_NAME},99999,A,{door},9999ZY,{LONGEST_NAME}\n")
+
+
+def check_bad_register_is_refused():
+    with open("register.csv", "w") as file:
+        file.write(HEADER + "1,Dam,1,,,1012JS,Stad\n2,Dam,1,,,1012JS,Stad\n")
+    run = subprocess.run(COMMAND, capture_output=True, text=True, timeout=30)
+    assert run.returncode == 2 and "line 3" in run.stderr, run
+
+
+def ask(client, address):
+    client.send(json.dumps({"address": address}).encode())
+    return json.loads(client.recv(65536))
+
+
+def check_lookups(client):
+    rng = random.Random(1)
+    count = 20_000
+    start = time.monotonic()
+    for _ in range(count):
+        street, number, floor = rng.randrange(STREETS), rng.randint(1, 50), rng.choice(list(FLOORS))
+        text = f"laan {street} {number}{rng.choice(FLOORS[floor])} {postcode(street, number)}"
+        reply = ask(client, text)
+        assert reply.get("id") == f"{street}.{number}.{floor}", (text, reply)
+    print(f"{count / (time.monotonic() - start):.0f} lookups a second, one at a time")
+
+
+def check_largest_requests(client):
+    for text, status in [
+        ("9999ZZ 1", "choose"),
+        ("9999ZZ 1-1999", "found"),
+        ("9999ZZ 1 i i i i", "not_found"),
+        ("9999ZZ " * 3 + "1 i " * 17, "disagreement"),  # The spare postcodes are read as a street.
+        ("9999ZZ " + "1 " * 38, "not_found"),
+        ("9999ZZ " * 3 + "stad 1 " * 17, "disagreement"),
+        (f"{LONGEST_NAME} 99999 9999ZY {LONGEST_NAME}", "choose"),
+        (f"{LONGEST_NAME} 99999A-1000, 9999 ZY {LONGEST_NAME}", "found"),
+        ("1 " * 256, "unreadable"),
+    ]:
+        start = time.monotonic()
+        reply = ask(client, text)
+        print(f"{(time.monotonic() - start) * 1000:6.1f} ms for {ascii(text[:30])[:40]}")
+        assert reply["status"] == status, (text, reply)
+    tower = ask(client, "9999ZZ 1")
+    assert tower["total"] == TOWER_DOORS and len(tower["doors"]) == 10, tower
+
+
+def check_junk(client):
+    rng = random.Random(2)
+    parts = ["1000AA", "1", "2", "0", "9" * 20, "Laan", "Stad", "II", "e", "etage", "app", "hoog"]
+    parts += [" ", " ", "-", "'", "²", "ß", "İ", "\u0308", "\0", "家", "😀"]
+    for _ in range(5000):
+        client.send(rng.randbytes(rng.randrange(40)))
+        text = "".join(rng.choices(parts, k=rng.randrange(12)))
+        assert ask(client, text)["status"] != "bad_request", text
+
+
+def main():
+    write_towns()
+    check_bad_register_is_refused()
+    write_register()
+    start = time.monotonic()
+    server = subprocess.Popen(COMMAND, stdout=subprocess.PIPE, text=True)
+    try:
+        ready = server.stdout.readline().strip()
+        assert ready.startswith("listening"), ready
+        print(f"{ready}, after {time.monotonic() - start:.1f} s")
+        with socket.socket(socket.AF_INET, socket.SOCK_DGRAM) as client:
+            client.connect(("127.0.0.1", PORT))
+            client.settimeout(10)
+            check_lookups(client)
+            check_largest_requests(client)
+            check_junk(client)
+        server.terminate()
+        assert server.wait(30) == 0
+    finally:
+        server.kill()
+
+
+main()
