@@ -13,12 +13,19 @@ pub type Register {
   by_postcode: Map<Postcode, List<Position>> = Map(),
   by_street: Map<Text, List<Position>> = Map(),
 }
+  // Each door is found by its own spelling, and by no other text.
+  claim every position, door in @doors { @by_spelling.get(door.spelling()) == position }
+  claim every text, position in @by_spelling {
+    position < @doors.size and @doors[position].spelling() == text
+  }
 
 pub fn Register.new() -> Register { Register {} }
 
 pub type Duplicate = id | address
 
 pub fn Register.add(edit self, take door: Door) fails Duplicate {
+  claim if succeeds { @doors == old @doors + [door] }
+
   spelling = door.spelling()
   if @ids.has(door.id) { fail :id }
   if @by_spelling.has(spelling) { fail :address }
@@ -31,7 +38,17 @@ pub fn Register.add(edit self, take door: Door) fails Duplicate {
   @doors.push(door)
 }
 
-pub fn Register.spelled(self, text: Str) -> Position? { @by_spelling.get(text) }
+pub fn Register.spelled(self, text: Str) -> Position? {
+  claim every position, door in @doors {
+    if door.spelling() == text { result == position }
+  }
+
+  claim if result is some(position) {
+    position < @doors.size and @doors[position].spelling() == text
+  }
+
+  @by_spelling.get(text)
+}
 
 pub fn Register.in_postcode(self, postcode: Postcode) -> [Position] {
   @by_postcode.get(postcode) else []

@@ -44,6 +44,11 @@ fn sole_door(doors: [Door], candidates: [Candidate]) -> Position? {
 }
 
 pub fn resolve(register: Register, text: Str) -> Resolution {
+  // An address in its official spelling always resolves to itself.
+  claim every position, door in register.doors {
+    if door.spelling() == text { result is :found(found) and found == position }
+  }
+
   if register.spelled(text) is some(position) { return :found(position) }
 
   readings = register.names.readings(text) catch reason { return :unreadable(reason) }
