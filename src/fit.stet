@@ -36,7 +36,17 @@ pub fn of_suffix(words: [Text], door: Door) -> Fit {
   best
 }
 
+// The reading has the door's postcode and number, and names no other street or town.
+pub spec fn is_consistent(reading: Reading, door: Door) -> Bool {
+  reading.postcode == door.postcode
+    and reading.number == door.number
+    and (reading.place.street == "" or reading.place.street == door.street.key)
+    and (reading.place.town == "" or door.street.town.keys.has(reading.place.town))
+}
+
 pub fn of_readings(readings: [Reading], door: Door) -> Fit {
+  claim result is :unrelated or any reading in readings { is_consistent(reading, door) }
+
   var best = Fit.unrelated
   for reading in readings {
     if reading.is_at_house_of(door) { best = better(best, of_suffix(reading.suffix, door)) }

@@ -18,6 +18,15 @@ pub type Register {
   claim every text, position in @by_spelling {
     position < @doors.size and @doors[position].spelling() == text
   }
+  // A postcode's list has all of its doors.
+  claim every position, door in @doors {
+    @by_postcode.has(door.postcode) and @by_postcode[door.postcode].has(position)
+  }
+  claim every postcode, positions in @by_postcode {
+    every position in positions {
+      position < @doors.size and @doors[position].postcode == postcode
+    }
+  }
 
 pub fn Register.new() -> Register { Register {} }
 
@@ -51,6 +60,14 @@ pub fn Register.spelled(self, text: Str) -> Position? {
 }
 
 pub fn Register.in_postcode(self, postcode: Postcode) -> [Position] {
+  claim every position, door in @doors {
+    if door.postcode == postcode { result.has(position) }
+  }
+
+  claim every position in result {
+    position < @doors.size and @doors[position].postcode == postcode
+  }
+
   @by_postcode.get(postcode) else []
 }
 

@@ -12,16 +12,55 @@ pub type Resolution =
   | unmatched(List<Reading>)
   | unreadable(Unreadable)
 
+fn doors_to_try(register: Register, readings: [Reading]) -> List<Position> {
+  claim every position in result { position < register.doors.size }
+  claim every position, door in register.doors {
+    if any reading in readings { reading.postcode == door.postcode } { result.has(position) }
+  }
+
+  var postcodes = List<Postcode>(), positions = List<Position>()
+  for at, reading in readings {
+    invariant every earlier in readings[..at] { postcodes.has(earlier.postcode) }
+    invariant every position, door in register.doors {
+      if postcodes.has(door.postcode) { positions.has(position) }
+    }
+
+    if postcodes.has(reading.postcode) { continue }
+    postcodes.push(reading.postcode)
+    positions.extend(register.in_postcode(reading.postcode))
+  }
+
+  positions
+}
+
 // Returns every door that any of the readings could mean.
 fn candidates_for(register: Register, readings: [Reading]) -> List<Candidate> {
-  var postcodes = List<Postcode>(), candidates = List<Candidate>()
-  for reading in readings { postcodes.push_unique(reading.postcode) }
+  claim every candidate in result {
+    candidate.position < register.doors.size
+      and candidate.fit is not :unrelated
+      and candidate.fit == fit.of_readings(readings, register.doors[candidate.position])
+      and any reading in readings {
+        fit.is_consistent(reading, register.doors[candidate.position])
+      }
+  }
 
-  for postcode in postcodes {
-    for position in register.in_postcode(postcode) {
-      how = fit.of_readings(readings, register.doors[position])
-      if how is not :unrelated { candidates.push(Candidate { position, fit: how }) }
+  claim every position, door in register.doors {
+    if fit.of_readings(readings, door) returns how {
+      how is :unrelated or result.has(Candidate { position, fit: how })
     }
+  }
+
+  positions = doors_to_try(register, readings)
+  var candidates = List<Candidate>()
+  for at, position in positions {
+    invariant every tried in positions[..at] {
+      if fit.of_readings(readings, register.doors[tried]) returns how {
+        how is :unrelated or candidates.has(Candidate { position: tried, fit: how })
+      }
+    }
+
+    how = fit.of_readings(readings, register.doors[position])
+    if how is not :unrelated { candidates.push(Candidate { position, fit: how }) }
   }
 
   candidates
@@ -43,15 +82,36 @@ fn sole_door(doors: [Door], candidates: [Candidate]) -> Position? {
   exact.position
 }
 
-pub fn resolve(register: Register, text: Str) -> Resolution {
-  // An address in its official spelling always resolves to itself.
-  claim every position, door in register.doors {
-    if door.spelling() == text { result is :found(found) and found == position }
+fn settle(register: Register, readings: [Reading]) -> Resolution {
+  // A door is found only if it fits exactly, and the whole register has no rival to it.
+  claim if result is :found(found) {
+    found < register.doors.size and fit.of_readings(readings, register.doors[found]) is :exact
   }
 
-  if register.spelled(text) is some(position) { return :found(position) }
+  claim if result is :found(found) {
+    every position, door in register.doors {
+      if fit.of_readings(readings, door) returns how {
+        position == found
+          or how is :unrelated
+          or (how is :incomplete and door.extends(register.doors[found]))
+      }
+    }
+  }
 
-  readings = register.names.readings(text) catch reason { return :unreadable(reason) }
+  // Nobody is sent to another postcode, house, street or town than the one that they typed.
+  claim if result is :found(found) {
+    any reading in readings { fit.is_consistent(reading, register.doors[found]) }
+  }
+
+  // A choice has every door that fits, and text isn't turned away while one does.
+  claim every position, door in register.doors {
+    if fit.of_readings(readings, door) returns how {
+      how is :unrelated
+        or result is :found(_)
+        or (result is :choose(listed) and listed.has(Candidate { position, fit: how }))
+    }
+  }
+
   candidates = candidates_for(register, readings)
   if candidates.is_empty() { return :unmatched(readings) }
   if sole_door(register.doors, candidates) is some(position) {
@@ -59,4 +119,25 @@ pub fn resolve(register: Register, text: Str) -> Resolution {
   } else {
     :choose(candidates)
   }
+}
+
+pub fn resolve(register: Register, text: Str) -> Resolution {
+  // An address in its official spelling always resolves to itself.
+  claim every position, door in register.doors {
+    if door.spelling() == text { result is :found(found) and found == position }
+  }
+
+  // No other text is settled on one door while it fits another exactly.
+  claim if result is :found(found) and register.doors[found].spelling() != text {
+    every position, door in register.doors {
+      if fit.of_readings(register.names.readings(text), door) returns how {
+        position == found or how is not :exact
+      }
+    }
+  }
+
+  if register.spelled(text) is some(position) { return :found(position) }
+
+  readings = register.names.readings(text) catch reason { return :unreadable(reason) }
+  settle(register, readings)
 }

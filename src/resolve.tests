@@ -12,7 +12,7 @@ fn outcome(text: Str, register: Register = sample_register()) -> Text {
 }
 
 // Adds a house with these suffixes at Dam 7, in Amsterdam.
-fn with_house(suffixes: [Str]) -> Register {
+fn with_house(suffixes: [Text]) -> Register {
   sample_register(
     suffixes
       .map(suffix => {
@@ -92,6 +92,12 @@ test "a street's name can hold numbers" {
   expect outcome("Jol 12 3 8243EA", register) == "choose Jol 12 3, Jol 12-3"
 }
 
+test "two streets in one postcode need the street's name" {
+  register = sample_register("a,Kerkhof,11,,,1017GA,Amsterdam")
+  expect outcome("1017GA 11", register) == "choose Kerkstraat 11, Kerkhof 11"
+  expect outcome("1017GA Kerkhof 11", register) == "Kerkhof 11"
+}
+
 test "text with two possible postcodes is tried with both" {
   first = "a,Veld,1234,,AB,6538CD,Utrecht\n"
   expect outcome("1234 AB 6538 CD", sample_register(first)) == "Veld 1234-AB"
@@ -114,5 +120,37 @@ test "of any two doors, each has its official spelling, and loosening that never
         expect loose == "Dam 7{suffix}" or loose == "choose Dam 7{first}, Dam 7{second}"
       }
     }
+  }
+}
+
+table Floor | digit: Str | roman: Str | spoken: Str {
+  first     | "1"        | "I"        | "eerste verdieping"
+  second    | "2"        | "II"       | "second floor"
+}
+
+table Side | code: Str | word: Str {
+  whole    | ""        | ""
+  front    | "V"       | "voor"
+  back     | "A"       | "achter"
+}
+
+table Entrance | letter: Str {
+  plain        | ""
+  a            | "A"
+  i            | "I"
+}
+
+data Flat { entrance: Entrance, floor: Floor, side: Side }
+
+fn Flat.suffix(self) -> Text { "{@entrance.letter}-{@floor.digit}{@side.code}" }
+
+test "whoever describes their flat gets it or is offered it, and never a neighbor's" (
+  mine: Flat,
+  neighbors: List<Flat>,
+) {
+  register = with_house(Set.of(neighbors + [mine]).keys().map(flat => flat.suffix()))
+  for floor in [mine.floor.digit, mine.floor.roman, mine.floor.spoken] {
+    answer = outcome("Dam 7{mine.entrance.letter} {floor} {mine.side.word}, 1012JS", register)
+    expect answer.trim_prefix("choose ").split_text(", ").has("Dam 7{mine.suffix()}")
   }
 }
