@@ -1,6 +1,6 @@
 // Says why text matched no door. It goes by the likeliest reading, which is safe because nothing
 // here can settle on a door.
-import ./door { Postcode }
+import ./door { Door, Postcode }
 import ./fit
 import ./names
 import ./reading { Reading }
@@ -47,7 +47,24 @@ fn with_number(register: Register, positions: [Position], reading: Reading) -> L
   candidates
 }
 
+// A street was typed, and the postcode has doors, but none on that street.
+spec fn street_disagrees(doors: [Door], reading: Reading) -> Bool {
+  reading.place.street != ""
+    and (any door in doors { door.postcode == reading.postcode })
+    and every door in doors {
+      door.postcode != reading.postcode or door.street.key != reading.place.street
+    }
+}
+
 fn explain_reading(register: Register, reading: Reading) -> Explanation {
+  claim if street_disagrees(register.doors, reading) {
+    result is :disagreement(found) and found.about is :street
+  }
+
+  claim if result is :disagreement(found) and found.about is :street {
+    street_disagrees(register.doors, reading)
+  }
+
   Reading { postcode, place, .. } = reading
   doors = register.doors
   positions = register.in_postcode(postcode)
