@@ -4,7 +4,12 @@ import ./suffix { Suffix }
 import ./towns { Town }
 
 pub type DoorId = Text where 1 <= it.size <= 64, "must be 1 to 64 bytes"
-pub type Name = Text where 1 <= it.size <= 200, "must be 1 to 200 bytes"
+
+// A request is trimmed, so a spelling with white space at either end could never be asked for.
+pub type Name = Text
+  where 1 <= it.size <= 200 and it == it.trim(),
+    "must be 1 to 200 bytes, with no white space around it"
+
 pub type HouseNumber = Int where 1 <= it <= 99_999
 
 pub type Letter = Text

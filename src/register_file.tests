@@ -44,3 +44,10 @@ test "every town needs an entry in the towns file" {
     problem: "Zaandam isn't in the towns file",
   }
 }
+
+test "a street can't begin with a line break" {
+  expect load("{header}1,\"\nDam\",7,,,1012JS,Amsterdam") fails csv.RecordError {
+    column: "street",
+    ..,
+  }
+}
