@@ -84,6 +84,8 @@ test "nothing that was typed is dropped to get a match" {
   expect outcome("{each("Prinsengracht", "Kerkstaat", "Oude Kerkstraat")} 10, 1017GC") == "nothing"
 }
 
+expect outcome("1017GC 12 {each("etage -1", "-1e verdieping", "-1st floor")}") == "nothing"
+
 test "a street's name can hold numbers" {
   expect outcome("2e Helmersstr 12 1054CH") == "Tweede Helmersstraat 12"
   expect outcome("plein 40-45 1 1064SW") == "Plein '40-'45 1"

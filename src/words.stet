@@ -21,11 +21,13 @@ fn kind_of(char: Char) -> Kind {
 fn marks_floor(chars: [Char], at: Size) -> Bool {
   if chars[at] is '\'' | '’' { return at >= 1 and kind_of(chars[at - 1]) is :digit }
 
-  is_dash(chars[at])
-    and 3 <= at < chars.size - 1
-    and kind_of(chars[at + 1]) is :digit
-    and chars[at - 1].is_space()
-    and chars[at - 3..at - 1].all(char => kind_of(char) is :letter)
+  if not (is_dash(chars[at]) and 1 <= at < chars.size - 1) { return false }
+  if not (chars[at - 1].is_space() and kind_of(chars[at + 1]) is :digit) { return false }
+
+  // Between bare numbers, as in "12 -1", it's only a dash that was badly spaced.
+  follows_word = at >= 3 and chars[at - 3..at - 1].all(char => kind_of(char) is :letter)
+  has_ending = chars.get(at + 2) is some(next) and kind_of(next) is :letter
+  follows_word or has_ending
 }
 
 // A word is a run of digits, a run of letters, which loses its capitals and accents, or a run of

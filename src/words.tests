@@ -10,6 +10,7 @@ test "a mark that could change the door is kept" {
   expect split("12+14") == ["12", "+", "14"]
   expect split("12''") == ["12", "'"]
   expect split("12 etage -1") == ["12", "etage", "-", "1"]
+  expect split("12 -1e etage") == ["12", "-", "1", "e", "etage"]
   expect split("12A -1") == ["12", "a", "1"]
 }
 
