@@ -89,6 +89,8 @@ fn KnownNames.suffix_ends(self, words: [Text], from: Size, to: Size) -> List<Siz
   ends
 }
 
+fn is_number_label(word: Str) -> Bool { word is "nr" | "nummer" | "huisnr" | "huisnummer" }
+
 // Returns the readings in which the two words at `at` are the postcode.
 fn KnownNames.readings_around(self, words: [Text], at: Size, postcode: Postcode) -> List<Reading> {
   var readings = List<Reading>()
@@ -96,12 +98,13 @@ fn KnownNames.readings_around(self, words: [Text], at: Size, postcode: Postcode)
     ends = @suffix_ends(words, from, to)
     for start in from..to {
       number = HouseNumber.of(words[start].parse_digits(10) else continue) else continue
+      label = if start > from and is_number_label(words[start - 1]) { start - 1 } else { start }
       for end in ends {
         if end <= start { break }
         runs = if start < at {
-          [words[..start], words[end..at], words[at + 2..]]
+          [words[..label], words[end..at], words[at + 2..]]
         } else {
-          [words[..at], words[at + 2..start], words[end..]]
+          [words[..at], words[at + 2..label], words[end..]]
         }
 
         for place in @places(runs) {

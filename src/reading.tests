@@ -28,6 +28,11 @@ test "the street and the town can be left out" {
   expect shown("12, 1017GC Amsterdam").has("|12||1017 GC|amsterdam")
 }
 
+test "a label before the number isn't part of the street" {
+  expect shown("Dam nr. 12, 1017GC") == ["dam|12||1017 GC|"]
+  expect shown("1017NR huisnummer 12") == shown("1017NR 12")
+}
+
 test "each number could be the house number" {
   expect shown("Plein 1944 12, 6511JE") == ["plein|1944|12|6511 JE|", "plein1944|12||6511 JE|"]
 }
