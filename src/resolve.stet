@@ -136,6 +136,11 @@ pub fn resolve(register: Register, text: Str) -> Resolution {
     }
   }
 
+  // All that `settle` promises holds for any other text that can be read.
+  claim if register.spelled(text) is none and register.names.readings(text) returns readings {
+    result == settle(register, readings)
+  }
+
   if register.spelled(text) is some(position) { return :found(position) }
 
   readings = register.names.readings(text) catch reason { return :unreadable(reason) }
