@@ -86,6 +86,12 @@ test "nothing that was typed is dropped to get a match" {
 
 expect outcome("1017GC 12 {each("etage -1", "-1e verdieping", "-1st floor")}") == "nothing"
 
+test "two numbers, or a floor and a side, aren't taken for a higher floor" {
+  register = with_house(["-I", "-II", "-III", "-IV"])
+  expect outcome("1012JS 7{each("-1-1", "-1-2", " I 1", " 1 hoog voor", " I voor")}", register)
+    == "nothing"
+}
+
 test "a street's name can hold numbers" {
   expect outcome("2e Helmersstr 12 1054CH") == "Tweede Helmersstraat 12"
   expect outcome("plein 40-45 1 1064SW") == "Plein '40-'45 1"

@@ -20,11 +20,24 @@ pub fn Suffix.is_empty(self) -> Bool { @letter.is_empty() and @addition.is_empty
 
 fn ends_with_digit(text: [u8]) -> Bool { text.last() is some(byte) and byte.is_digit() }
 fn starts_with_digit(text: [u8]) -> Bool { text.first() is some(byte) and byte.is_digit() }
+fn is_roman(byte: u8) -> Bool { byte is 'i' | 'v' | 'x' }
 
-// Returns none if no door could have the result. Two numbers never run together: 1-2 isn't 12.
+// Whether putting one straight after the other would make a different number of the first, as 1 and
+// 2 make 12, and I and V make IV.
+pub fn runs_together(first: [u8], second: [u8]) -> Bool {
+  if ends_with_digit(first) and starts_with_digit(second) { return true }
+  start = if first.find_last_where(byte => not is_roman(byte)) is some(at) { at + 1 } else { 0 }
+  if start == first.size or second.is_empty() { return false }
+
+  joined = concat([first[start..], second[..1]])
+  units = joined[joined.skip(0, "x")..]
+  ["", "i", "ii", "iii", "iv", "v", "vi", "vii", "viii", "ix"].any(numeral => numeral == units)
+}
+
+// Returns none if no door could have the result.
 pub fn Suffix.followed_by(self, next: Suffix) -> Suffix? {
   if not next.letter.is_empty() and not @is_empty() { return none }
-  if ends_with_digit(@addition) and starts_with_digit(next.addition) { return none }
+  if runs_together(@addition, next.addition) { return none }
   if @addition.size + next.addition.size > max_addition_size { return none }
   Suffix { letter: @letter + next.letter, addition: @addition + next.addition }
 }

@@ -11,6 +11,13 @@ expect written("A").followed_by(written("-2")) == written("A-2")
 expect written("-BS").followed_by(written("-A")) == written("-BSA")
 expect written("-1").followed_by(written(each("-2", "A", "-HOOG"))) is none
 
+test "Roman numerals don't run together either" {
+  expect written("-I").followed_by(written(each("-I", "-II", "-V", "-X"))) is none
+  expect written(each("-II", "-V", "-X", "-AI")).followed_by(written("-I")) is none
+  expect written("-I").followed_by(written("-A")) == written("-IA")
+  expect written("-II").followed_by(written("-V")) == written("-IIV")
+}
+
 expect written("").is_short_for(written(each("A", "-2", "A-2")))
 expect written("-2").is_short_for(written(each("A-2", "-2L", "A-2L")))
 expect not written("-2").is_short_for(written(each("", "-2", "-21", "-3L")))
