@@ -1,6 +1,6 @@
 // A town's suffix conventions, and what a typed suffix could mean under them.
 import ./floors
-import ./suffix { Suffix, without_leading_zeros }
+import ./suffix { Suffix, runs_together, without_leading_zeros }
 
 // Says that these words may stand for this suffix, as "huis" does for -H in Amsterdam.
 pub data Phrase { words: List<Text>, suffix: Suffix }
@@ -12,6 +12,30 @@ pub data Conventions {
 
 // A suffix that was reached by naming a floor `is_floor`, and could mean any door on that floor.
 pub data Meaning { suffix: Suffix, is_floor: Bool = false }
+
+// Returns the size of the longest floor that the addition begins with, or 0. So -IVA is on
+// floor -IV and not on -I.
+fn Conventions.floor_size(self, addition: Str) -> Size {
+  var size = 0
+  for _, suffixes in @floors {
+    for floor in suffixes {
+      if addition.starts_with(floor.addition) { size = max(size, floor.addition.size) }
+    }
+  }
+
+  size
+}
+
+// Adds the cases of `Suffix.is_short_for` in which letters follow letters, where only the town can
+// say that the first ones are a floor. So -II may be short for -IIA, and -H for -HA.
+pub fn Conventions.is_short_for(self, short: Suffix, full: Suffix) -> Bool {
+  if short.is_short_for(full) { return true }
+  if not (short.letter.is_empty() or short.letter == full.letter) { return false }
+  rest = full.addition.bytes.strip_prefix(short.addition) else return false
+  not rest.is_empty()
+    and not runs_together(short.addition, rest)
+    and @floor_size(full.addition) == short.addition.size
+}
 
 // One way to read the next `size` words.
 type Piece { size: Size, meaning: Meaning }
@@ -69,6 +93,12 @@ fn Conventions.join_pieces(self, words: [Text]) -> List<Meaning> {
       if piece.meaning.suffix.is_empty() and piece.size < words.size { continue }
       for start in starts {
         suffix = start.suffix.followed_by(piece.meaning.suffix) else continue
+
+        // What follows a floor can't move it to another: "first floor A" isn't Utrecht's -BSA.
+        if start.is_floor and 0 < start.suffix.addition.size < @floor_size(suffix.addition) {
+          continue
+        }
+
         reached[at + piece.size].add(Meaning { suffix, is_floor: piece.meaning.is_floor })
       }
     }

@@ -65,7 +65,7 @@ pub fn Door.extends(self, other: Door) -> Bool {
   @postcode == other.postcode
     and @street.name == other.street.name
     and @number == other.number
-    and other.suffix().is_short_for(@suffix())
+    and @street.town.conventions.is_short_for(other.suffix(), @suffix())
 }
 
 const decimal_digits = ascii_set("0123456789")

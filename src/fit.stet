@@ -1,5 +1,5 @@
 // How well typed text fits one door.
-import ./conventions { Meaning }
+import ./conventions { Conventions, Meaning }
 import ./door { Door }
 import ./reading { Reading }
 import ./suffix { Suffix }
@@ -11,9 +11,9 @@ pub type Fit =
   | incomplete  // "12" for 12A
   | unrelated
 
-fn of_meaning(meaning: Meaning, registered: Suffix) -> Fit {
+fn of_meaning(conventions: Conventions, meaning: Meaning, registered: Suffix) -> Fit {
   if meaning.suffix == registered { return :exact }
-  if not meaning.suffix.is_short_for(registered) { return :unrelated }
+  if not conventions.is_short_for(meaning.suffix, registered) { return :unrelated }
   if meaning.is_floor and meaning.suffix.letter == registered.letter {
     :same_floor
   } else {
@@ -28,9 +28,10 @@ fn better(a: Fit, b: Fit) -> Fit {
 // The conventions are those of the door's own town, whichever town was typed.
 pub fn of_suffix(words: [Text], door: Door) -> Fit {
   registered = door.suffix()
+  conventions = door.street.town.conventions
   var best = Fit.unrelated
-  for meaning in door.street.town.conventions.meanings(words) {
-    best = better(best, of_meaning(meaning, registered))
+  for meaning in conventions.meanings(words) {
+    best = better(best, of_meaning(conventions, meaning, registered))
   }
 
   best

@@ -61,6 +61,15 @@ test "an exact fit doesn't beat another reading's unfinished one, or a door on t
   expect outcome("1012JS 7 2 hoog", with_house(["-2", "-2A"])) == "choose Dam 7-2, Dam 7-2A"
 }
 
+test "a floor that's registered in letters has its sides too" {
+  expect outcome("1012JS 7 2 hoog", with_house(["-II", "-IIA"])) == "choose Dam 7-II, Dam 7-IIA"
+  expect outcome("1012JS 7 begane grond", with_house(["-H", "-HA"])) == "choose Dam 7-H, Dam 7-HA"
+  expect outcome("1012JS 7 II", with_house(["-2", "-IIA"])) == "choose Dam 7-2, Dam 7-IIA"
+  expect outcome("1012JS 7 II", with_house(["-II", "-IIA"])) == "Dam 7-II"
+  expect outcome("1012JS 7 4 hoog", with_house(["-IV", "-I"])) == "Dam 7-IV"
+  expect outcome("3511AN 12 eerste verdieping A") == "nothing"
+}
+
 test "more words settle it" {
   expect outcome("1017GC 14 I hoog") == "Kerkstraat 14-1"
   expect outcome("1017GC 12 drie hoog achter") == "Kerkstraat 12-3A"

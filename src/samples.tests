@@ -9,3 +9,8 @@ pub const towns_json: Str = embed "../sample/towns.json"
 pub fn sample_register(more_rows: Str = "") -> Register {
   register_file.parse(register_csv + more_rows, towns.parse(towns_json))
 }
+
+// A register with only these rows.
+pub fn register_of(rows: Str, towns_file: Str = towns_json) -> Register {
+  register_file.parse("{register_csv.cut('\n').0}\n{rows}", towns.parse(towns_file))
+}
