@@ -1,6 +1,6 @@
 // The ways to write a floor in Dutch and English. The ground floor is 0, so the first is upstairs.
 // Which door is on that floor is for each town to say.
-import ./words { dutch_ordinals, is_ordinal_ending }
+import ./words { dutch_ordinals, is_floor_noun, is_ordinal_ending }
 
 // `size` counts the words that it takes.
 pub data FloorPhrase { floor: Int, size: Size }
@@ -21,8 +21,6 @@ fn numeral(word: Str) -> Int? {
 
   word.to_int()
 }
-
-fn is_floor_noun(word: Str) -> Bool { word is "verdieping" | "verd" | "etage" | "et" | "floor" }
 
 fn is_floor_ending(word: Str) -> Bool { is_floor_noun(word) or word is "hoog" | "hg" | "h" }
 

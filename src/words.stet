@@ -5,29 +5,62 @@ import unicode
 type Kind = digit | letter | separator | symbol
 
 fn is_dash(char: Char) -> Bool { char is '-' | '\u{2010}'..='\u{2015}' }
+fn is_apostrophe(char: Char) -> Bool { char is '\'' | '‘' | '’' }
 
 fn kind_of(char: Char) -> Kind {
   if char is '0'..='9' { return :digit }
   if unicode.is_letter(char) or char is '\u{300}'..='\u{36f}' { return :letter }  // or an accent
-  if char.is_space() or is_dash(char) { return :separator }
-  if char is '\u{a0}' | ',' | '.' | '/' | ';' | ':' | '(' | ')' | '#' | '\'' | '’' {
-    return :separator
-  }
+  if char.is_space() or is_dash(char) or is_apostrophe(char) { return :separator }
+  if char is '\u{a0}' | ',' | '.' | '/' | ';' | ':' | '(' | ')' | '#' { return :separator }
 
   :symbol
 }
 
+// Returns the run of characters of this kind at the start, in lower case, and what follows it.
+fn first_run(chars: [Char], kind: Kind) -> (Text, [Char]) {
+  size = chars.find_where(char => kind_of(char) != kind) else chars.size
+  var run = ""
+  for char in chars[..size] { run.push_char(char.lower_ascii()) }
+  (run, chars[size..])
+}
+
+// Returns the letters that come after any separators, and what follows them.
+fn next_letters(chars: [Char]) -> (Text, [Char]) {
+  first_run(first_run(chars, :separator).1, :letter)
+}
+
+fn ends_with_two_letters(chars: [Char]) -> Bool {
+  chars.last_items(2).count(char => kind_of(char) is :letter) == 2
+}
+
+// A dash could be a minus sign if it touches the number after it, and not the word before it.
+fn is_minus_sign(before: [Char], after: [Char]) -> Bool {
+  (digits, rest) = first_run(after, :digit)
+  if digits.is_empty() { return false }
+  previous = before.find_last_where(char => kind_of(char) is not :separator) else return false
+  if previous == before.size - 1 { return false }
+  if ends_with_two_letters(before[..previous + 1]) { return true }
+
+  // After the house number, as in "12 -1" and "12 -3A", it's a dash that was badly spaced, unless
+  // the words go on to name a floor.
+  if is_ordinal_ending(first_run(rest, :letter).0) { return true }
+  (next, later) = next_letters(rest)
+  is_floor_noun(if is_ordinal_ending(next) { next_letters(later).0 } else { next })
+}
+
+// An apostrophe could count floors if it follows a number or its letter, and doesn't begin a word.
+fn is_tick(before: [Char], after: [Char]) -> Bool {
+  if before.last() is some(last) and kind_of(last) is :digit { return true }
+  if after.first() is some(next) and kind_of(next) is :letter | :digit { return false }
+  previous = before.find_last_where(char => not char.is_space()) else return false
+  kind_of(before[previous]) is :digit | :letter
+    and not ends_with_two_letters(before[..previous + 1])
+}
+
 // Some punctuation says which floor is meant, as in `12''` and `etage -1`, and mustn't be dropped.
 fn marks_floor(chars: [Char], at: Size) -> Bool {
-  if chars[at] is '\'' | '’' { return at >= 1 and kind_of(chars[at - 1]) is :digit }
-
-  if not (is_dash(chars[at]) and 1 <= at < chars.size - 1) { return false }
-  if not (chars[at - 1].is_space() and kind_of(chars[at + 1]) is :digit) { return false }
-
-  // Between bare numbers, as in "12 -1", it's only a dash that was badly spaced.
-  follows_word = at >= 3 and chars[at - 3..at - 1].all(char => kind_of(char) is :letter)
-  has_ending = chars.get(at + 2) is some(next) and kind_of(next) is :letter
-  follows_word or has_ending
+  (is_apostrophe(chars[at]) and is_tick(chars[..at], chars[at + 1..]))
+    or (is_dash(chars[at]) and is_minus_sign(chars[..at], chars[at + 1..]))
 }
 
 // A word is a run of digits, a run of letters, which loses its capitals and accents, or a run of
@@ -62,6 +95,8 @@ pub fn is_number(word: Str) -> Bool {
 pub fn is_ordinal_ending(word: Str) -> Bool {
   word is "e" | "de" | "ste" | "st" | "nd" | "rd" | "th"
 }
+
+pub fn is_floor_noun(word: Str) -> Bool { word is "verdieping" | "verd" | "etage" | "et" | "floor" }
 
 pub const dutch_ordinals: [Str] = [
   "eerste", "tweede", "derde", "vierde", "vijfde", "zesde", "zevende", "achtste", "negende",

@@ -18,3 +18,15 @@ test "splitting loses no digit, and makes none" (text: Text) {
   expect split(text).join("").bytes.filter(byte => byte.is_digit())
     == text.bytes.filter(byte => byte.is_digit())
 }
+
+test "only spacing, ordinary punctuation and a stray accent can follow a number unseen" {
+  var dropped = ""
+  for code in 0..=0x10_ffff {
+    char = Char.of(u32(code)) else continue
+    if char.is_space() or char is '\u{300}'..='\u{36f}' { continue }
+    if split("12{char}").size == 1 and not char.is_digit() { dropped.push_char(char) }
+  }
+
+  // U+0640 only stretches Arabic script, and is folded away with the accents.
+  expect dropped == "#(),-./:;\u{640}‐‑‒–—―"
+}

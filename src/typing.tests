@@ -1,0 +1,114 @@
+// Tests that how an address is typed doesn't matter, except for the marks that could change a door.
+import ./layouts { Address, Layout, layouts }
+import ./register { Register }
+import ./resolve { resolve }
+import ./samples { sample_register }
+
+fn found(register: Register, text: Str) -> Text? {
+  :found(position) = resolve(register, text) else return none
+  register.doors[position].spelling().cut(',').0
+}
+
+// There's a space wherever one could be typed.
+table Sample | street: Str                 | house: Str          | postcode: Str | town: Str      | door: Str {
+  plain      | "kerk straat"               | "10"                | "1017 gc"     | "amsterdam"    | "Kerkstraat 10"
+  letter     | "kerkstr"                   | "nr 10 a"           | "1017 gc"     | "a dam"        | "Kerkstraat 10A"
+  side       | "kerkstraat"                | "12 3 v"            | "1017 gc"     | "amsterdam"    | "Kerkstraat 12-3V"
+  floor      | "kerkstraat"                | "12 2 e verdieping" | "1017 gc"     | "amsterdam"    | "Kerkstraat 12-2"
+  ordinal    | "2 e helmersstraat"         | "12"                | "1054 ch"     | "amsterdam"    | "Tweede Helmersstraat 12"
+  words      | "oudegracht"                | "12 bis a"          | "3511 an"     | "utrecht"      | "Oudegracht 12-BSA"
+  accent     | "laan van nieuw oost indie" | "12 b"              | "2593 bt"     | "s gravenhage" | "Laan van Nieuw Oost-Indië 12B"
+}
+
+table Gap   | text: Str {
+  space     | " "
+  nothing   | ""
+  spaces    | " \t\u{a0}"
+  line      | "\r\n"
+  comma     | ","
+  dot       | ". "
+  slash     | "/"
+  dash      | "-"
+  long_dash | " – "
+  brackets  | ") ("
+  others    | ";:#"
+}
+
+type Style = lower | upper | accented | decomposed
+
+fn styled(word: Str, style: Style) -> Text {
+  match style {
+    :lower => word
+    :upper => word.upper_ascii()
+    :accented => word.replace("e", "ë").replace("a", "Á")
+    :decomposed => word.replace("e", "e\u{308}").replace("i", "I\u{301}")
+  }
+}
+
+test "case, accents, spacing and ordinary punctuation don't matter" (
+  sample: Sample,
+  layout: Layout,
+  choices: [(Gap, Style); 16],
+) {
+  address = Address {
+    street: sample.street,
+    house: sample.house,
+    postcode: sample.postcode,
+    town: sample.town,
+  }
+
+  words = address.laid_out(layouts[layout]).words().list()
+  var text = ""
+  for at, word in words {
+    (gap, style) = choices[at]
+    needs_gap = at > 0 and words[at - 1][0].is_digit() == word[0].is_digit()
+    text.add(if needs_gap and gap is :nothing { " " } else { gap.text })
+    text.add(styled(word, style))
+  }
+
+  expect found(sample_register(), text) == sample.door
+}
+
+test "a basement is never the floor above the ground, however it's spaced" {
+  register = sample_register()
+  gap = each(" ", "  ", "\t", ",", ", ", ". ", ": ", " (", " - ")
+  for minus in ["-", "–", "−"] {
+    for number in ["1", "01"] {
+      for noun in ["etage", "verd", "verdieping", "floor"] {
+        expect found(register, "1017GC 12 {noun}{gap}{minus}{number}") is none
+        for ending in ["", "e", " e", "ste", "st"] {
+          expect found(register, "1017GC 12{gap}{minus}{number}{ending} {noun}") is none
+        }
+      }
+
+      expect found(register, "1017GC 12{gap}{minus}{number}e") is none
+    }
+  }
+}
+
+test "a dash that's only badly spaced is still a dash" {
+  register = sample_register()
+  dash = each("-", " -", "- ", " - ", "  -")
+  expect found(register, "1017GC 12{dash}1") == "Kerkstraat 12-1"
+  expect found(register, "1017GC 12{dash}3A") == "Kerkstraat 12-3A"
+  expect found(register, "1017GC 12{dash}2 hoog") == "Kerkstraat 12-2"
+  expect found(register, "12-1{dash}1017GC") == "Kerkstraat 12-1"
+}
+
+expect found(sample_register(), "1017GC 12{each("-1e etage", " etage-1", " etage - 1")}")
+  == "Kerkstraat 12-1"
+
+test "ticks that count floors are never dropped" {
+  ticks = each("'", "''", "’", "’’", "‘", "\"", "′", "\u{02ba}")
+  house = each("10", "10 ", "10A", "10 A ")
+  register = sample_register()
+  expect found(register, "1017GC {house}{ticks}") is none
+  expect found(register, "Kerkstraat {house}{ticks}, 1017GC") is none
+}
+
+test "an apostrophe in a name is ordinary punctuation" {
+  register = sample_register()
+  mark = each("'", "’", "‘", "")
+  expect found(register, "2593BT 12 {mark}s-Gravenhage") == "Laan van Nieuw Oost-Indië 12"
+  expect found(register, "Plein {mark}40-{mark}45 1, 1064SW A{mark}dam") == "Plein '40-'45 1"
+}
