@@ -1,5 +1,5 @@
 // Tests that how an address is typed doesn't matter, except for the marks that could change a door.
-import ./layouts { Address, Layout, layouts }
+import ./layouts { Address, Layout, Part, layouts }
 import ./register { Register }
 import ./resolve { resolve }
 import ./samples { sample_register }
@@ -16,8 +16,14 @@ table Sample | street: Str                 | house: Str          | postcode: Str
   side       | "kerkstraat"                | "12 3 v"            | "1017 gc"     | "amsterdam"    | "Kerkstraat 12-3V"
   floor      | "kerkstraat"                | "12 2 e verdieping" | "1017 gc"     | "amsterdam"    | "Kerkstraat 12-2"
   ordinal    | "2 e helmersstraat"         | "12"                | "1054 ch"     | "amsterdam"    | "Tweede Helmersstraat 12"
-  words      | "oudegracht"                | "12 bis a"          | "3511 an"     | "utrecht"      | "Oudegracht 12-BSA"
+  bis        | "oudegracht"                | "12 bis a"          | "3511 an"     | "utrecht"      | "Oudegracht 12-BSA"
   accent     | "laan van nieuw oost indie" | "12 b"              | "2593 bt"     | "s gravenhage" | "Laan van Nieuw Oost-Indië 12B"
+}
+
+fn Sample.words(self, layout: [Part]) -> List<Text> {
+  Address { street: @street, house: @house, postcode: @postcode, town: @town }.laid_out(layout)
+    .words()
+    .map(word => "{word}")
 }
 
 table Gap   | text: Str {
@@ -50,14 +56,7 @@ test "case, accents, spacing and ordinary punctuation don't matter" (
   layout: Layout,
   choices: [(Gap, Style); 16],
 ) {
-  address = Address {
-    street: sample.street,
-    house: sample.house,
-    postcode: sample.postcode,
-    town: sample.town,
-  }
-
-  words = address.laid_out(layouts[layout]).words().list()
+  words = sample.words(layouts[layout])
   var text = ""
   for at, word in words {
     (gap, style) = choices[at]
@@ -111,4 +110,34 @@ test "an apostrophe in a name is ordinary punctuation" {
   mark = each("'", "’", "‘", "")
   expect found(register, "2593BT 12 {mark}s-Gravenhage") == "Laan van Nieuw Oost-Indië 12"
   expect found(register, "Plein {mark}40-{mark}45 1, 1064SW A{mark}dam") == "Plein '40-'45 1"
+}
+
+test "an extra word is never ignored, wherever it stands" {
+  register = sample_register()
+  sample = each(Sample.all)
+  for layout in layouts {
+    words = sample.words(layout)
+    expect found(register, words.join(" ")) == sample.door
+    for at in 0..=words.size {
+      for extra in ["zolder", "nederland", "haarlem", "prinsengracht", "q", "99", "0", "½", "?"] {
+        text = "{words[..at].join(" ")} {extra} {words[at..].join(" ")}"
+        expect resolve(register, text) is :unmatched(_) | :unreadable(_)
+      }
+    }
+  }
+}
+
+test "nor is a word that's mistyped" {
+  register = sample_register()
+  sample = each(Sample.all)
+  for layout in layouts {
+    words = sample.words(layout)
+    for at, word in words {
+      typo = if word[0].is_digit() { "9" } else { "q" }
+      for mistyped in ["{typo}{word}", "{word}{typo}"] {
+        text = "{words[..at].join(" ")} {mistyped} {words[at + 1..].join(" ")}"
+        expect resolve(register, text) is :unmatched(_) | :unreadable(_)
+      }
+    }
+  }
 }
