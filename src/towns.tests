@@ -1,3 +1,6 @@
+import ./resolve { resolve }
+import ./samples { register_of }
+
 test "a town's entry gives its names and conventions" {
   towns = parse(
     `{"Utrecht": {"also_called": ["Utreg"], "floors": {"0": [""], "1": ["-BS", "A"]}, "words": {"Bis A": ["-BSA"]}}}`
@@ -20,3 +23,81 @@ test "a mistake in the file is refused" {
 }
 
 expect parse_suffix("Ede", each("2", "AB", "-", "-ZWART", "-1-2")) fails BadTown { .. }
+
+type Neighbor = ede | epe | erp
+
+// What a town may give a meaning to, with its place in the file.
+table Term | typed: Str     | section: Str | key: Str {
+  first    | "eerste etage" | "floors"     | "1"
+  second   | "2 hoog"       | "floors"     | "2"
+  bis      | "bis"          | "words"      | "bis"
+  attic    | "op zolder"    | "words"      | "Op Zolder"
+}
+
+// None of these is short for another, or is what a term literally says.
+table Code | spelling: Str | cells: Str {
+  k        | "K"           | "K,"
+  l        | "L"           | "L,"
+  five     | "-5"          | ",5"
+  rd       | "-RD"         | ",RD"
+}
+
+data Rule { town: Neighbor, term: Term, code: Code }
+
+fn towns_file(rules: [Rule]) -> Text {
+  entries = Neighbor.all.map(town => {
+    sections = ["floors", "words"].map(section => {
+      terms = Term.all.filter(term => term.section == section).map(term => {
+        codes = Code.all.filter(code => rules.has(Rule { town, term, code }))
+        "\"{term.key}\": [{codes.map(code => "\"{code.spelling}\"").join(", ")}]"
+      })
+
+      "\"{section}\": \{{terms.join(", ")}}"
+    })
+
+    "\"{town.name}\": \{{sections.join(", ")}}"
+  })
+
+  "\{{entries.join(", ")}}"
+}
+
+// The towns share a street's name, a postcode and a house number, so only the town tells them
+// apart.
+test "a term means all that a door's own town says, and nothing that another town says" (
+  rules: List<Rule>,
+) {
+  var rows = ""
+  for town in Neighbor.all {
+    for code in Code.all {
+      rows.add("{town.name} {code.name},Dam,7,{code.cells},1012JS,{town.name}\n")
+    }
+  }
+
+  register = register_of(rows, towns_file(rules))
+  for term in Term.all {
+    for typed_town in ["", "ede", "epe", "erp"] {
+      meant = Set.of(
+        rules
+          .filter(rule => rule.term == term and (typed_town == "" or typed_town == rule.town.name))
+          .map(rule => "{rule.town.name} {rule.code.name}")
+      )
+      match resolve(register, "Dam 7 {term.typed}, 1012JS {typed_town}") {
+        :found(position) => expect meant.keys() == [register.doors[position].id]
+        :choose(candidates) => {
+          expect meant.size > 1
+          expect Set.of(candidates.map(each => "{register.doors[each.position].id}")) == meant
+        }
+        :unmatched(_) | :unreadable(_) => expect meant.is_empty()
+      }
+    }
+  }
+}
+
+test "a town's other names aren't another town's" {
+  register = register_of(
+    "a,Dam,7,,,1012JS,Ede\nb,Dam,8,,,1012JS,Epe\n",
+    `{"Ede": {"also_called": ["Ee"]}, "Epe": {}}`,
+  )
+  expect resolve(register, "Dam 7, 1012JS Ee") == :found(0)
+  expect resolve(register, "Dam 8, 1012JS Ee") is :unmatched(_)
+}
