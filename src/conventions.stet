@@ -1,6 +1,6 @@
 // A town's suffix conventions, and what a typed suffix could mean under them.
 import ./floors
-import ./suffix { Suffix, runs_together, without_leading_zeros }
+import ./suffix { Suffix, adds_to, plainly_adds_to, runs_together, without_leading_zeros }
 
 // Says that these words may stand for this suffix, as "huis" does for -H in Amsterdam.
 pub data Phrase { words: List<Text>, suffix: Suffix }
@@ -29,6 +29,9 @@ fn Conventions.floor_size(self, addition: Str) -> Size {
 // Adds the cases of `Suffix.is_short_for` in which letters follow letters, where only the town can
 // say that the first ones are a floor. So -II may be short for -IIA, and -H for -HA.
 pub fn Conventions.is_short_for(self, short: Suffix, full: Suffix) -> Bool {
+  claim if plainly_adds_to(full, short) { result }
+  claim if result { adds_to(full, short) }
+
   if short.is_short_for(full) { return true }
   if not (short.letter.is_empty() or short.letter == full.letter) { return false }
   rest = full.addition.bytes.strip_prefix(short.addition) else return false

@@ -1,6 +1,6 @@
 // A registered dwelling. Its parts have the forms that the national register, the BAG, gives them.
 import ./names
-import ./suffix { Suffix }
+import ./suffix { Suffix, adds_to, plainly_adds_to }
 import ./towns { Town }
 
 pub type DoorId = Text where 1 <= it.size <= 64, "must be 1 to 64 bytes"
@@ -60,9 +60,23 @@ pub fn Door.spelling(self) -> Text {
 
 pub fn Door.suffix(self) -> Suffix { Suffix.of(@letter, @addition) }
 
+pub spec fn is_same_house(a: Door, b: Door) -> Bool {
+  a.postcode == b.postcode
+    and a.street.town.name == b.street.town.name
+    and a.street.name == b.street.name
+    and a.number == b.number
+}
+
 // Whether this door's address is the other's with more added, as 12A-1 is to 12A and to 12.
 pub fn Door.extends(self, other: Door) -> Bool {
+  claim if result {
+    is_same_house(self, other) and adds_to(@suffix(), other.suffix())
+  }
+
+  claim if is_same_house(self, other) and plainly_adds_to(@suffix(), other.suffix()) { result }
+
   @postcode == other.postcode
+    and @street.town.name == other.street.town.name
     and @street.name == other.street.name
     and @number == other.number
     and @street.town.conventions.is_short_for(other.suffix(), @suffix())

@@ -115,6 +115,12 @@ test "two streets in one postcode need the street's name" {
   expect outcome("1017GA Kerkhof 11", register) == "Kerkhof 11"
 }
 
+test "a door across a town's border is a rival, and not a longer address" {
+  register = sample_register("a,Grens,1,,,1165AA,Amsterdam\nb,Grens,1,A,,1165AA,Haarlem")
+  expect outcome("Grens 1, 1165AA", register) == "choose Grens 1, Grens 1A"
+  expect outcome("Grens 1, 1165AA Amsterdam", register) == "Grens 1"
+}
+
 test "text with two possible postcodes is tried with both" {
   first = "a,Veld,1234,,AB,6538CD,Utrecht\n"
   expect outcome("1234 AB 6538 CD", sample_register(first)) == "Veld 1234-AB"

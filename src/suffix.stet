@@ -42,9 +42,32 @@ pub fn Suffix.followed_by(self, next: Suffix) -> Suffix? {
   Suffix { letter: @letter + next.letter, addition: @addition + next.addition }
 }
 
+// The claims' own terms, which share no code with `is_short_for`. `full` keeps all of `short` and
+// adds to it, without making another number of it.
+pub spec fn adds_to(full: Suffix, short: Suffix) -> Bool {
+  size = short.addition.size
+  full != short
+    and (short.letter == "" or short.letter == full.letter)
+    and short.addition.bytes.is_prefix_of(full.addition.bytes)
+    and not (0 < size < full.addition.size
+      and full.addition[size - 1].is_digit()
+      and full.addition[size].is_digit())
+}
+
+// It also isn't just more letters after letters, which only a town's floors can tell apart.
+pub spec fn plainly_adds_to(full: Suffix, short: Suffix) -> Bool {
+  size = short.addition.size
+  adds_to(full, short)
+    and (not (0 < size < full.addition.size)
+      or full.addition[size - 1].is_digit()
+      or full.addition[size].is_digit())
+}
+
 // Whether this is `full` with its letter or the end of its addition left out. So -2 is short for
 // A-2 and for -2L, but not for -21.
 pub fn Suffix.is_short_for(self, full: Suffix) -> Bool {
+  claim result == plainly_adds_to(full, self)
+
   if self == full or not (@letter.is_empty() or @letter == full.letter) { return false }
   rest = full.addition.bytes.strip_prefix(@addition) else return false
   @addition.is_empty() or rest.is_empty() or ends_with_digit(@addition) != starts_with_digit(rest)
