@@ -1,4 +1,5 @@
 // A registered dwelling. Its parts have the forms that the national register, the BAG, gives them.
+import ./conventions { Meaning }
 import ./names
 import ./suffix { Suffix, adds_to, plainly_adds_to }
 import ./towns { Town }
@@ -59,6 +60,12 @@ pub fn Door.spelling(self) -> Text {
 }
 
 pub fn Door.suffix(self) -> Suffix { Suffix.of(@letter, @addition) }
+
+// What a typed suffix could mean here. The conventions are those of the door's own town, whichever
+// town was typed.
+pub fn Door.meanings_of(self, words: [Text]) -> List<Meaning> {
+  @street.town.conventions.meanings(words)
+}
 
 pub spec fn is_same_house(a: Door, b: Door) -> Bool {
   a.postcode == b.postcode

@@ -2,7 +2,7 @@
 import ./conventions { Conventions, Meaning }
 import ./door { Door }
 import ./reading { Reading }
-import ./suffix { Suffix }
+import ./suffix { Suffix, plainly_adds_to }
 
 // From best to worst. The text could mean the door in all but the last case.
 pub type Fit =
@@ -10,6 +10,17 @@ pub type Fit =
   | same_floor  // "third floor" for -3L
   | incomplete  // "12" for 12A
   | unrelated
+
+// The fit takes account of this meaning. It may be better, by another meaning or a town's floors.
+pub spec fn allows_for(fit: Fit, meaning: Meaning, registered: Suffix) -> Bool {
+  if meaning.suffix == registered { return fit is :exact }
+  if not plainly_adds_to(registered, meaning.suffix) { return true }
+  if meaning.is_floor and meaning.suffix.letter == registered.letter {
+    fit is :exact | :same_floor
+  } else {
+    fit is not :unrelated
+  }
+}
 
 fn of_meaning(conventions: Conventions, meaning: Meaning, registered: Suffix) -> Fit {
   if meaning.suffix == registered { return :exact }
@@ -25,13 +36,16 @@ fn better(a: Fit, b: Fit) -> Fit {
   if Int(a) <= Int(b) { a } else { b }
 }
 
-// The conventions are those of the door's own town, whichever town was typed.
 pub fn of_suffix(words: [Text], door: Door) -> Fit {
+  claim every meaning in door.meanings_of(words) { allows_for(result, meaning, door.suffix()) }
+  claim if result is :exact {
+    any meaning in door.meanings_of(words) { meaning.suffix == door.suffix() }
+  }
+
   registered = door.suffix()
-  conventions = door.street.town.conventions
   var best = Fit.unrelated
-  for meaning in conventions.meanings(words) {
-    best = better(best, of_meaning(conventions, meaning, registered))
+  for meaning in door.meanings_of(words) {
+    best = better(best, of_meaning(door.street.town.conventions, meaning, registered))
   }
 
   best
@@ -47,6 +61,21 @@ pub spec fn is_consistent(reading: Reading, door: Door) -> Bool {
 
 pub fn of_readings(readings: [Reading], door: Door) -> Fit {
   claim result is :unrelated or any reading in readings { is_consistent(reading, door) }
+
+  // No reading, and no meaning that the door's own town gives it, is overlooked.
+  claim every reading in readings {
+    if is_consistent(reading, door) and door.meanings_of(reading.suffix) returns meanings {
+      every meaning in meanings { allows_for(result, meaning, door.suffix()) }
+    }
+  }
+
+  // An exact fit has the house and the whole suffix from one reading.
+  claim if result is :exact {
+    any reading in readings {
+      is_consistent(reading, door)
+        and any meaning in door.meanings_of(reading.suffix) { meaning.suffix == door.suffix() }
+    }
+  }
 
   var best = Fit.unrelated
   for reading in readings {

@@ -1,8 +1,9 @@
 // Decides whether typed text means one door, or leaves a choice.
-import ./door { Door, Postcode }
+import ./door { Door, Postcode, is_same_house }
 import ./fit { Fit }
 import ./reading { Reading, Unreadable }
 import ./register { Position, Register }
+import ./suffix { adds_to, plainly_adds_to }
 
 pub data Candidate { position: Position, fit: Fit }
 
@@ -50,9 +51,20 @@ fn candidates_for(register: Register, readings: [Reading]) -> List<Candidate> {
     }
   }
 
+  // A door that a reading could mean has been looked at.
+  claim every door in register.doors {
+    if any reading in readings { reading.postcode == door.postcode } {
+      fit.of_readings(readings, door) returns _
+    }
+  }
+
   positions = doors_to_try(register, readings)
   var candidates = List<Candidate>()
   for at, position in positions {
+    invariant every tried in positions[..at] {
+      fit.of_readings(readings, register.doors[tried]) returns _
+    }
+
     invariant every tried in positions[..at] {
       if fit.of_readings(readings, register.doors[tried]) returns how {
         how is :unrelated or candidates.has(Candidate { position: tried, fit: how })
@@ -94,6 +106,37 @@ fn settle(register: Register, readings: [Reading]) -> Resolution {
         position == found
           or how is :unrelated
           or (how is :incomplete and door.extends(register.doors[found]))
+      }
+    }
+  }
+
+  // The same, without relying on how a fit is worked out. One reading gives the found door's house
+  // and its whole suffix.
+  claim if result is :found(found) {
+    any reading in readings {
+      fit.is_consistent(reading, register.doors[found])
+        and any meaning in register.doors[found].meanings_of(reading.suffix) {
+          meaning.suffix == register.doors[found].suffix()
+        }
+    }
+  }
+
+  // No meaning of any reading could be another door.
+  claim if result is :found(found) {
+    every position, door in register.doors {
+      every reading in readings {
+        if position != found and fit.is_consistent(reading, door) {
+          if door.meanings_of(reading.suffix) returns meanings {
+            every meaning in meanings {
+              meaning.suffix != door.suffix()
+                and if plainly_adds_to(door.suffix(), meaning.suffix) {
+                  not (meaning.is_floor and meaning.suffix.letter == door.suffix().letter)
+                    and is_same_house(door, register.doors[found])
+                    and adds_to(door.suffix(), register.doors[found].suffix())
+                }
+            }
+          }
+        }
       }
     }
   }
