@@ -5,7 +5,7 @@ import ./fit
 import ./names
 import ./reading { Reading }
 import ./register { Position, Register }
-import ./resolve { Candidate }
+import ./resolve { Candidate, are_distinct_doors }
 
 // What was typed that doesn't go with the postcode. With `number`, the postcode covers part of the
 // street, but not that house.
@@ -37,8 +37,26 @@ fn likelihood(register: Register, reading: Reading) -> (Bool, Int, Int, Bool, Bo
 }
 
 fn with_number(register: Register, positions: [Position], reading: Reading) -> List<Candidate> {
+  claim if positions.all_distinct(position => position) { are_distinct_doors(result, register) }
+  claim every candidate in result {
+    positions.has(candidate.position)
+      and register.doors[candidate.position].number == reading.number
+  }
+
+  claim every position in positions {
+    if register.doors[position].number == reading.number {
+      any candidate in result { candidate.position == position }
+    }
+  }
+
   var candidates = List<Candidate>()
-  for position in positions {
+  for at, position in positions {
+    invariant if positions.all_distinct(each => each) {
+      candidates.all_distinct(candidate => candidate.position)
+    }
+
+    invariant every candidate in candidates { positions[..at].has(candidate.position) }
+
     door = register.doors[position]
     if door.number != reading.number { continue }
     candidates.push(Candidate { position, fit: fit.of_suffix(reading.suffix, door) })
@@ -56,7 +74,29 @@ spec fn street_disagrees(doors: [Door], reading: Reading) -> Bool {
     }
 }
 
+pub spec fn lists_distinct_doors(explanation: Explanation, register: Register) -> Bool {
+  match explanation {
+    :disagreement(found) => are_distinct_doors(found.by_postcode, register)
+      and are_distinct_doors(found.by_street, register)
+    :not_found(_, nearby) => are_distinct_doors(nearby, register)
+  }
+}
+
+// The candidates are just the doors that have the reading's number on each side.
+spec fn offers_both_sides(found: Disagreement, doors: [Door], reading: Reading) -> Bool {
+  found.postcode == reading.postcode and every position, door in doors {
+    has_number = door.number == reading.number
+    is_in_town = reading.place.town == "" or door.street.town.keys.has(reading.place.town)
+    (any candidate in found.by_postcode { candidate.position == position })
+        == (has_number and door.postcode == reading.postcode)
+      and (any candidate in found.by_street { candidate.position == position })
+        == (has_number and door.street.key == reading.place.street and is_in_town)
+  }
+}
+
 fn explain_reading(register: Register, reading: Reading) -> Explanation {
+  claim lists_distinct_doors(result, register)
+  claim if result is :disagreement(found) { offers_both_sides(found, register.doors, reading) }
   claim if street_disagrees(register.doors, reading) {
     result is :disagreement(found) and found.about is :street
   }
@@ -92,6 +132,8 @@ fn explain_reading(register: Register, reading: Reading) -> Explanation {
 }
 
 pub fn explain(register: Register, readings: [Reading]) -> Explanation {
+  claim lists_distinct_doors(result, register)
+
   likeliest = readings.max_by(reading => likelihood(register, reading))
     else panic("text with no reading is refused as unreadable")
   explain_reading(register, likeliest)

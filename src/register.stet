@@ -27,6 +27,20 @@ pub type Register {
       position < @doors.size and @doors[position].postcode == postcode
     }
   }
+  // So has a street's.
+  claim every position, door in @doors {
+    @by_street.has(door.street.key) and @by_street[door.street.key].has(position)
+  }
+  claim every key, positions in @by_street {
+    every position in positions {
+      position < @doors.size and @doors[position].street.key == key
+    }
+  }
+  // No list has a door twice, and no two doors have the same identifier.
+  claim every _, positions in @by_postcode { positions.all_distinct(position => position) }
+  claim every _, positions in @by_street { positions.all_distinct(position => position) }
+  claim every door in @doors { @ids.has(door.id) }
+  claim @doors.all_distinct(door => door.id)
 
 pub fn Register.new() -> Register { Register {} }
 
@@ -68,8 +82,22 @@ pub fn Register.in_postcode(self, postcode: Postcode) -> [Position] {
     position < @doors.size and @doors[position].postcode == postcode
   }
 
+  claim result.all_distinct(position => position)
+
   @by_postcode.get(postcode) else []
 }
 
 // Covers the streets that have this key in all of the towns.
-pub fn Register.on_street(self, key: Str) -> [Position] { @by_street.get(key) else [] }
+pub fn Register.on_street(self, key: Str) -> [Position] {
+  claim every position, door in @doors {
+    if door.street.key == key { result.has(position) }
+  }
+
+  claim every position in result {
+    position < @doors.size and @doors[position].street.key == key
+  }
+
+  claim result.all_distinct(position => position)
+
+  @by_street.get(key) else []
+}

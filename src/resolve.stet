@@ -13,7 +13,14 @@ pub type Resolution =
   | unmatched(List<Reading>)
   | unreadable(Unreadable)
 
+// Each candidate is a door of the register, and none is there twice.
+pub spec fn are_distinct_doors(candidates: [Candidate], register: Register) -> Bool {
+  (every candidate in candidates { candidate.position < register.doors.size })
+    and candidates.all_distinct(candidate => candidate.position)
+}
+
 fn doors_to_try(register: Register, readings: [Reading]) -> List<Position> {
+  claim result.all_distinct(position => position)
   claim every position in result { position < register.doors.size }
   claim every position, door in register.doors {
     if any reading in readings { reading.postcode == door.postcode } { result.has(position) }
@@ -22,6 +29,11 @@ fn doors_to_try(register: Register, readings: [Reading]) -> List<Position> {
   var postcodes = List<Postcode>(), positions = List<Position>()
   for at, reading in readings {
     invariant every earlier in readings[..at] { postcodes.has(earlier.postcode) }
+    invariant positions.all_distinct(position => position)
+    invariant every position in positions {
+      position < register.doors.size and postcodes.has(register.doors[position].postcode)
+    }
+
     invariant every position, door in register.doors {
       if postcodes.has(door.postcode) { positions.has(position) }
     }
@@ -36,6 +48,7 @@ fn doors_to_try(register: Register, readings: [Reading]) -> List<Position> {
 
 // Returns every door that any of the readings could mean.
 fn candidates_for(register: Register, readings: [Reading]) -> List<Candidate> {
+  claim are_distinct_doors(result, register)
   claim every candidate in result {
     candidate.position < register.doors.size
       and candidate.fit is not :unrelated
@@ -61,6 +74,8 @@ fn candidates_for(register: Register, readings: [Reading]) -> List<Candidate> {
   positions = doors_to_try(register, readings)
   var candidates = List<Candidate>()
   for at, position in positions {
+    invariant candidates.all_distinct(candidate => candidate.position)
+    invariant every candidate in candidates { positions[..at].has(candidate.position) }
     invariant every tried in positions[..at] {
       fit.of_readings(readings, register.doors[tried]) returns _
     }
@@ -152,6 +167,13 @@ fn settle(register: Register, readings: [Reading]) -> Resolution {
       how is :unrelated
         or result is :found(_)
         or (result is :choose(listed) and listed.has(Candidate { position, fit: how }))
+    }
+  }
+
+  // It has no other door, and none twice.
+  claim if result is :choose(listed) {
+    not listed.is_empty() and are_distinct_doors(listed, register) and every candidate in listed {
+      fit.of_readings(readings, register.doors[candidate.position]) is not :unrelated
     }
   }
 
