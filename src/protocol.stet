@@ -3,10 +3,10 @@ import addr
 import format
 import json { Json }
 import ./door { Door }
-import ./explain { Disagreement, Subject, Unknown, explain }
+import ./explain { Disagreement, Subject, Unknown, explain, lists_distinct_doors }
 import ./reading { Unreadable }
 import ./register { Register }
-import ./resolve { Candidate, resolve }
+import ./resolve { Candidate, are_distinct_doors, resolve }
 
 const max_listed = 10
 
@@ -51,10 +51,37 @@ data Report {
   by_street: Shortlist,
 }
 
+spec fn names_door(shown: Listing, door: Door) -> Bool {
+  shown.id == door.id and shown.spelling == door.spelling()
+}
+
+// The list counts all the candidates, and shows them once each, or else ten of them.
+spec fn shows(list: Shortlist, register: Register, candidates: [Candidate]) -> Bool {
+  opaque
+  list.total == candidates.size
+    and list.doors.size == min(candidates.size, 10)
+    and list.doors.all_distinct(shown => shown.id)
+    and (every shown in list.doors {
+      any candidate in candidates {
+        candidate.position < register.doors.size
+          and names_door(shown, register.doors[candidate.position])
+      }
+    })
+    and every candidate in candidates {
+      candidates.size > 10 or any shown in list.doors {
+        candidate.position < register.doors.size
+          and names_door(shown, register.doors[candidate.position])
+      }
+    }
+}
+
 fn listing(door: Door) -> Listing { Listing { id: door.id, spelling: door.spelling() } }
 
 // The best fits come first, so that they're the last to be cut.
 fn shortlist(register: Register, candidates: [Candidate]) -> Shortlist {
+  proved require are_distinct_doors(candidates, register)
+  claim shows(result, register, candidates)
+
   ranked = candidates.sorted_by(
     candidate => (Int(candidate.fit), register.doors[candidate.position].list_order())
   )
@@ -64,6 +91,11 @@ fn shortlist(register: Register, candidates: [Candidate]) -> Shortlist {
 }
 
 fn report(register: Register, disagreement: Disagreement) -> Report {
+  proved require lists_distinct_doors(:disagreement(disagreement), register)
+  claim result.about == disagreement.about and result.postcode == disagreement.postcode.spelling()
+  claim shows(result.by_postcode, register, disagreement.by_postcode)
+  claim shows(result.by_street, register, disagreement.by_street)
+
   var streets = Set<Text>()
   for position in register.in_postcode(disagreement.postcode) {
     street = register.doors[position].street
@@ -80,9 +112,34 @@ fn report(register: Register, disagreement: Disagreement) -> Report {
   }
 }
 
-fn answer(register: Register, message: json.Node) -> Body {
-  request = message.decode<Request>() catch e { return :bad_request(BadRequest { message: "{e}" }) }
-  match resolve(register, request.address.trim()) {
+fn look_up(register: Register, address: Str) -> Body {
+  // An official spelling is answered with its own door's identifier, and that same spelling.
+  claim every door in register.doors {
+    if door.spelling() == address {
+      result is :found(shown) and shown.id == door.id and shown.spelling == address
+    }
+  }
+
+  // The reply says what was decided, with the right doors.
+  claim match resolve(register, address) {
+    :found(position) => position < register.doors.size
+      and result is :found(shown)
+      and names_door(shown, register.doors[position])
+    :choose(candidates) => result is :choose(list) and shows(list, register, candidates)
+    :unreadable(reason) => result is :unreadable(unread) and unread.reason == reason
+    :unmatched(readings) => match explain(register, readings) {
+      :disagreement(found) => result is :disagreement(told)
+        and told.about == found.about
+        and told.postcode == found.postcode.spelling()
+        and shows(told.by_postcode, register, found.by_postcode)
+        and shows(told.by_street, register, found.by_street)
+      :not_found(reason, nearby) => result is :not_found(told)
+        and told.reason == reason
+        and shows(told.nearby, register, nearby)
+    }
+  }
+
+  match resolve(register, address) {
     :found(position) => :found(listing(register.doors[position]))
     :choose(candidates) => :choose(shortlist(register, candidates))
     :unmatched(readings) => match explain(register, readings) {
@@ -92,6 +149,11 @@ fn answer(register: Register, message: json.Node) -> Body {
     }
     :unreadable(reason) => :unreadable(Unread { reason })
   }
+}
+
+fn answer(register: Register, message: json.Node) -> Body {
+  request = message.decode<Request>() catch e { return :bad_request(BadRequest { message: "{e}" }) }
+  look_up(register, request.address.trim())
 }
 
 fn encode(tag: Tag?, body: Body) -> Text { json.encode(Reply { tag, body: format.Flat(body) }) }
