@@ -66,7 +66,7 @@ fn with_number(register: Register, positions: [Position], reading: Reading) -> L
 }
 
 // A street was typed, and the postcode has doors, but none on that street.
-spec fn street_disagrees(doors: [Door], reading: Reading) -> Bool {
+pub spec fn street_disagrees(doors: [Door], reading: Reading) -> Bool {
   reading.place.street != ""
     and (any door in doors { door.postcode == reading.postcode })
     and every door in doors {
@@ -131,7 +131,31 @@ fn explain_reading(register: Register, reading: Reading) -> Explanation {
   :disagreement(Disagreement { ..disagreement, about: :number })
 }
 
+// Some reading's street disagrees, and each reading whose street doesn't has less to go on: its
+// postcode isn't registered, or less of it is in names that are.
+pub spec fn likeliest_street_disagrees(register: Register, readings: [Reading]) -> Bool {
+  any reading in readings {
+    street_disagrees(register.doors, reading) and every other in readings {
+      street_disagrees(register.doors, other)
+        or (every door in register.doors { door.postcode != other.postcode })
+        or register.names.recognized_size(other.place)
+          < register.names.recognized_size(reading.place)
+    }
+  }
+}
+
 pub fn explain(register: Register, readings: [Reading]) -> Explanation {
+  claim if likeliest_street_disagrees(register, readings) {
+    result is :disagreement(found) and found.about is :street
+  }
+
+  claim if result is :disagreement(found) {
+    any reading in readings {
+      offers_both_sides(found, register.doors, reading)
+        and (found.about is :street) == street_disagrees(register.doors, reading)
+    }
+  }
+
   claim lists_distinct_doors(result, register)
 
   likeliest = readings.max_by(reading => likelihood(register, reading))

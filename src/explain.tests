@@ -48,6 +48,12 @@ test "a street isn't mistaken for a shorter one and a house number" {
     == "street:  / Jol 12 3"
 }
 
+test "a reading that goes with the postcode beats one that doesn't" {
+  row = "a,Tweede Kerkstraat,12,,,1017ZZ,Amsterdam"
+  expect why("1017GC 12 Tweede Kerkstraat", row) == "it matched"
+  expect why("Tweede Kerkstraat 12, 1017GC", row).starts_with("street: ")
+}
+
 test "a town that isn't the postcode's is reported" {
   expect why("Kerkstraat 10, 2011KW Amsterdam") == "town:  / Kerkstraat 10, Kerkstraat 10A"
   expect why("Kerkstraat 11, 1017GA Rotterdam") == "town: Kerkstraat 11 / "

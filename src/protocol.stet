@@ -3,7 +3,11 @@ import addr
 import format
 import json { Json }
 import ./door { Door }
-import ./explain { Disagreement, Subject, Unknown, explain, lists_distinct_doors }
+import ./explain {
+  Disagreement, Subject, Unknown, explain, likeliest_street_disagrees, lists_distinct_doors,
+  street_disagrees,
+}
+import ./fit
 import ./reading { Unreadable }
 import ./register { Register }
 import ./resolve { Candidate, are_distinct_doors, resolve }
@@ -117,6 +121,29 @@ fn look_up(register: Register, address: Str) -> Body {
   claim every door in register.doors {
     if door.spelling() == address {
       result is :found(shown) and shown.id == door.id and shown.spelling == address
+    }
+  }
+
+  // When the street and the postcode disagree, the reply says so, unless the text can also be read
+  // as a door that does go with its postcode.
+  claim if register.spelled(address) is none and register.names.readings(address) returns readings {
+    if likeliest_street_disagrees(register, readings)
+        and (every door in register.doors { fit.of_readings(readings, door) is :unrelated }) {
+      result is :disagreement(told) and told.about is :street
+    }
+  }
+
+  // There's no such door if the street disagrees however the text is read.
+  claim if register.spelled(address) is none and register.names.readings(address) returns readings {
+    if every reading in readings { street_disagrees(register.doors, reading) } {
+      result is :disagreement(told) and told.about is :street
+    }
+  }
+
+  // It never says so unless they do disagree, for the postcode that it names.
+  claim if result is :disagreement(told) and told.about is :street {
+    any reading in register.names.readings(address) {
+      street_disagrees(register.doors, reading) and told.postcode == reading.postcode.spelling()
     }
   }
 

@@ -1,3 +1,5 @@
+import ./layouts { Address, layouts }
+import ./names
 import ./register_file
 import ./samples { sample_register }
 import ./towns
@@ -53,6 +55,32 @@ test "a disagreement says where the postcode is, and offers both sides" {
       + `{"id":"0363200000000013","spelling":"Prinsengracht 12-2, 1015 DV Amsterdam"}]},`
       + `"by_street":{"total":1,"doors":[`
       + `{"id":"0363200000000014","spelling":"Tweede Helmersstraat 12, 1054 CH Amsterdam"}]}}`
+}
+
+test "any other street is reported against a door's postcode, in every layout" {
+  register = sample_register()
+  street = each(
+    "Kerkstraat",
+    "Prinsengracht",
+    "2e Helmersstr.",
+    "Plein '40-'45",
+    "Oudegracht",
+    "Laan van Nieuw Oost-Indië",
+    "Prinsegracht",
+    "Van Baerlestraat",
+    "5 Meiplein",
+  )
+  for door in register.doors.filter(door => door.street.key != names.key_of(street)) {
+    postcode = door.postcode.spelling()
+    house = "{door.number}{door.letter} {door.addition}"
+    address = Address { street, house, postcode, town: door.street.town.name }
+    for layout in layouts.filter(layout => layout.has(:street)) {
+      text = address.laid_out(layout)
+      :disagreement(told) =
+        json.decode<Body>(ask(text, register)) else panic("{text} gave {ask(text, register)}")
+      expect (text, told.about, told.postcode) == (text, Subject.street, postcode)
+    }
+  }
 }
 
 test "a suffix that isn't registered is answered with the doors that are" {

@@ -75,7 +75,11 @@ fn KnownNames.places(self, runs: [[Text]]) -> List<Place> {
 
 // Whether words that come straight after a suffix could be names, and not more of that suffix.
 fn KnownNames.could_be_names(self, words: [Text]) -> Bool {
-  if words.size == 1 and names.ends_like_street(names.key(words)) { return true }
+  // A street that isn't registered may be followed by its town.
+  if names.ends_like_street(names.key(words[..1])) {
+    if words.size == 1 or @towns.has(names.key(words[1..])) { return true }
+  }
+
   @places_in_run(words).any(place => @recognized_size(place) == place.street.size + place.town.size)
 }
 
