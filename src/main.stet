@@ -12,6 +12,9 @@ import ./register { Register }
 import ./register_file
 import ./towns
 
+// Nothing else sends a datagram, so the claims on `handle` cover all that's sent.
+claim never uses Udp except [net.listen_udp, next_datagram, handle]
+
 const max_datagram_size = 8192
 
 data Options is cli.Cli {
@@ -23,6 +26,10 @@ data Options is cli.Cli {
 data Datagram { sender: net.Peer, bytes: List<u8> }
 
 fn next_datagram(socket: net.Socket) -> tasks.Next<Datagram> {
+  claim if result is :ok(datagram) {
+    last Udp.receive returned :ok(_, sender) and datagram.sender == sender
+  }
+
   var bytes = List<u8>()
   match Udp.receive(socket, edit bytes, max_datagram_size) {
     :ok(_, sender) => :ok(Datagram { sender, bytes })
@@ -32,6 +39,22 @@ fn next_datagram(socket: net.Socket) -> tasks.Next<Datagram> {
 }
 
 fn handle(socket: net.Socket, register: Register, datagram: Datagram) {
+  // A datagram gets at most one reply, which goes to its sender. Unless that sender's own address
+  // is local, the reply is at most three times as large.
+  claim Udp.reply.calls.size <= 1
+  claim before Udp.reply(_, to, bytes) {
+    to == datagram.sender
+      and to.endpoint() is some(sender)
+      and (protocol.is_local(sender.address.scope()) or bytes.size <= 3 * datagram.bytes.size)
+  }
+
+  // Whatever the protocol has to say to that sender is sent.
+  claim if datagram.sender.endpoint() is some(sender) {
+    if protocol.reply_to(register, datagram.bytes, sender.address.scope()) is some(reply) {
+      any Udp.reply(_, _, bytes) returned _ { bytes == reply.bytes }
+    }
+  }
+
   sender = datagram.sender.endpoint() else panic("main only listens on an IP address")
   reply = protocol.reply_to(register, datagram.bytes, sender.address.scope()) else return
 

@@ -1,4 +1,6 @@
 // These tests run the real main on a simulated network and clock.
+import addr
+import fake_net
 import json
 import tasks
 import server/scenarios { checkpoint, send_sigterm, udp_connect_to, write_bytes }
@@ -47,6 +49,43 @@ test "a datagram that isn't a request gets no reply, and the server carries on" 
     expect send(official) == ""
     expect send(request("a", official).pad_end(max_datagram_size + 1)) == ""
     expect send(request("a", official).pad_end(max_datagram_size)) == found("a")
+  })
+}
+
+// Returns what the server sends in reply to this IP address. It's read from the server's own calls,
+// since the simulated network doesn't carry it back to such an address.
+fn send_from(sender: Str, datagram: [u8]) -> Text {
+  earlier = Udp.reply.calls.size
+  fake_net.at(sender)
+  :ok(socket) = Udp.connect("127.0.0.1", 8090) else panic("the network has no faults")
+  _ = Udp.write(socket, datagram)
+  _ = tasks.sleep(1s)
+
+  calls = Udp.reply.calls
+  expect calls.size == earlier + 1
+  expect calls[earlier].args.to.endpoint()?.address == addr.parse(sender)
+  calls[earlier].args.bytes.utf8_lossy()
+}
+
+const choice = `{"address":"1017GC 12"}`
+
+test "a sender on a local network gets a long reply at once" {
+  sender = each("127.0.0.1", "10.1.2.3", "172.16.0.9", "192.168.1.7", "169.254.3.4", "fd00::1")
+  with_server(() => {
+    expect send_from(sender, choice).starts_with(`{"status":"choose","total":5,`)
+  })
+}
+
+test "any other sender gets it by padding, and a short reply without" {
+  sender = each("8.8.8.8", "172.32.0.1", "100.64.0.1", "203.0.113.5", "2a00:1450::1")
+  with_server(() => {
+    whole = send(choice)
+    size = whole.size.ceil_div(3)
+    advice = `{"status":"pad","to":` + "{size}}"
+    expect send_from(sender, choice) == advice
+    expect send_from(sender, choice.pad_end(size - 1)) == advice
+    expect send_from(sender, choice.pad_end(size)) == whole
+    expect send_from(sender, request("a", official)) == found("a")
   })
 }
 

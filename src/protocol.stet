@@ -179,23 +179,49 @@ fn look_up(register: Register, address: Str) -> Body {
 }
 
 fn answer(register: Register, message: json.Node) -> Body {
+  claim if message.decode<Request>() returns request {
+    result == look_up(register, request.address.trim())
+  }
+
   request = message.decode<Request>() catch e { return :bad_request(BadRequest { message: "{e}" }) }
   look_up(register, request.address.trim())
 }
 
+// A bad tag isn't repeated, and `answer` says what's wrong with it.
+fn tag_of(message: json.Node) -> Tag? {
+  (message.decode<Tagged>().tag) catch _ { none }
+}
+
 fn encode(tag: Tag?, body: Body) -> Text { json.encode(Reply { tag, body: format.Flat(body) }) }
+
+pub spec fn is_local(sender: addr.Scope) -> Bool { sender is :loopback | :private | :link_local }
 
 // Only a JSON object with an "address" gets a reply. No reply has that member, so two servers can't
 // be set answering each other forever.
 pub fn reply_to(register: Register, datagram: [u8], sender: addr.Scope) -> Text? {
-  claim if sender is :public and result is some(reply) { reply.size <= 3 * datagram.size }
+  claim if not is_local(sender) and result is some(reply) { reply.size <= 3 * datagram.size }
+
+  // A request gets its whole answer if that bound allows. If not, it's told the least size that
+  // would, unless even that is too much to say.
+  claim if json.parse_object(datagram) is some(document)
+      and document.root().get("address") is not none {
+    tag = tag_of(document.root())
+    whole = encode(tag, answer(register, document.root()))
+    if is_local(sender) or whole.size <= 3 * datagram.size {
+      result == whole
+    } else {
+      advice = encode(tag, :pad(Padding { to: (whole.size + 2) / 3 }))
+      result == advice or (result is none and advice.size > 3 * datagram.size)
+    }
+  } else {
+    result is none
+  }
 
   document = try json.parse_object(datagram)
   message = document.root()
   if message.get("address") is none { return none }
 
-  // A bad tag isn't repeated, and `answer` says what's wrong with it.
-  tag = (message.decode<Tagged>().tag) catch _ { none }
+  tag = tag_of(message)
   reply = encode(tag, answer(register, message))
   allowance = max_amplification * datagram.size
   if sender is :loopback | :private | :link_local or reply.size <= allowance { return reply }

@@ -120,3 +120,15 @@ test "a sender on the internet has to pad its request to get a long reply" {
 }
 
 expect reply_to(sample_register(), `{"address":1}`, :public) is not none
+
+test "a sender on the internet is always answered, whatever its tag" (tag: Text, is_valid: Bool) {
+  register = sample_register()
+  address = if is_valid { `"1017GC 12"` } else { "1" }
+  request = `{"address":` + address + `,"tag":` + json.encode(tag) + "}"
+  whole = reply_to(register, request, :private) else panic("a request gets a reply")
+  first = reply_to(register, request, :public) else panic("so does one from the internet")
+  if first == whole { return }
+
+  :pad(padding) = json.decode<Body>(first) else panic("it should ask for padding")
+  expect reply_to(register, request.pad_end(padding.to), :public) == whole
+}
