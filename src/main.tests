@@ -2,19 +2,24 @@
 import addr
 import fake_net
 import json
+import sim
 import tasks
 import server/scenarios { checkpoint, send_sigterm, udp_connect_to, write_bytes }
 import ./samples
 
 with scenarios
 
+const settings: [Str] = [
+  "--listen", "127.0.0.1:8090", "--register", "register.csv", "--towns", "towns.json",
+]
+
+const files: [(Str, [u8])] = [
+  ("register.csv", samples.register_csv),
+  ("towns.json", samples.towns_json),
+]
+
 fn with_server(scenario: fn()) {
-  scenarios.run(
-    main,
-    settings: ["--listen", "127.0.0.1:8090", "--register", "register.csv", "--towns", "towns.json"],
-    files: [("register.csv", samples.register_csv), ("towns.json", samples.towns_json)],
-    scenario,
-  )
+  scenarios.run(main, settings: settings, files: files, scenario)
 }
 
 // Returns the reply, which is empty if none came.
@@ -86,6 +91,50 @@ test "any other sender gets it by padding, and a short reply without" {
     expect send_from(sender, choice.pad_end(size - 1)) == advice
     expect send_from(sender, choice.pad_end(size)) == whole
     expect send_from(sender, request("a", official)) == found("a")
+  })
+}
+
+// No request is known to cause a panic, so this plants one in the task that's handling it.
+data PanicsOnBoom {}
+
+PanicsOnBoom is Udp {
+  forward listen,
+    connect,
+    connect_public,
+    write,
+    write_all,
+    send,
+    send_public,
+    receive,
+    receive_now,
+    reply_all,
+    close
+
+  fn reply(self, socket: net.Socket, to: net.Peer, bytes: [u8]) -> Udp.reply {
+    if bytes.contains("boom") { panic("a planted bug") }
+    Udp.reply(socket, to, bytes)
+  }
+}
+
+fn main_with_bug() -> u8 {
+  with Udp = PanicsOnBoom {} { main() }
+}
+
+test "a panic loses only its own request" {
+  sim.allow_panics(3)
+  scenarios.run(main_with_bug, settings: settings, files: files, () => {
+    since = checkpoint()
+    expect send(request("boom", official)) == ""
+
+    tags = ["a", "boom", "b", "boom"]
+    replies = simulate(
+      only: [],
+      () => tasks.map_index(4, i => send(request(tags[i], official), "form-{i}")),
+    )
+    expect replies == [found("a"), "", found("b"), ""]
+    expect send(request("c", official)) == found("c")
+    expect Sim.panic_count() == 3
+    expect since.exit_codes().is_empty()
   })
 }
 
