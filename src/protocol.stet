@@ -51,6 +51,7 @@ data Report {
   about: Subject,
   postcode: Text,
   postcode_covers: List<Text>,
+  postcode_covers_total: Size?,  // only if there are more streets than it shows
   by_postcode: Shortlist,
   by_street: Shortlist,
 }
@@ -104,13 +105,13 @@ fn report(register: Register, disagreement: Disagreement) -> Report {
   for position in register.in_postcode(disagreement.postcode) {
     street = register.doors[position].street
     streets.add("{street.name}, {street.town.name}")
-    if streets.size == max_listed { break }
   }
 
   Report {
     about: disagreement.about,
     postcode: disagreement.postcode.spelling(),
-    postcode_covers: streets.keys(),
+    postcode_covers: streets.keys().first_items(max_listed),
+    postcode_covers_total: if streets.size > max_listed { streets.size } else { none },
     by_postcode: shortlist(register, disagreement.by_postcode),
     by_street: shortlist(register, disagreement.by_street),
   }

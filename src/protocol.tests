@@ -1,7 +1,7 @@
 import ./layouts { Address, layouts }
 import ./names
 import ./register_file
-import ./samples { sample_register }
+import ./samples { register_of, sample_register }
 import ./towns
 
 fn ask(address: Str, register: Register = sample_register()) -> Text {
@@ -55,6 +55,21 @@ test "a disagreement says where the postcode is, and offers both sides" {
       + `{"id":"0363200000000013","spelling":"Prinsengracht 12-2, 1015 DV Amsterdam"}]},`
       + `"by_street":{"total":1,"doors":[`
       + `{"id":"0363200000000014","spelling":"Tweede Helmersstraat 12, 1054 CH Amsterdam"}]}}`
+}
+
+test "a postcode's streets say so if they're cut short" {
+  count = each(10, 11)
+  var rows = ""
+  for street in 0..count {
+    for number in [1, 2] {
+      rows.add("{street}.{number},Hof {street},{number},,,1012JS,Amsterdam\n")
+    }
+  }
+
+  :disagreement(told) = json.decode<Body>(ask("Kerkstraat 1, 1012JS", sample_register(rows)))
+    else panic("it should be a disagreement")
+  expect told.postcode_covers == List.filled_by(10, street => "Hof {street}, Amsterdam")
+  expect told.postcode_covers_total == if count == 11 { 11 } else { none }
 }
 
 test "any other street is reported against a door's postcode, in every layout" {
@@ -131,4 +146,23 @@ test "a sender on the internet is always answered, whatever its tag" (tag: Text,
 
   :pad(padding) = json.decode<Body>(first) else panic("it should ask for padding")
   expect reply_to(register, request.pad_end(padding.to), :public) == whole
+}
+
+test "with the longest names and full lists, the padding still fits in a datagram" {
+  (long, town) = ("s".repeat(199), "t".repeat(200))
+  var rows = ""
+  for n in 0..11 {
+    rows.add("{n.zero_pad(64)},{long}{Char(u8('a' + n))},99999,A,1234,1234AB,{town}\n")
+    rows.add("{(100 + n).zero_pad(64)},{long}z,99999,A,{1000 + n},1234CD,{town}\n")
+  }
+
+  register = register_of(rows, "\{\"{town}\": \{}}")
+  request = json.object().text("address", "{long}z 99999, 1234AB").finish()
+  advice = reply_to(register, request, :public) else panic("a request gets a reply")
+  :pad(padding) = json.decode<Body>(advice) else panic("it should ask for padding")
+  expect padding.to <= 8192
+
+  whole = reply_to(register, request.pad_end(padding.to), :public) else panic("so does this one")
+  :disagreement(told) = json.decode<Body>(whole) else panic("it should be a disagreement")
+  expect (told.by_postcode.total, told.by_street.total) == (11, 11)
 }
