@@ -55,6 +55,8 @@ pub data Door {
 
 // The official spelling, such as "Kerkstraat 12A-2, 1017 GC Amsterdam".
 pub fn Door.spelling(self) -> Text {
+  claim result.trim() == result
+
   dash = if @addition.is_empty() { "" } else { "-" }
   "{@street.name} {@number}{@letter}{dash}{@addition}, {@postcode.spelling()} {@street.town.name}"
 }

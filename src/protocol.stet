@@ -184,6 +184,13 @@ fn answer(register: Register, message: json.Node) -> Body {
     result == look_up(register, request.address.trim())
   }
 
+  // Trimming does no harm to an official spelling.
+  claim if message.decode<Request>() returns request {
+    every door in register.doors {
+      if door.spelling() == request.address { result is :found(shown) and shown.id == door.id }
+    }
+  }
+
   request = message.decode<Request>() catch e { return :bad_request(BadRequest { message: "{e}" }) }
   look_up(register, request.address.trim())
 }
