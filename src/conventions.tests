@@ -55,3 +55,12 @@ test "words that can't all be accounted for mean nothing" {
 test "a label introduces a door and not a floor, and could itself be part of the suffix" {
   expect lettered.shown("app. 2") == ["-2", "-app2", "a-pp2"]
 }
+
+test "a higher Roman floor isn't a door on a lower one, even if the town doesn't list it" {
+  town = Conventions { floors: Map.of_pairs([(1, [Suffix { addition: "i" }])]) }
+  expect town.is_short_for(Suffix { addition: "i" }, Suffix { addition: "ia" })
+  expect not town.is_short_for(
+    Suffix { addition: "i" },
+    Suffix { addition: each("ii", "iv", "iia") },
+  )
+}

@@ -36,3 +36,14 @@ expect floor_of(each("", "hoog", "etage", "etage -1", "2 3", "grond", "999999999
   is none
 
 expect phrases_at_start(split("2e etage links")).map(phrase => phrase.size) == [1, 2, 3]
+
+test "every numeral names its own floor" {
+  series = each(
+    "I II III IV V VI VII VIII IX X",
+    "een twee drie vier vijf zes zeven acht negen tien",
+    "eenhoog tweehoog driehoog vierhoog vijfhoog zeshoog",
+    "eerste tweede derde vierde vijfde zesde zevende achtste negende tiende",
+    "first second third fourth fifth sixth seventh eighth ninth tenth",
+  )
+  for below, word in series.words().list() { expect floor_of(word) == below + 1 }
+}

@@ -8,3 +8,16 @@ expect key_of(each("Kerkstaat", "Kerklaan", "Nieuwe Kerkstraat", "Kerk")) != key
 expect key_of("Kempenaar 1 2") != key_of("Kempenaar 12")
 
 expect ends_like_street(key_of("Dorpsstr.")) and not ends_like_street(key_of("zolder"))
+
+test "each abbreviation stands for its own word, and no other" {
+  short = "Astr Apln Aln Agr Awg Akd Asngl Adk Astg Burg Dr Mr Prof St v".words().list()
+  full = (
+    "Astraat Aplein Alaan Agracht Aweg Akade Asingel Adijk Asteeg "
+      + "Burgemeester Dokter Meester Professor Sint van"
+  )
+  for i, abbreviation in short {
+    for j, word in full.words().list() { expect (key_of(abbreviation) == key_of(word)) == (i == j) }
+  }
+
+  expect key_of("Apl") == key_of("Aplein")
+}
