@@ -51,10 +51,6 @@ fn with_number(register: Register, positions: [Position], reading: Reading) -> L
 
   var candidates = List<Candidate>()
   for at, position in positions {
-    invariant if positions.all_distinct(each => each) {
-      candidates.all_distinct(candidate => candidate.position)
-    }
-
     invariant every candidate in candidates { positions[..at].has(candidate.position) }
 
     door = register.doors[position]

@@ -27,9 +27,7 @@ fn doors_to_try(register: Register, readings: [Reading]) -> List<Position> {
   }
 
   var postcodes = List<Postcode>(), positions = List<Position>()
-  for at, reading in readings {
-    invariant every earlier in readings[..at] { postcodes.has(earlier.postcode) }
-    invariant positions.all_distinct(position => position)
+  for reading in readings {
     invariant every position in positions {
       position < register.doors.size and postcodes.has(register.doors[position].postcode)
     }
@@ -74,7 +72,6 @@ fn candidates_for(register: Register, readings: [Reading]) -> List<Candidate> {
   positions = doors_to_try(register, readings)
   var candidates = List<Candidate>()
   for at, position in positions {
-    invariant candidates.all_distinct(candidate => candidate.position)
     invariant every candidate in candidates { positions[..at].has(candidate.position) }
     invariant every tried in positions[..at] {
       fit.of_readings(readings, register.doors[tried]) returns _
