@@ -2,7 +2,7 @@
 
 ## Open questions
 1. **What wins when an official spelling could also mean another door?** A building can have both 12-2 and 12-II. The official spelling wins, but only as a whole line, letter for letter: `Kerkstraat 12-2, 1017 GC Amsterdam`. Any looser text, even `1017GC 12-2`, lists both.
-2. **Could a plain `12` mean 12A?** Not if 12 is itself registered: a suffix that is complete as typed isn't taken to be missing something. Likewise `12A` is 12A and not 12A-1. If 12 isn't registered, its doors are listed, even when there is only one.
+2. **Could a plain `12` mean 12A?** Not if 12 is itself registered: a suffix that is complete as typed isn't taken to be missing something. Likewise `12A` is 12A and not 12A-1. A 12A across a town's border is another house, so it's listed too. If 12 isn't registered, its doors are listed, even when there is only one.
 3. **Is a misspelled street a disagreement?** Yes, since mending it would be a guess. The reply offers the postcode's doors.
 4. **What if the register has one spelling twice?** It couldn't resolve to both, so the server refuses to start, and names the line.
 5. **What if one reading of the text disagrees with the postcode, and another is a registered door?** The door is found, since it accounts for every word. So `1017GC 12 Tweede Kerkstraat` is Kerkstraat 12-2, even if a Tweede Kerkstraat has another postcode.
@@ -24,3 +24,4 @@
 - Naming a floor could mean any door on it, so `12 tweede etage` lists both 12-2 and 12-2A, where `12-2` finds the first. The same goes for 12-II and 12-IIA, or 12-H and 12-HA, but a suffix that the town lists as a floor of its own, like -IV or -BSA, is never a door on a shorter one.
 - Names match through common abbreviations (`str.`, `ln`, `Burg.`, `2e` for `Tweede`).
 - Words that aren't understood count as part of the street, the town or the suffix, by where they stand. A country after the town is therefore a disagreement about the town, unless `also_called` has that form.
+- A street that isn't registered, and doesn't end like one, can't always be told from a number and its suffix. So `12 Molenhof, 1017GC` and `2e Molenhof 99, 1017GC` come back as `not_found`, and not as disagreements.
