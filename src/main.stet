@@ -13,7 +13,7 @@ import ./register_file
 import ./towns
 
 // Nothing else sends a datagram, so the claims on `handle` cover all that's sent.
-claim never uses Udp except [net.listen_udp, next_datagram, handle]
+claim never uses Udp except [net.listen_udp, Udp.receive, handle]
 
 const max_datagram_size = 8192
 
@@ -41,6 +41,7 @@ fn next_datagram(socket: net.Socket) -> tasks.Next<Datagram> {
 fn handle(socket: net.Socket, register: Register, datagram: Datagram) {
   // A datagram gets at most one reply, which goes to its sender. Unless that sender's own address
   // is local, the reply is at most three times as large.
+  claim never uses Udp except [Udp.reply]
   claim Udp.reply.calls.size <= 1
   claim before Udp.reply(_, to, bytes) {
     to == datagram.sender
