@@ -48,10 +48,19 @@ test "a street isn't mistaken for a shorter one and a house number" {
     == "street:  / Jol 12 3"
 }
 
-test "a reading that goes with the postcode beats one that doesn't" {
+test "the start of another door's street isn't taken for a suffix" {
   row = "a,Tweede Kerkstraat,12,,,1017ZZ,Amsterdam"
-  expect why("1017GC 12 Tweede Kerkstraat", row) == "it matched"
-  expect why("Tweede Kerkstraat 12, 1017GC", row).starts_with("street: ")
+  told = why(each("1017GC 12 Tweede Kerkstraat", "Tweede Kerkstraat 12, 1017GC"), row)
+  expect told.starts_with("street: ")
+  expect told.contains("Kerkstraat 12-2") and told.ends_with(" / Tweede Kerkstraat 12")
+}
+
+test "a reading that goes with the postcode beats one that's no door, or has a shorter street" {
+  expect why("1017GC 12 Tweede Kerkstraat", "a,Tweede Kerkstraat,13,,,1017ZZ,Amsterdam")
+    == "it matched"
+  expect why("1017ZZ 12 Tweede Kerkstraat", "a,Tweede Kerkstraat,12,,,1017ZZ,Amsterdam")
+    == "it matched"
+  expect why("3511AN 12 Utrecht", "a,Utrecht,12,,,1017ZZ,Amsterdam") == "it matched"
 }
 
 test "a town that isn't the postcode's is reported" {
