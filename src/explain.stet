@@ -127,17 +127,18 @@ fn explain_reading(register: Register, reading: Reading) -> Explanation {
   :disagreement(Disagreement { ..disagreement, about: :number })
 }
 
-// Some reading's street disagrees, and each reading whose street doesn't has less to go on: its
+// This reading's street disagrees, and each reading whose street doesn't has less to go on: its
 // postcode isn't registered, or less of it is in names that are.
-pub spec fn likeliest_street_disagrees(register: Register, readings: [Reading]) -> Bool {
-  any reading in readings {
-    street_disagrees(register.doors, reading) and every other in readings {
-      street_disagrees(register.doors, other)
-        or (every door in register.doors { door.postcode != other.postcode })
-        or register.names.recognized_size(other.place)
-          < register.names.recognized_size(reading.place)
-    }
+pub spec fn disagrees_and_leads(register: Register, readings: [Reading], reading: Reading) -> Bool {
+  street_disagrees(register.doors, reading) and every other in readings {
+    street_disagrees(register.doors, other)
+      or (every door in register.doors { door.postcode != other.postcode })
+      or register.names.recognized_size(other.place) < register.names.recognized_size(reading.place)
   }
+}
+
+pub spec fn likeliest_street_disagrees(register: Register, readings: [Reading]) -> Bool {
+  any reading in readings { disagrees_and_leads(register, readings, reading) }
 }
 
 pub fn explain(register: Register, readings: [Reading]) -> Explanation {

@@ -59,6 +59,14 @@ pub spec fn is_consistent(reading: Reading, door: Door) -> Bool {
     and (reading.place.town == "" or door.street.town.keys.has(reading.place.town))
 }
 
+// The reading names the door's street, and could mean the door if it weren't for the postcode.
+pub fn apart_from_postcode(reading: Reading, door: Door) -> Bool {
+  reading.number == door.number
+    and reading.place.street == door.street.key
+    and reading.place.agrees_with(door.street)
+    and of_suffix(reading.suffix, door) is not :unrelated
+}
+
 pub fn of_readings(readings: [Reading], door: Door) -> Fit {
   claim result is :unrelated or any reading in readings { is_consistent(reading, door) }
 

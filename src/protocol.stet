@@ -4,8 +4,8 @@ import format
 import json { Json }
 import ./door { Door }
 import ./explain {
-  Disagreement, Subject, Unknown, explain, likeliest_street_disagrees, lists_distinct_doors,
-  street_disagrees,
+  Disagreement, Subject, Unknown, disagrees_and_leads, explain, likeliest_street_disagrees,
+  lists_distinct_doors, street_disagrees,
 }
 import ./fit
 import ./reading { Unreadable }
@@ -138,6 +138,16 @@ fn look_up(register: Register, address: Str) -> Body {
   claim if register.spelled(address) is none and register.names.readings(address) returns readings {
     if every reading in readings { street_disagrees(register.doors, reading) } {
       result is :disagreement(told) and told.about is :street
+    }
+  }
+
+  // Nor does such a door win over a registered door on the street that was typed.
+  claim if register.spelled(address) is none and register.names.readings(address) returns readings {
+    every reading in readings {
+      if disagrees_and_leads(register, readings, reading)
+          and (any door in register.doors { fit.apart_from_postcode(reading, door) }) {
+        result is :disagreement(told) and told.about is :street
+      }
     }
   }
 
