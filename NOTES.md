@@ -5,7 +5,7 @@
 2. **Could a plain `12` mean 12A?** Not if 12 is itself registered: a suffix that is complete as typed isn't taken to be missing something. Likewise `12A` is 12A and not 12A-1. A 12A across a town's border is another house, so it's listed too. If 12 isn't registered, its doors are listed, even when there is only one.
 3. **Is a misspelled street a disagreement?** Yes, since mending it would be a guess. The reply offers the postcode's doors.
 4. **What if the register has one spelling twice?** It couldn't resolve to both, so the server refuses to start, and names the line.
-5. **What if one reading of the text disagrees with the postcode, and another is a registered door?** The door is found, since it accounts for every word. So `1017GC 12 Tweede Kerkstraat` is Kerkstraat 12-2, even if a Tweede Kerkstraat has another postcode.
+5. **What if one reading of the text disagrees with the postcode, and another is a registered door?** It's a disagreement if the first is a registered door too, on a street with a longer name. So `1017GC 12 Tweede Kerkstraat` offers both Kerkstraat 12-2 and Tweede Kerkstraat 12, if that exists. Otherwise the door that goes with the postcode is found.
 
 ## Rules that always hold
 1. An address in its official spelling always resolves to itself.

@@ -70,6 +70,16 @@ pub spec fn street_disagrees(doors: [Door], reading: Reading) -> Bool {
     }
 }
 
+fn has_wrong_street(register: Register, reading: Reading) -> Bool {
+  claim result == street_disagrees(register.doors, reading)
+
+  positions = register.in_postcode(reading.postcode)
+  not positions.is_empty()
+    and not positions.any(
+      position => reading.place.agrees_on_street(register.doors[position].street)
+    )
+}
+
 pub spec fn lists_distinct_doors(explanation: Explanation, register: Register) -> Bool {
   match explanation {
     :disagreement(found) => are_distinct_doors(found.by_postcode, register)
@@ -110,9 +120,7 @@ fn explain_reading(register: Register, reading: Reading) -> Explanation {
 
   by_postcode = with_number(register, positions, reading)
   disagreement = Disagreement { about: :street, postcode, by_postcode, by_street }
-  if not positions.any(position => place.agrees_on_street(doors[position].street)) {
-    return :disagreement(disagreement)
-  }
+  if has_wrong_street(register, reading) { return :disagreement(disagreement) }
 
   neighbor = positions.first_where(position => place.agrees_with(doors[position].street))
     else return :disagreement(Disagreement { ..disagreement, about: :town })
@@ -139,6 +147,38 @@ pub spec fn disagrees_and_leads(register: Register, readings: [Reading], reading
 
 pub spec fn likeliest_street_disagrees(register: Register, readings: [Reading]) -> Bool {
   any reading in readings { disagrees_and_leads(register, readings, reading) }
+}
+
+// Whether the text is best read as a door on a street that the postcode doesn't cover. A shorter
+// street doesn't count, or "12 Tweede Kerkstraat" with its own postcode would be doubted because
+// there's a Kerkstraat 12-2.
+pub fn names_door_elsewhere(register: Register, readings: [Reading]) -> Bool {
+  claim if result { likeliest_street_disagrees(register, readings) }
+  claim every reading in readings {
+    if disagrees_and_leads(register, readings, reading)
+        and (any door in register.doors { fit.apart_from_postcode(reading, door) }) {
+      result
+    }
+  }
+
+  for reading in readings {
+    positions = register.on_street(reading.place.street)
+    if positions.is_empty() or not has_wrong_street(register, reading) { continue }
+    if not positions.any(position => fit.apart_from_postcode(reading, register.doors[position])) {
+      continue
+    }
+
+    size = register.names.recognized_size(reading.place)
+    leads = readings.all(other => {
+      register.names.recognized_size(other.place) < size
+        or register.in_postcode(other.postcode).is_empty()
+        or has_wrong_street(register, other)
+    })
+
+    if leads { return true }
+  }
+
+  false
 }
 
 pub fn explain(register: Register, readings: [Reading]) -> Explanation {
