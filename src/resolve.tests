@@ -70,6 +70,12 @@ test "a floor that's registered in letters has its sides too" {
   expect outcome("3511AN 12 eerste verdieping A") == "nothing"
 }
 
+test "a town's word for a floor could mean any door on it" {
+  register = sample_register("a,Kerkstraat,12,,RDA,2011KW,Haarlem")
+  expect outcome("2011KW 12 boven", register) == "choose Kerkstraat 12-RD, Kerkstraat 12-RDA"
+  expect outcome("2011KW 12 rd", register) == "Kerkstraat 12-RD"
+}
+
 test "more words settle it" {
   expect outcome("1017GC 14 I hoog") == "Kerkstraat 14-1"
   expect outcome("1017GC 12 drie hoog achter") == "Kerkstraat 12-3A"
