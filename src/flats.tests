@@ -175,6 +175,35 @@ test "of any two flats in a town, describing one never settles on the other" {
   }
 }
 
+// What residents call a floor in their own town, and the additions that it may have there.
+const local_names: [(Str, Str, [Str])] = [
+  ("Amsterdam", "huis", ["H", "HS"]),
+  ("Amsterdam", "hs", ["H"]),
+  ("Amsterdam", "souterrain", ["O"]),
+  ("Amsterdam", "sous", ["O"]),
+  ("Utrecht", "bis", ["BS"]),
+  ("Utrecht", "boven", ["BS", "BSA"]),
+  ("Haarlem", "beneden", ["ZW"]),
+  ("Haarlem", "zwart", ["ZW"]),
+  ("Haarlem", "boven", ["RD"]),
+  ("Haarlem", "rood", ["RD"]),
+]
+
+test "whoever names their floor in their town's words is offered their flat, on whichever side" {
+  (town, name, codes) = local_names[each(0..local_names.size)]
+  sides = ["", "V", "L", "1", "2"]
+  for code in codes {
+    for mine in sides {
+      for other in sides {
+        rows = Set.of([mine, other]).map(side => "7-{side},Dam,7,,{code}{side},1012JS,{town}\n")
+        register = samples.register_of(rows.join(""))
+        expect offered(register, "1012JS 7 {name}").has("7-{mine}")
+        expect offered(register, "1012JS 7 {name} {mine}").has("7-{mine}")
+      }
+    }
+  }
+}
+
 test "a numeral can also be a house letter and a lower floor" {
   mine = Flat { storey: :iii, side: :front }
   neighbors = [Flat { storey: :ii, side: :front, entrance: :i }]
