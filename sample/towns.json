@@ -2,6 +2,7 @@
   "Amsterdam": {
     "also_called": ["A'dam"],
     "floors": {
+      "-1": ["-O"],
       "0": ["-H", "-HS"],
       "1": ["-1", "-I"],
       "2": ["-2", "-II"],

@@ -13,6 +13,11 @@ pub data Conventions {
 // A suffix that was reached by naming a floor `is_floor`, and could mean any door on that floor.
 pub data Meaning { suffix: Suffix, is_floor: Bool = false }
 
+fn Conventions.is_floor(self, suffix: Suffix) -> Bool {
+  // No suffix at all is one door, and doesn't begin the suffixes of the doors above it.
+  not suffix.is_empty() and @floors.any((_, suffixes) => suffixes.has(suffix))
+}
+
 // Returns the size of the longest floor that the addition begins with, or 0. So -IVA is on
 // floor -IV and not on -I.
 fn Conventions.floor_size(self, addition: Str) -> Size {
@@ -68,14 +73,16 @@ fn Conventions.pieces_at_start(self, words: [Text]) -> List<Piece> {
 
   for phrase in @phrases {
     if words.first_items(phrase.words.size) == phrase.words {
-      pieces.push(Piece { size: phrase.words.size, meaning: Meaning { suffix: phrase.suffix } })
+      // With more after them, the words may only begin a floor's name, as in Utrecht's "bis A".
+      is_floor = phrase.words.size == words.size and @is_floor(phrase.suffix)
+      meaning = Meaning { suffix: phrase.suffix, is_floor }
+      pieces.push(Piece { size: phrase.words.size, meaning })
     }
   }
 
   for phrase in floors.phrases_at_start(words) {
     for suffix in @floors.get(phrase.floor) else continue {
-      // No suffix at all is one door, and doesn't begin the suffixes of the doors above it.
-      meaning = Meaning { suffix, is_floor: not suffix.is_empty() }
+      meaning = Meaning { suffix, is_floor: @is_floor(suffix) }
       pieces.push(Piece { size: phrase.size, meaning })
     }
   }

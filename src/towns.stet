@@ -41,8 +41,7 @@ fn parse_suffix(town: Str, text: Str) -> Suffix {
 fn Entry.conventions(self, town: Str) -> Conventions {
   var conventions = Conventions {}
   for number, suffixes in @floors {
-    floor = number.parse_digits(10)
-      else fail BadTown { town, problem: "'{number}' isn't a floor's number" }
+    floor = number.to_int() else fail BadTown { town, problem: "'{number}' isn't a floor's number" }
     for text in suffixes {
       conventions.floors.get_or_insert(floor, []).push(parse_suffix(town, text))
     }
