@@ -107,6 +107,11 @@ test "two numbers, or a floor and a side, aren't taken for a higher floor" {
     == "nothing"
 }
 
+test "an ordinary word isn't cut into a house letter and a floor" {
+  register = with_house(["", "G-1", "H-2", "K-2"])
+  expect outcome("1012JS 7 {each("geen", "het tweede", "knr 2")}", register) == "nothing"
+}
+
 test "a street's name can hold numbers" {
   expect outcome("2e Helmersstr 12 1054CH") == "Tweede Helmersstraat 12"
   expect outcome("plein 40-45 1 1064SW") == "Plein '40-'45 1"
