@@ -47,6 +47,25 @@ test "a letter, a floor and a town's words combine" {
   expect not numbered.shown("IV").has("-1v")
 }
 
+test "only a code or a town's word can have a house letter typed against it" {
+  spelled_out = (
+    "een,twee,drie,vier,acht,tien,eenhoog,tweehoog,eerste,tweede,first,second,parterre,"
+      + "begane grond,ground floor,et 1,etage 2,verd 1,floor 2,app 1,apt 2,flat 1,nr 2,unit 1"
+  )
+  var town = numbered
+  for floor in 0..=10 { town.floors[floor] = [Suffix { addition: "{floor}" }] }
+  for letter in "abcdefghijklmnopqrstuvwxyz".chars {
+    for rest in spelled_out.split(',') {
+      text = "{letter}{rest}"
+      for meaning in town.shown(text) { expect meaning.replace("-", "") == text.replace(" ", "") }
+    }
+
+    for (rest, addition) in [("ii", "2*"), ("bg", "0*"), ("huis", "h"), ("zw", "zw")] {
+      expect town.shown("{letter}{rest}").has("{letter}-{addition}")
+    }
+  }
+}
+
 test "words that can't all be accounted for mean nothing" {
   expect numbered.shown(each("2 hoog zolder", "1 2", "2½", "etage -1", "third floor")).is_empty()
   expect lettered.shown("B begane grond").is_empty()
