@@ -117,14 +117,19 @@ fn Conventions.join_pieces(self, words: [Text]) -> List<Meaning> {
   reached[words.size].keys()
 }
 
-// The house letter may have been typed against what follows it, as in "12AII".
+// The house letter may have been typed against a floor's code, a town's word or the addition
+// itself, as in "12AII". Other words aren't cut in two, or "geen" would be G, first floor.
 fn Conventions.with_letter_split_off(self, words: [Text]) -> List<Meaning> {
   first = words.first() else return []
   if first.size < 2 or not first[0].is_letter() { return [] }
   letter = first.first_bytes(1)
-  var apart: List<Text> = [letter, first.trim_prefix(letter)]
+  rest = first.trim_prefix(letter)
+  is_shorthand = floors.is_code(rest) or @phrases.any(phrase => phrase.words[0] == rest)
+  var apart: List<Text> = [letter, rest]
   apart.extend(words[1..])
-  @join_pieces(apart).filter(meaning => meaning.suffix.letter == letter)
+  @join_pieces(apart).filter(meaning => {
+    meaning.suffix.letter == letter and (is_shorthand or meaning.suffix.addition.starts_with(rest))
+  })
 }
 
 // Returns everything that the words could mean. Each meaning accounts for all of them.

@@ -5,9 +5,11 @@ import ./words { dutch_ordinals, is_floor_noun, is_ordinal_ending }
 // `size` counts the words that it takes.
 pub data FloorPhrase { floor: Int, size: Size }
 
+const roman_numerals: [Str] = ["i", "ii", "iii", "iv", "v", "vi", "vii", "viii", "ix", "x"]
+
 // Each of these counts from 1.
 const numerals: [[Str]] = [
-  ["i", "ii", "iii", "iv", "v", "vi", "vii", "viii", "ix", "x"],
+  roman_numerals,
   ["een", "twee", "drie", "vier", "vijf", "zes", "zeven", "acht", "negen", "tien"],
   ["eenhoog", "tweehoog", "driehoog", "vierhoog", "vijfhoog", "zeshoog"],
   dutch_ordinals,
@@ -21,6 +23,9 @@ fn numeral(word: Str) -> Int? {
 
   word.to_int()
 }
+
+// Whether the word names a floor without spelling it out.
+pub fn is_code(word: Str) -> Bool { word == "bg" or roman_numerals.has(word) }
 
 fn is_floor_ending(word: Str) -> Bool { is_floor_noun(word) or word is "hoog" | "hg" | "h" }
 
