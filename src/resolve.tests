@@ -101,6 +101,10 @@ test "nothing that was typed is dropped to get a match" {
 
 expect outcome("1017GC 12 {each("etage -1", "-1e verdieping", "-1st floor")}") == "nothing"
 
+test "a mark isn't dropped because there's punctuation before it" {
+  expect [outcome("1017GC 12 (-1)"), outcome("1017GC 10-''")] == ["nothing", "nothing"]
+}
+
 test "two numbers, or a floor and a side, aren't taken for a higher floor" {
   register = with_house(["-I", "-II", "-III", "-IV"])
   expect outcome("1012JS 7{each("-1-1", "-1-2", " I 1", " 1 hoog voor", " I voor")}", register)
