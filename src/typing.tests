@@ -105,6 +105,19 @@ test "ticks that count floors are never dropped" {
   expect found(register, "Kerkstraat {house}{ticks}, 1017GC") is none
 }
 
+test "no punctuation hides a minus sign or ticks" {
+  register = sample_register()
+  mark = each(",", ".", "/", ";", ":", "(", ")", "#", "-", "–")
+  for gap in [mark, " {mark}", "{mark} ", " {mark} "] {
+    for house in ["12{gap}-1", "12{gap}–2", "10{gap}'", "10{gap}’’", "10A{gap}''"] {
+      for layout in layouts {
+        address = Address { street: "Kerkstraat", house, postcode: "1017GC", town: "Amsterdam" }
+        expect found(register, address.laid_out(layout)) is none
+      }
+    }
+  }
+}
+
 test "an apostrophe in a name is ordinary punctuation" {
   register = sample_register()
   mark = each("'", "’", "‘", "")
