@@ -18,7 +18,7 @@
 ## Other rules
 - Floors count the Dutch way, in English too: the first floor is above the ground floor.
 - Case, accents, spacing and ordinary punctuation don't matter, nor do a suffix's leading zeros. So only the official spelling tells 12A, 12a and 12-A apart.
-- A mark that could change the door matches nothing, as in `12½`, `12²`, `12''`, `12A '`, `verd. -1` and `-1e etage`. A dash is taken for a minus sign only if it touches the number after it and not the word before it, and it follows a word or leads to a floor's name. So `12 -1`, `12 -3A` and `etage-1` have plain dashes.
+- A mark that could change the door matches nothing, as in `12½`, `12²`, `12''`, `12A '`, `12 (-1)`, `verd. -1` and `-1e etage`. A dash is taken for a minus sign only if it touches the number after it and not the word before it, and it follows a word or other punctuation, or leads to an ordinal or a word like `etage`. So `12 -1`, `12 -1 hoog`, `12 -3A` and `etage-1` have plain dashes.
 - Two numbers in a suffix never run together: `12-1-2` isn't 12-12 or 12-III. Nor is `12 I voor` 12-IV.
 - A house letter can be typed against a Roman numeral, `bg`, a town's word or the addition itself, as in `12AII` and `12Abis`. No other word is cut in two, so `12 geen` isn't 12G-1.
 - A bare number is read both as written and as a floor. After a label, as in `app. 2`, it's only read as written.

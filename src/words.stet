@@ -41,6 +41,9 @@ fn is_minus_sign(before: [Char], after: [Char]) -> Bool {
   if previous == before.size - 1 { return false }
   if ends_with_two_letters(before[..previous + 1]) { return true }
 
+  // If other punctuation already joins the two, as in "12 (-1)", the dash isn't there for that.
+  if before[previous + 1..].any(char => not char.is_space()) { return true }
+
   // After the house number, as in "12 -1" and "12 -3A", it's a dash that was badly spaced, unless
   // the words go on to name a floor.
   if is_ordinal_ending(first_run(rest, :letter).0) { return true }
@@ -52,7 +55,8 @@ fn is_minus_sign(before: [Char], after: [Char]) -> Bool {
 fn is_tick(before: [Char], after: [Char]) -> Bool {
   if before.last() is some(last) and kind_of(last) is :digit { return true }
   if after.first() is some(next) and kind_of(next) is :letter | :digit { return false }
-  previous = before.find_last_where(char => not char.is_space()) else return false
+  previous = before.find_last_where(char => kind_of(char) is not :separator or is_apostrophe(char))
+    else return false
   kind_of(before[previous]) is :digit | :letter
     and not ends_with_two_letters(before[..previous + 1])
 }
