@@ -74,6 +74,11 @@ test "a house in another part of the street, or in the postcode's other street, 
   expect why("Kerkstraat 2, 1017GC", "a,Kerkhof,2,,,1017GC,Amsterdam") == "number: Kerkhof 2 / "
 }
 
+test "so is a flat in a block that has two postcodes" {
+  expect why("Kerkstraat 11-4, 1017GA", "a,Kerkstraat,11,,4,1017GB,Amsterdam")
+    == "number: Kerkstraat 11 / Kerkstraat 11, Kerkstraat 11-4"
+}
+
 test "otherwise the reply names the part that the register doesn't have" {
   expect why("Kerkstraat 11, 9999ZZ") == "unknown_postcode: Kerkstraat 11"
   expect why("9999ZZ 11") == "unknown_postcode: "
