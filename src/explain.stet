@@ -111,6 +111,17 @@ fn explain_reading(register: Register, reading: Reading) -> Explanation {
     street_disagrees(register.doors, reading)
   }
 
+  // A door further along one of the postcode's streets is never said to be missing.
+  claim if result is :not_found(_, _) {
+    every door in register.doors {
+      if door.postcode != reading.postcode and fit.apart_from_postcode(reading, door) {
+        every neighbor in register.doors {
+          neighbor.postcode != reading.postcode or neighbor.street != door.street
+        }
+      }
+    }
+  }
+
   Reading { postcode, place, .. } = reading
   doors = register.doors
   positions = register.in_postcode(postcode)
