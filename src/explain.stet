@@ -8,7 +8,7 @@ import ./register { Position, Register }
 import ./resolve { Candidate, are_distinct_doors }
 
 // What was typed that doesn't go with the postcode. With `number`, the postcode covers part of the
-// street, but not that house.
+// street, but not that house or flat.
 pub type Subject = street | town | number
 
 pub data Disagreement {
@@ -41,6 +41,7 @@ fn with_number(register: Register, positions: [Position], reading: Reading) -> L
   claim every candidate in result {
     positions.has(candidate.position)
       and register.doors[candidate.position].number == reading.number
+      and candidate.fit == fit.of_suffix(reading.suffix, register.doors[candidate.position])
   }
 
   claim every position in positions {
@@ -100,6 +101,23 @@ spec fn offers_both_sides(found: Disagreement, doors: [Door], reading: Reading) 
   }
 }
 
+// Whether the door is on one of the postcode's streets, but outside it. A street of the same name
+// in another town is no reason to doubt the postcode.
+fn is_further_along(register: Register, postcode: Postcode, door: Door) -> Bool {
+  claim every neighbor in register.doors {
+    if door.postcode != postcode
+        and neighbor.postcode == postcode
+        and neighbor.street == door.street {
+      result
+    }
+  }
+
+  door.postcode != postcode and register.in_postcode(postcode).any(position => {
+    street = register.doors[position].street
+    street.key == door.street.key and street.town.name == door.street.town.name
+  })
+}
+
 fn explain_reading(register: Register, reading: Reading) -> Explanation {
   claim lists_distinct_doors(result, register)
   claim if result is :disagreement(found) { offers_both_sides(found, register.doors, reading) }
@@ -131,18 +149,35 @@ fn explain_reading(register: Register, reading: Reading) -> Explanation {
 
   by_postcode = with_number(register, positions, reading)
   disagreement = Disagreement { about: :street, postcode, by_postcode, by_street }
+  prove offers_both_sides(disagreement, doors, reading)
   if has_wrong_street(register, reading) { return :disagreement(disagreement) }
 
-  neighbor = positions.first_where(position => place.agrees_with(doors[position].street))
-    else return :disagreement(Disagreement { ..disagreement, about: :town })
+  if not positions.any(position => place.agrees_with(doors[position].street)) {
+    return :disagreement(Disagreement { ..disagreement, about: :town })
+  }
 
-  house = by_postcode.filter(candidate => reading.is_at_house_of(doors[candidate.position]))
-  if not house.is_empty() { return :not_found(:unknown_suffix, house) }
+  // A block of flats can have several postcodes, so the door may be in another though the house
+  // is in this one.
+  further_along =
+    by_street.filter(candidate => is_further_along(register, postcode, doors[candidate.position]))
+  prove every position, door in doors {
+    if door.number == reading.number
+        and door.street.key == place.street
+        and place.agrees_with(door.street) {
+      any candidate in by_street {
+        candidate.position == position and candidate.fit == fit.of_suffix(reading.suffix, door)
+      }
+    }
+  }
 
-  // A street of the same name in another town is no reason to doubt the postcode.
-  town = doors[neighbor].street.town.name
-  is_elsewhere = by_street.any(candidate => doors[candidate.position].street.town.name == town)
-  if by_postcode.is_empty() and not is_elsewhere { return :not_found(:unknown_number, []) }
+  if further_along.all(candidate => candidate.fit is :unrelated) {
+    house = by_postcode.filter(candidate => reading.is_at_house_of(doors[candidate.position]))
+    if not house.is_empty() { return :not_found(:unknown_suffix, house) }
+    if by_postcode.is_empty() and further_along.is_empty() {
+      return :not_found(:unknown_number, [])
+    }
+  }
+
   :disagreement(Disagreement { ..disagreement, about: :number })
 }
 

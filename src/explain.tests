@@ -79,6 +79,12 @@ test "so is a flat in a block that has two postcodes" {
     == "number: Kerkstraat 11 / Kerkstraat 11, Kerkstraat 11-4"
 }
 
+test "and a house further along in either of a postcode's towns" {
+  rows = "a,Grens,1,,,1165AA,Amsterdam\nb,Grens,2,,,1165AA,Haarlem\n"
+  expect why("Grens 9, 1165AA", "{rows}c,Grens,9,,,1165AB,{each("Amsterdam", "Haarlem")}")
+    == "number:  / Grens 9"
+}
+
 test "otherwise the reply names the part that the register doesn't have" {
   expect why("Kerkstraat 11, 9999ZZ") == "unknown_postcode: Kerkstraat 11"
   expect why("9999ZZ 11") == "unknown_postcode: "
