@@ -43,6 +43,13 @@ test "a street that's unknown or misspelled disagrees too" {
   expect why("1015DV 12-2 Molenweg") == "street: Prinsengracht 12-2 / "
 }
 
+test "a street after the number is checked even if more follows it" {
+  expect why("12 Prinsengracht, second floor, 1054CH Amsterdam")
+    == "street: Tweede Helmersstraat 12 / Prinsengracht 12-2"
+  expect why("12 Prinsengracht, 2nd floor, 1015DV Amsterdam")
+    == "unknown_suffix: Prinsengracht 12-2"
+}
+
 test "a street isn't mistaken for a shorter one and a house number" {
   expect why("Jol 12 3, 8243EB", "a,Jol 12,3,,,8243EA,Utrecht\nb,Jol,12,,,8243EB,Utrecht")
     == "street:  / Jol 12 3"
