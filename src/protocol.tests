@@ -98,6 +98,22 @@ test "any other street is reported against a door's postcode, in every layout" {
   }
 }
 
+test "no extra words hide a registered street that disagrees, wherever they stand" {
+  register = sample_register()
+  street = each("Prinsengracht", "2e Helmersstr.", "Plein '40-'45", "Laan van Nieuw Oost-Indië")
+  address = Address { street, house: "12", postcode: "1017GC", town: "Amsterdam" }
+  for extra in ["second floor", "2nd floor", "Centrum", "Rotterdam", "the Netherlands", "app 3"] {
+    for layout in layouts.filter(layout => layout.has(:street)) {
+      for at in 0..=layout.size {
+        text = "{address.laid_out(layout[..at])} {extra} {address.laid_out(layout[at..])}"
+        :disagreement(told) =
+          look_up(register, text) else panic("{text} gave {ask(text, register)}")
+        expect (text, told.about) == (text, Subject.street)
+      }
+    }
+  }
+}
+
 test "a suffix that isn't registered is answered with the doors that are" {
   expect ask("1017GA 11B")
     == `{"status":"not_found","reason":"unknown_suffix","nearby":{"total":1,"doors":[`
