@@ -24,5 +24,5 @@
 - A bare number is read both as written and as a floor. After a label, as in `app. 2`, it's only read as written.
 - Naming a floor could mean any door on it, so `12 tweede etage` lists both 12-2 and 12-2A, where `12-2` finds the first. The same goes for 12-II and 12-IIA, or 12-H and 12-HA, and for a town's word for a floor, such as `boven`. But a suffix that the town lists as a floor of its own, like -IV or -BSA, is never a door on a shorter one.
 - Names match through common abbreviations (`str.`, `ln`, `Burg.`, `2e` for `Tweede`).
-- Words that aren't understood count as part of the street, the town or the suffix, by where they stand. A country after the town is therefore a disagreement about the town, unless `also_called` has that form.
+- Words that aren't understood count as part of the street, the town or the suffix, by where they stand. A registered street among them is still checked against the postcode, as in `12 Prinsengracht, second floor`. A country after the town is a disagreement about the town, unless `also_called` has that form.
 - A street that isn't registered, and doesn't end like one, can't always be told from a number and its suffix. So `12 Molenhof, 1017GC` and `2e Molenhof 99, 1017GC` come back as `not_found`, and not as disagreements.

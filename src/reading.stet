@@ -3,7 +3,7 @@
 // postcode. So this gives every reading, and leaves it to the register to rule them out.
 import ./door { Door, HouseNumber, Postcode, Street }
 import ./names
-import ./words { split }
+import ./words { is_number, is_ordinal_ending, split }
 
 // These bound the work for one datagram, and are far more than an address needs.
 const max_words = 40
@@ -121,6 +121,32 @@ fn KnownNames.readings_around(self, words: [Text], at: Size, postcode: Postcode)
   readings
 }
 
+// Returns the key of the longest registered street that's in the suffix with more words after it.
+fn KnownNames.street_inside(self, suffix: [Text]) -> Text? {
+  var streets = List<Text>()
+  for to in reverse 1..suffix.size {
+    // It may only be part of an unregistered street, as in "12 Dam Steeg" and "3e Kerkstraat 12".
+    if names.ends_like_street(names.key(suffix[to..to + 1])) { break }
+    if is_ordinal_ending(suffix[0]) and is_number(suffix[to]) { break }
+
+    for from in 0..to {
+      key = names.key(suffix[from..to])
+      if @streets.has(key) { streets.push(key) }
+    }
+  }
+
+  streets.max_by(key => key.size)
+}
+
+// In "12 Prinsengracht, second floor", the street ends up in the suffix, where it wouldn't be
+// checked against the postcode. This reading names it too. It keeps the whole suffix, so it fits no
+// door that the other doesn't.
+fn KnownNames.with_street_from_suffix(self, reading: Reading) -> Reading? {
+  if not reading.place.street.is_empty() { return none }
+  street = try @street_inside(reading.suffix)
+  Reading { ..reading, place: Place { street, town: reading.place.town } }
+}
+
 pub fn KnownNames.readings(self, text: Str) -> List<Reading> fails Unreadable {
   words = split(text)
   if words.size > max_words { fail :too_long }
@@ -135,5 +161,6 @@ pub fn KnownNames.readings(self, text: Str) -> List<Reading> fails Unreadable {
 
   if postcode_count == 0 { fail :no_postcode }
   if readings.is_empty() { fail :no_number }
+  readings.append(readings.filter_map(reading => @with_street_from_suffix(reading)))
   readings
 }
