@@ -102,3 +102,5 @@ test "otherwise the reply names the part that the register doesn't have" {
 test "a house number that the postcode doesn't have isn't taken for a street" {
   expect why(each("1017GC 99-12", "1017GC 99A-12", "99 app 12, 1017GC")) == "unknown_number: "
 }
+
+expect why("1017GC 99 appartement 12") == "unknown_number: "
