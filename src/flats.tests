@@ -1,5 +1,6 @@
 // Tests the rule against guessing from a resident's side. The tables say where each flat is and how
 // its resident might describe it, so the answers owe nothing to the code's readings or meanings.
+import ./explain { Explanation, explain }
 import ./layouts { Address, Layout, layouts }
 import ./register { Register }
 import ./resolve { resolve }
@@ -170,6 +171,21 @@ test "of any two flats in a town, describing one never settles on the other" {
         check_house(mine, [neighbor], count % layouts.size)
         check_house_without(mine, [neighbor], count % layouts.size)
         count += 1
+      }
+    }
+  }
+}
+
+test "whoever mistypes their house number is told so, and their floor isn't taken for a house" {
+  storey = each(Storey.all)
+  rows = List.filled_by(5, at => "{at},Dam,{at + 1},,,1012JS,{storey.town}\n")
+  register = samples.register_of(rows.join(""))
+  for floor in floor_names[storey.floor] + numerals[storey.floor] {
+    for town in ["", storey.town] {
+      for text in ["1012JS 99 {floor} {town}", "99 {floor}, 1012JS {town}"] {
+        :unmatched(readings) = resolve(register, text) else panic("{text} matched")
+        expect (text, explain(register, readings))
+          == (text, Explanation.not_found(:unknown_number, []))
       }
     }
   }
