@@ -24,13 +24,26 @@ pub type Explanation =
   | disagreement(Disagreement)
   | not_found(reason: Unknown, nearby: List<Candidate>)
 
-// Prefers a postcode, and then names, and then a house that the register has.
-fn likelihood(register: Register, reading: Reading) -> (Bool, Int, Int, Bool, Bool) {
+// Whether the suffix means anything in a town that these doors are in.
+fn has_meaning(register: Register, positions: [Position], suffix: [Text]) -> Bool {
+  var towns = Set<Text>()
+  for position in positions {
+    door = register.doors[position]
+    if towns.add(door.street.town.name) and not door.meanings_of(suffix).is_empty() { return true }
+  }
+
+  false
+}
+
+// Prefers a postcode and then names that the register has, then a likely street, then a suffix that
+// makes sense with no street, and then a house that the register has.
+fn likelihood(register: Register, reading: Reading) -> (Bool, Int, Int, Bool, Bool, Bool) {
   positions = register.in_postcode(reading.postcode)
   (
     not positions.is_empty(),
     register.names.recognized_size(reading.place),
     Int(names.plausibility_as_street(reading.place.street)),
+    reading.place.street.is_empty() and has_meaning(register, positions, reading.suffix),
     positions.any(position => register.doors[position].number == reading.number),
     positions.any(position => reading.place.agrees_with(register.doors[position].street)),
   )
