@@ -58,6 +58,12 @@ def check_bad_register_is_refused():
     assert run.returncode == 2 and "line 3" in run.stderr, run
 
 
+def check_empty_register_is_refused():
+    open("register.csv", "w").close()
+    run = subprocess.run(COMMAND, capture_output=True, text=True, timeout=30)
+    assert run.returncode == 2 and "no doors" in run.stderr, run
+
+
 def ask(client, address):
     client.send(json.dumps({"address": address}).encode())
     return json.loads(client.recv(65536))
@@ -108,6 +114,7 @@ def check_junk(client):
 def main():
     write_towns()
     check_bad_register_is_refused()
+    check_empty_register_is_refused()
     write_register()
     start = time.monotonic()
     server = subprocess.Popen(COMMAND, stdout=subprocess.PIPE, text=True)
