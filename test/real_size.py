@@ -64,6 +64,16 @@ def check_empty_register_is_refused():
     assert run.returncode == 2 and "no doors" in run.stderr, run
 
 
+def check_register_without_a_door_is_refused():
+    """Cuts the file short at each place before the end of its first door."""
+    whole = HEADER + "1,Dam,1,,,1012JS,Stad"
+    for text in [whole[:size] for size in range(1, len(whole))] + ["\n\n", "Access denied\n"]:
+        with open("register.csv", "w") as file:
+            file.write(text)
+        run = subprocess.run(COMMAND, capture_output=True, text=True, timeout=30)
+        assert run.returncode == 2 and "can't use the register" in run.stderr, (text, run)
+
+
 def ask(client, address):
     client.send(json.dumps({"address": address}).encode())
     return json.loads(client.recv(65536))
@@ -114,6 +124,7 @@ def check_junk(client):
 def main():
     write_towns()
     check_bad_register_is_refused()
+    check_register_without_a_door_is_refused()
     check_empty_register_is_refused()
     write_register()
     start = time.monotonic()
