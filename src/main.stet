@@ -84,6 +84,10 @@ fn main() -> u8 {
     return io.report(2, "can't use the register: {e}")
   }
 
+  if register.doors.is_empty() {
+    return io.report(2, "can't use the register: it has no doors")
+  }
+
   _serving = serving.begin()
   socket = net.listen_udp(options.listen.host, options.listen.port)
   port = LocalPort.of_socket(socket) else return io.report(2, "--listen must be HOST:PORT")
