@@ -175,6 +175,9 @@ fn settle(register: Register, readings: [Reading]) -> Resolution {
     }
   }
 
+  // Nobody is asked to choose when just one door fits, and does so exactly.
+  claim if result is :choose([only]) { only.fit is not :exact }
+
   candidates = candidates_for(register, readings)
   if candidates.is_empty() { return :unmatched(readings) }
   if sole_door(register.doors, candidates) is some(position) {
