@@ -173,15 +173,6 @@ fn explain_reading(register: Register, reading: Reading) -> Explanation {
   // is in this one.
   further_along =
     by_street.filter(candidate => is_further_along(register, postcode, doors[candidate.position]))
-  prove every position, door in doors {
-    if door.number == reading.number
-        and door.street.key == place.street
-        and place.agrees_with(door.street) {
-      any candidate in by_street {
-        candidate.position == position and candidate.fit == fit.of_suffix(reading.suffix, door)
-      }
-    }
-  }
 
   if further_along.all(candidate => candidate.fit is :unrelated) {
     house = by_postcode.filter(candidate => reading.is_at_house_of(doors[candidate.position]))
