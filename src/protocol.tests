@@ -1,7 +1,7 @@
 import ./layouts { Address, layouts }
 import ./names
 import ./register_file
-import ./samples { register_of, sample_register }
+import ./samples { lookalike_register, register_of, sample_register }
 import ./towns
 
 fn ask(address: Str, register: Register = sample_register()) -> Text {
@@ -132,6 +132,15 @@ test "a bad request is told what's wrong, with its tag if that's usable" {
       ?.starts_with(`{"status":"bad_request","message":`)
     == true
   expect ask("1017GC 10".pad_end(513)).contains("must be at most 512 bytes")
+}
+
+test "a suffix that's sent as a member of its own isn't dropped" {
+  register = lookalike_register()
+  expect reply_to(register, `{"tag":"f","address":"1017GA 10","suffix":"A"}`, :private)
+    == `{"status":"bad_request","tag":"f","message":"only address and tag are allowed"}`
+  expect reply_to(register, `{"tag":"f","address":"1017GA 10"}`, :private)
+    == `{"status":"found","tag":"f","id":"1","spelling":"Kerkstraat 10, 1017 GA Amsterdam"}`
+  expect reply_to(register, `{"tag":"f","suffix":"A"}`, :private) is none
 }
 
 test "any text gets a reply that isn't itself a request" (before: Text, after: Text) {

@@ -14,3 +14,26 @@ pub fn sample_register(more_rows: Str = "") -> Register {
 pub fn register_of(rows: Str, towns_file: Str = towns_json) -> Register {
   register_file.parse("{register_csv.cut('\n').0}\n{rows}", towns.parse(towns_file))
 }
+
+// These doors and streets are easily taken for each other.
+const lookalike_rows = """
+  1,Kerkstraat,10,,,1017GA,Amsterdam
+  2,Kerkstraat,10,A,,1017GA,Amsterdam
+  3,Kerkstraat,12,,1,1017GA,Amsterdam
+  4,Kerkstraat,12,A,2,1017GA,Amsterdam
+  5,Kerkstraat,12,I,2,1017GA,Amsterdam
+  6,Kerkstraat,14,,3,1017GA,Amsterdam
+  7,Kerkstraat,14,I,2,1017GA,Amsterdam
+  8,Kerkstraat,20,I,II,1017GA,Amsterdam
+  9,Kerkstraat,24,B,G,1017GA,Amsterdam
+  10,Kerkplein,1,,,1017GC,Amsterdam
+  11,Kerkplein,3,,,1017GC,Amsterdam
+  12,Kerkplaats,1,,,1017GC,Amsterdam
+  13,Kerkplaats,2,,,1017GC,Amsterdam
+  14,Kerkplaats,3,A,,1017GC,Amsterdam
+  15,Weteringdwarsstraat,16,,2,1017SV,Amsterdam
+  16,Tweede Weteringdwarsstraat,12,,,1017SW,Amsterdam
+  17,Mariaplaats,4,,,3511LH,Utrecht
+  """
+
+pub fn lookalike_register() -> Register { register_of(lookalike_rows) }
