@@ -10,7 +10,6 @@
 7. **Can `12 III` mean house letter I, second floor?** Yes, so it finds 12I-2 if the house has no third floor. The alternative is only to offer that door.
 8. **Is `pl.` always `plein`?** Yes, so `Kerkpl. 1` finds Kerkplein 1 even if the postcode also has a Kerkplaats 1. The alternative is to drop the abbreviation, and call it a disagreement.
 9. **Is `12 -1` a basement?** No, it finds 12-1, as do `12 -1 hoog` and `12 etage-1`. The alternative is to turn away every badly spaced dash.
-10. **Should a request with other members be refused?** They're ignored, so `{"address":"1017GC 10","suffix":"A"}` finds 10. Refusing them would catch that mistake, and break any form that sends extras.
 11. **Is Utrecht's `12A begane grond` 12A?** It's `not_found`, with 12A nearby, because in The Hague a letter is itself a floor. The towns file would have to say which kind of town it is.
 12. **Can strangers reach the port?** Nothing limits a sender's pace. A crafted request takes 50 to 200 ms, so twenty a second would hold up every form.
 
@@ -18,7 +17,7 @@
 1. An address in its official spelling always resolves to itself.
 2. Text that could mean two dwellings is never settled by a guess.
 3. When the street and the postcode disagree, the reply says so.
-4. No word that I typed is ignored to get a match, and one town's conventions never apply to another's doors.
+4. Nothing that I send about my address is ignored to get a match, and one town's conventions never apply to another's doors.
 5. Every door that I'm offered is in the register, and a list that was cut short says so.
 6. No datagram stops the server, or makes it flood a stranger on the internet.
 

@@ -189,16 +189,27 @@ fn look_up(register: Register, address: Str) -> Body {
   }
 }
 
+spec fn has_only_known_members(message: json.Node) -> Bool {
+  message.deny_unknown_names(["address", "tag"]) returns _
+}
+
 fn answer(register: Register, message: json.Node) -> Body {
-  claim if message.decode<Request>() returns request {
+  // Nothing that was sent beside the address is ignored.
+  claim has_only_known_members(message) or result is :bad_request(_)
+
+  claim if has_only_known_members(message) and message.decode<Request>() returns request {
     result == look_up(register, request.address.trim())
   }
 
   // Trimming does no harm to an official spelling.
-  claim if message.decode<Request>() returns request {
+  claim if has_only_known_members(message) and message.decode<Request>() returns request {
     every door in register.doors {
       if door.spelling() == request.address { result is :found(shown) and shown.id == door.id }
     }
+  }
+
+  message.deny_unknown_names(["address", "tag"]) catch _ {
+    return :bad_request(BadRequest { message: "only address and tag are allowed" })
   }
 
   request = message.decode<Request>() catch e { return :bad_request(BadRequest { message: "{e}" }) }

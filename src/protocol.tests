@@ -143,6 +143,17 @@ test "a suffix that's sent as a member of its own isn't dropped" {
   expect reply_to(register, `{"tag":"f","suffix":"A"}`, :private) is none
 }
 
+test "another member is refused whatever it holds, and whatever else is wrong" {
+  extra = each(`"suffix":null`, `"suffix":""`, `"":0`, `"Tag":"f"`, `"form":{"tag":"f"}`)
+  rest = each(
+    `"address":"Kerkstraat 10, 1017 GA Amsterdam"`,
+    `"address":null`,
+    `"address":"1017GA 10","tag":1`,
+  )
+  expect reply_to(lookalike_register(), each("\{{extra},{rest}}", "\{{rest},{extra}}"), :private)
+    == `{"status":"bad_request","message":"only address and tag are allowed"}`
+}
+
 test "any text gets a reply that isn't itself a request" (before: Text, after: Text) {
   register = sample_register()
   reply = ask("{before} 1017GC 12{after}", register)
