@@ -9,6 +9,19 @@ fn ask(address: Str, register: Register = sample_register()) -> Text {
     else panic("a request gets a reply")
 }
 
+fn Listing.in_brief(self) -> Str { @spelling.cut(',').0 }
+fn Shortlist.in_brief(self) -> Text { @doors.map(door => "{door.in_brief()}").join(", ") }
+
+fn gist(address: Str) -> Text {
+  match json.decode<Body>(ask(address, lookalike_register())) {
+    :found(door) => door.in_brief()
+    :choose(list) => "choose {list.in_brief()}"
+    :disagreement(told) =>
+      "{told.about.name}: {told.by_postcode.in_brief()} / {told.by_street.in_brief()}"
+    else => "nothing"
+  }
+}
+
 test "a door that's found comes with its identifier and official spelling" {
   expect ask("1017GC 12 II")
     == `{"status":"found","id":"0363200000000005","spelling":"Kerkstraat 12-2, 1017 GC Amsterdam"}`
@@ -112,6 +125,16 @@ test "no extra words hide a registered street that disagrees, wherever they stan
       }
     }
   }
+}
+
+test "pl. may stand for plaats as well as plein" {
+  expect gist("Kerkpl. 1, 1017GC") == "choose Kerkplein 1, Kerkplaats 1"
+  expect gist("Kerkpl. 3, 1017GC") == "choose Kerkplein 3, Kerkplaats 3A"
+  expect gist("Kerkpl. 2, 1017GC") == "Kerkplaats 2"
+  expect gist("Kerkpln 1, 1017GC") == "Kerkplein 1"
+  expect gist("Mariapl. 4, 3511LH") == "Mariaplaats 4"
+  expect gist("Mariaplein 4, 3511LH") == "street: Mariaplaats 4 / "
+  expect gist("Kerkpl. 1, 3511LH") == "street:  / Kerkplein 1, Kerkplaats 1"
 }
 
 test "a suffix that isn't registered is answered with the doors that are" {
