@@ -1,0 +1,95 @@
+// Tests streets whose names are easily taken for each other, in every layout.
+import ./explain { Subject, explain }
+import ./layouts { Address, layouts }
+import ./register { Register }
+import ./resolve { Candidate, resolve }
+import ./samples { register_of }
+
+// Doors go by their identifiers.
+type Outcome = found(Text) | choose(Set<Text>) | wrong_street(by_street: Set<Text>) | no_door
+
+fn ids(register: Register, candidates: [Candidate]) -> Set<Text> {
+  Set.of(candidates.map(candidate => "{register.doors[candidate.position].id}"))
+}
+
+fn outcome(register: Register, text: Str) -> Outcome {
+  match resolve(register, text) {
+    :found(position) => :found(register.doors[position].id)
+    :choose(candidates) => :choose(ids(register, candidates))
+    :unmatched(readings) => match explain(register, readings) {
+      :disagreement(told) if told.about == Subject.street =>
+        :wrong_street(ids(register, told.by_street))
+      else => :no_door
+    }
+    :unreadable(_) => panic("{text} should be readable")
+  }
+}
+
+type Ending = plein | plaats | plantsoen | straat
+
+table Typed | stands_for: [Ending] {
+  pl        | [:plein, :plaats, :plantsoen]
+  pln       | [:plein]
+  plein     | [:plein]
+  plaats    | [:plaats]
+  plantsoen | [:plantsoen]
+}
+
+// The star is where the ending goes.
+table Shape | name: Str {
+  joined    | "Kerk*"
+  apart     | "Van Beuningen *"
+  first     | "* van de Vrede"
+  inside    | "2e Kerk* Noord"
+}
+
+data Home { ending: Ending, is_in_postcode: Bool, has_number: Bool, has_letter: Bool }
+
+fn Home.id(self) -> Text {
+  "{@ending.name} {@is_in_postcode} {@has_number} {@has_letter}"
+}
+
+fn Home.row(self, shape: Shape) -> Text {
+  number = if @has_number { 7 } else { 8 }
+  letter = if @has_letter { "A" } else { "" }
+  postcode = if @is_in_postcode { "1012JS" } else { "1012ZZ" }
+  "{@id()},{shape.name.replace("*", @ending.name)},{number},{letter},,{postcode},Amsterdam\n"
+}
+
+// A model of the answer for number 7 in 1012JS, given the homes on the streets that were meant.
+fn outcome_by_model(meant: [Home]) -> Outcome {
+  numbered = meant.filter(home => home.has_number)
+  if not meant.any(home => home.is_in_postcode) {
+    return :wrong_street(Set.of(numbered.map(home => home.id())))
+  }
+
+  fits = numbered.filter(home => home.is_in_postcode)
+  if fits.is_empty() { return :no_door }
+  for home in fits {
+    if not home.has_letter and fits.all(other => other.ending == home.ending) {
+      return :found(home.id())
+    }
+  }
+
+  :choose(Set.of(fits.map(home => home.id())))
+}
+
+test "an ending means every street that it can stand for, and no other" (
+  homes: Set<Home>,
+  shape: Shape,
+) {
+  register =
+    register_of("dam,Dam,7,,,1012JS,Amsterdam\n" + homes.map(home => home.row(shape)).join(""))
+  for typed in Typed.all {
+    meant = homes.keys().filter(home => typed.stands_for.has(home.ending))
+    street = shape.name.replace("*", typed.name)
+    address = Address { street, house: "7", postcode: "1012JS", town: "Amsterdam" }
+    for layout in layouts.filter(layout => layout.has(:street)) {
+      // A street that the register lacks can't always be told from a suffix.
+      if meant.is_empty() and layout[0] is not :street { continue }
+
+      text = address.laid_out(layout)
+      expect (text, outcome(register, text)) == (text, outcome_by_model(meant))
+    }
+  }
+}
