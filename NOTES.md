@@ -8,7 +8,6 @@
 5. **What if one reading of the text disagrees with the postcode, and another is a registered door?** It's a disagreement if the first is a registered door too, on a street with a longer name. So `1017GC 12 Tweede Kerkstraat` offers both Kerkstraat 12-2 and Tweede Kerkstraat 12, if that exists. Otherwise the door that goes with the postcode is found.
 6. **In a block with two postcodes, is the typed one trusted?** Yes, if a door there fits. So in The Hague, `Laan 1-2` finds that postcode's 1B, on the second floor, even if the other has a 1-2. Likewise a choice lists only that postcode's doors. The alternative is a disagreement, which some correct addresses would get too.
 7. **Can `12 III` mean house letter I, second floor?** Yes, so it finds 12I-2 if the house has no third floor. The alternative is only to offer that door.
-8. **Is `pl.` always `plein`?** Yes, so `Kerkpl. 1` finds Kerkplein 1 even if the postcode also has a Kerkplaats 1. The alternative is to drop the abbreviation, and call it a disagreement.
 9. **Is `12 -1` a basement?** No, it finds 12-1, as do `12 -1 hoog` and `12 etage-1`. The alternative is to turn away every badly spaced dash.
 11. **Is Utrecht's `12A begane grond` 12A?** It's `not_found`, with 12A nearby, because in The Hague a letter is itself a floor. The towns file would have to say which kind of town it is.
 12. **Can strangers reach the port?** Nothing limits a sender's pace. A crafted request takes 50 to 200 ms, so twenty a second would hold up every form.
@@ -30,6 +29,6 @@
 - A house letter can be typed against a Roman numeral, `bg`, a town's word or the addition itself, as in `12AII` and `12Abis`. No other word is cut in two, so `12 geen` isn't 12G-1.
 - A bare number is read both as written and as a floor. After a label, as in `app. 2`, it's only read as written.
 - Naming a floor could mean any door on it, so `12 tweede etage` lists both 12-2 and 12-2A, where `12-2` finds the first. The same goes for 12-II and 12-IIA, or 12-H and 12-HA, and for a town's word for a floor, such as `boven`. But a suffix that the town lists as a floor of its own, like -IV or -BSA, is never a door on a shorter one.
-- Names match through common abbreviations (`str.`, `ln`, `Burg.`, `2e` for `Tweede`).
+- Names match through common abbreviations (`str.`, `ln`, `Burg.`, `2e` for `Tweede`). In a typed street, `pl` may stand for `plein`, `plaats` or `plantsoen`, and the usual rules decide among the doors of all those streets. `pln` is only `plein`, and so is `pl` in a town's name or in the register.
 - Words that aren't understood count as part of the street, the town or the suffix, by where they stand. A registered street among them is still checked against the postcode, as in `12 Prinsengracht, second floor`. A country after the town is a disagreement about the town, unless `also_called` has that form.
 - A street that isn't registered can't always be told from a number and its suffix. So `12 Molenhof, 1017GC`, `12 Nieuwe Kerkstraat, 1017GC` and `2e Molenhof 99, 1017GC` come back as `not_found`, and not as disagreements. The other way round, a suffix that isn't understood can be taken for a street, as in `1017GC 99 kamer 12`.

@@ -80,7 +80,7 @@ pub spec fn street_disagrees(doors: [Door], reading: Reading) -> Bool {
   reading.place.street != ""
     and (any door in doors { door.postcode == reading.postcode })
     and every door in doors {
-      door.postcode != reading.postcode or door.street.key != reading.place.street
+      door.postcode != reading.postcode or not fit.is_on_street(door, reading.place)
     }
 }
 
@@ -110,7 +110,7 @@ spec fn offers_both_sides(found: Disagreement, doors: [Door], reading: Reading) 
     (any candidate in found.by_postcode { candidate.position == position })
         == (has_number and door.postcode == reading.postcode)
       and (any candidate in found.by_street { candidate.position == position })
-        == (has_number and door.street.key == reading.place.street and is_in_town)
+        == (has_number and fit.is_on_street(door, reading.place) and is_in_town)
   }
 }
 
@@ -156,7 +156,7 @@ fn explain_reading(register: Register, reading: Reading) -> Explanation {
   Reading { postcode, place, .. } = reading
   doors = register.doors
   positions = register.in_postcode(postcode)
-  by_street = with_number(register, register.on_street(place.street), reading)
+  by_street = with_number(register, register.on_street(place), reading)
     .filter(candidate => place.agrees_with(doors[candidate.position].street))
   if positions.is_empty() { return :not_found(:unknown_postcode, by_street) }
 
@@ -212,7 +212,7 @@ pub fn names_door_elsewhere(register: Register, readings: [Reading]) -> Bool {
   }
 
   for reading in readings {
-    positions = register.on_street(reading.place.street)
+    positions = register.on_street(reading.place)
     if positions.is_empty() or not has_wrong_street(register, reading) { continue }
     if not positions.any(position => fit.apart_from_postcode(reading, register.doors[position])) {
       continue

@@ -1,7 +1,7 @@
 // How well typed text fits one door.
 import ./conventions { Conventions, Meaning }
 import ./door { Door }
-import ./reading { Reading }
+import ./reading { Place, Reading }
 import ./suffix { Suffix, plainly_adds_to }
 
 // From best to worst. The text could mean the door in all but the last case.
@@ -51,18 +51,23 @@ pub fn of_suffix(words: [Text], door: Door) -> Fit {
   best
 }
 
+// The door is on a street that the typed one stands for.
+pub spec fn is_on_street(door: Door, place: Place) -> Bool {
+  door.street.key == place.street or place.other_streets.has(door.street.key)
+}
+
 // The reading has the door's postcode and number, and names no other street or town.
 pub spec fn is_consistent(reading: Reading, door: Door) -> Bool {
   reading.postcode == door.postcode
     and reading.number == door.number
-    and (reading.place.street == "" or reading.place.street == door.street.key)
+    and (reading.place.street == "" or is_on_street(door, reading.place))
     and (reading.place.town == "" or door.street.town.keys.has(reading.place.town))
 }
 
 // The reading names the door's street, and could mean the door if it weren't for the postcode.
 pub fn apart_from_postcode(reading: Reading, door: Door) -> Bool {
   reading.number == door.number
-    and reading.place.street == door.street.key
+    and reading.place.names_street(door.street)
     and reading.place.agrees_with(door.street)
     and of_suffix(reading.suffix, door) is not :unrelated
 }

@@ -49,6 +49,32 @@ pub fn key(words: [Text]) -> Text {
 
 pub fn key_of(name: Str) -> Text { key(split(name)) }
 
+// What "pl" may stand for in a typed street. A key always has the first.
+const pl_endings: [Str] = ["plein", "plaats", "plantsoen"]
+
+// All the streets that the same words could stand for have the same family.
+pub fn family(street_key: Str) -> Text {
+  var common: Text = street_key
+  for ending in pl_endings { common = common.replace(ending, "pl") }
+  common
+}
+
+pub fn is_ambiguous(word: Str) -> Bool { word.ends_with("pl") }
+
+// Whether the words have this key, with some choice of ending for each "pl".
+pub fn could_stand_for(words: [Text], street_key: Str) -> Bool {
+  var written = "", from = 0
+  for at, word in words {
+    if not is_ambiguous(word) { continue }
+    written.add(key(words[from..at + 1]).trim_suffix(pl_endings[0]))
+    chosen = pl_endings.first_where(ending => street_key.starts_with(written + ending))
+    written.add(chosen else return false)
+    from = at + 1
+  }
+
+  written + key(words[from..]) == street_key
+}
+
 // Tells a street that isn't in the register from a suffix that isn't understood.
 pub fn ends_like_street(name_key: Str) -> Bool {
   street_endings.any(((ending, _)) => name_key.ends_with(ending))

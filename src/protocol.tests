@@ -135,6 +135,7 @@ test "pl. may stand for plaats as well as plein" {
   expect gist("Mariapl. 4, 3511LH") == "Mariaplaats 4"
   expect gist("Mariaplein 4, 3511LH") == "street: Mariaplaats 4 / "
   expect gist("Kerkpl. 1, 3511LH") == "street:  / Kerkplein 1, Kerkplaats 1"
+  expect gist("4 Mariapl., second floor, 1017GC") == "street:  / Mariaplaats 4"
 }
 
 test "a suffix that isn't registered is answered with the doors that are" {

@@ -10,12 +10,20 @@ const max_words = 40
 const max_postcodes = 3
 
 // The keys of the street and the town that were typed. One that was left out is empty.
-pub data Place { street: Text = "", town: Text = "" }
+pub data Place {
+  street: Text = "",
+  other_streets: Set<Text> = Set(),  // registered ones that it also stands for, as "Kerkpl." can
+  town: Text = "",
+}
 
 pub data Reading { postcode: Postcode, place: Place, number: HouseNumber, suffix: List<Text> }
 
+pub fn Place.names_street(self, street: Street) -> Bool {
+  @street == street.key or @other_streets.has(street.key)
+}
+
 pub fn Place.agrees_on_street(self, street: Street) -> Bool {
-  @street.is_empty() or @street == street.key
+  @street.is_empty() or @names_street(street)
 }
 
 pub fn Place.agrees_with(self, street: Street) -> Bool {
@@ -30,29 +38,50 @@ pub fn Reading.is_at_house_of(self, door: Door) -> Bool {
 pub type Unreadable = no_postcode | no_number | too_long
 
 // The keys of all the register's streets and towns.
-pub type KnownNames { streets: Set<Text> = Set(), towns: Set<Text> = Set() }
+pub type KnownNames {
+  streets: Set<Text> = Set(),
+  streets_by_family: Map<Text, List<Text>> = Map(),
+  towns: Set<Text> = Set(),
+}
 
 pub fn KnownNames.new() -> KnownNames { KnownNames {} }
 
 pub fn KnownNames.add(edit self, street: Street) {
-  @streets.add(street.key)
+  if @streets.add(street.key) {
+    @streets_by_family.get_or_insert(names.family(street.key), []).push(street.key)
+  }
+
   @towns.extend(street.town.keys)
+}
+
+fn KnownNames.place(self, street_words: [Text], take town: Text = "") -> Place {
+  street = names.key(street_words)
+  if not street_words.any(word => names.is_ambiguous(word)) { return Place { street, town } }
+
+  // Writing out every combination of endings would triple the work for each "pl" in the text.
+  family = @streets_by_family.get(names.family(street)) else return Place { street, town }
+  others = family.filter(key => key != street and names.could_stand_for(street_words, key))
+  Place { street, other_streets: Set.of(others), town }
+}
+
+fn KnownNames.has_street_of(self, place: Place) -> Bool {
+  @streets.has(place.street) or not place.other_streets.is_empty()
 }
 
 // Counts how many bytes of the place are in names that the register has.
 pub fn KnownNames.recognized_size(self, place: Place) -> Int {
-  street = if @streets.has(place.street) { place.street.size } else { 0 }
+  street = if @has_street_of(place) { place.street.size } else { 0 }
   town = if @towns.has(place.town) { place.town.size } else { 0 }
   street + town
 }
 
 // One run of words is a street, which may have a town at either end, or just a town.
 fn KnownNames.places_in_run(self, words: [Text]) -> List<Place> {
-  var places: List<Place> = [Place { street: names.key(words) }]
+  var places: List<Place> = [@place(words)]
   for cut in 0..words.size {
     (left, right) = (names.key(words[..cut]), names.key(words[cut..]))
-    if @towns.has(right) { places.push(Place { street: left, town: right }) }
-    if @towns.has(left) { places.push(Place { street: right, town: left }) }
+    if @towns.has(right) { places.push(@place(words[..cut], town: right)) }
+    if @towns.has(left) { places.push(@place(words[cut..], town: left)) }
   }
 
   places
@@ -64,10 +93,8 @@ fn KnownNames.places(self, runs: [[Text]]) -> List<Place> {
     [] => [Place {}]
     [run] => @places_in_run(run)
     [first, second] => {
-      (street, town) = (names.key(first), names.key(second))
-      var places: List<Place> = [Place { street, town }]
-      if @towns.has(street) { places.push(Place { street: town, town: street }) }
-      places
+      place = @place(first, town: names.key(second))
+      if @towns.has(place.street) { [place, @place(second, town: place.street)] } else { [place] }
     }
     else => []
   }
@@ -121,21 +148,21 @@ fn KnownNames.readings_around(self, words: [Text], at: Size, postcode: Postcode)
   readings
 }
 
-// Returns the key of the longest registered street that's in the suffix with more words after it.
-fn KnownNames.street_inside(self, suffix: [Text]) -> Text? {
-  var streets = List<Text>()
+// Returns the longest registered street that's in the suffix with more words after it.
+fn KnownNames.street_inside(self, suffix: [Text]) -> Place? {
+  var places = List<Place>()
   for to in reverse 1..suffix.size {
     // It may only be part of an unregistered street, as in "12 Dam Steeg" and "3e Kerkstraat 12".
     if names.ends_like_street(names.key(suffix[to..to + 1])) { break }
     if is_ordinal_ending(suffix[0]) and is_number(suffix[to]) { break }
 
     for from in 0..to {
-      key = names.key(suffix[from..to])
-      if @streets.has(key) { streets.push(key) }
+      place = @place(suffix[from..to])
+      if @has_street_of(place) { places.push(place) }
     }
   }
 
-  streets.max_by(key => key.size)
+  places.max_by(place => place.street.size)
 }
 
 // In "12 Prinsengracht, second floor", the street ends up in the suffix, where it wouldn't be
@@ -143,8 +170,8 @@ fn KnownNames.street_inside(self, suffix: [Text]) -> Text? {
 // door that the other doesn't.
 fn KnownNames.with_street_from_suffix(self, reading: Reading) -> Reading? {
   if not reading.place.street.is_empty() { return none }
-  street = try @street_inside(reading.suffix)
-  Reading { ..reading, place: Place { street, town: reading.place.town } }
+  place = try @street_inside(reading.suffix)
+  Reading { ..reading, place: Place { ..place, town: reading.place.town } }
 }
 
 pub fn KnownNames.readings(self, text: Str) -> List<Reading> fails Unreadable {

@@ -1,6 +1,6 @@
 // All the registered doors, with the indexes that find them.
 import ./door { Door, Postcode }
-import ./reading { KnownNames }
+import ./reading { KnownNames, Place }
 
 // A door's position in `Register.doors`.
 pub type Position = Size
@@ -87,8 +87,7 @@ pub fn Register.in_postcode(self, postcode: Postcode) -> [Position] {
   @by_postcode.get(postcode) else []
 }
 
-// Covers the streets that have this key in all of the towns.
-pub fn Register.on_street(self, key: Str) -> [Position] {
+fn Register.with_street_key(self, key: Str) -> [Position] {
   claim every position, door in @doors {
     if door.street.key == key { result.has(position) }
   }
@@ -100,4 +99,31 @@ pub fn Register.on_street(self, key: Str) -> [Position] {
   claim result.all_distinct(position => position)
 
   @by_street.get(key) else []
+}
+
+// Covers each street that the typed one stands for, in all of the towns.
+pub fn Register.on_street(self, place: Place) -> List<Position> {
+  claim every position, door in @doors {
+    if place.names_street(door.street) { result.has(position) }
+  }
+
+  claim every position in result {
+    position < @doors.size and place.names_street(@doors[position].street)
+  }
+
+  claim result.all_distinct(position => position)
+
+  var positions = copy @with_street_key(place.street)
+  for key in place.other_streets {
+    invariant every position in positions { position < @doors.size }
+    invariant every position, door in @doors {
+      positions.has(position)
+        == (door.street.key == place.street
+          or (place.other_streets.has(door.street.key) and not _rest.has(door.street.key)))
+    }
+
+    if key != place.street { positions.extend(@with_street_key(key)) }
+  }
+
+  positions
 }

@@ -93,3 +93,20 @@ test "an ending means every street that it can stand for, and no other" (
     }
   }
 }
+
+test "each pl in a name has its own ending, and the other words keep theirs" {
+  register = register_of(
+    "a,Hofplaats bij het Plantsoen,7,,,1012JS,Amsterdam\nb,Hofplein bij het Plantsoen,7,,,1012JS,Amsterdam"
+  )
+  expect outcome(register, "Hofpl. bij het Pl. 7, 1012JS") == :choose(Set.of(["a", "b"]))
+  expect outcome(register, "Hofplaats bij het Pl. 7, 1012JS") == :found("a")
+  expect outcome(register, "Hofpln bij het Pl. 7, 1012JS") == :found("b")
+  expect outcome(register, "{"pl ".repeat(37)} 7, 1012JS") == :wrong_street(Set())
+}
+
+test "pl is only plein in a town's name, and in a street's registered name" {
+  register = register_of("a,Kerkpl.,7,,,1012JS,Marktplaats", `{"Marktplaats": {}}`)
+  expect outcome(register, "{each("Kerkpl", "Kerkplein")} 7, 1012JS") == :found("a")
+  expect outcome(register, "Kerkplaats 7, 1012JS") == :wrong_street(Set())
+  expect outcome(register, "Kerkplein 7, 1012JS Marktpl") == :no_door
+}

@@ -99,6 +99,7 @@ def check_largest_requests(client):
         ("9999ZZ " * 3 + "1 i " * 17, "disagreement"),  # The spare postcodes are read as a street.
         ("9999ZZ " + "1 " * 38, "not_found"),
         ("9999ZZ " * 3 + "stad 1 " * 17, "disagreement"),
+        ("9999ZZ 1 " + "pl " * 37, "disagreement"),
         (f"{LONGEST_NAME} 99999 9999ZY {LONGEST_NAME}", "choose"),
         (f"{LONGEST_NAME} 99999A-1000, 9999 ZY {LONGEST_NAME}", "found"),
         ("1 " * 256, "unreadable"),
