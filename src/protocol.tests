@@ -138,6 +138,17 @@ test "pl. may stand for plaats as well as plein" {
   expect gist("4 Mariapl., second floor, 1017GC") == "street:  / Mariaplaats 4"
 }
 
+test "a door that takes its letter from a floor's name is only offered" {
+  expect gist("1017GA 12 III") == "choose Kerkstraat 12I-2"
+  expect gist("1017GA 24 bg") == "choose Kerkstraat 24B-G"
+  expect gist("1017GA 14 III") == "choose Kerkstraat 14-3, Kerkstraat 14I-2"
+  expect gist("1017GA 20 III") == "choose Kerkstraat 20I-II"
+
+  expect gist("1017GA 12I II") == "Kerkstraat 12I-2"
+  expect gist("1017GA 12AII") == "Kerkstraat 12A-2"
+  expect gist("Kerkstraat 20I-II, 1017 GA Amsterdam") == "Kerkstraat 20I-II"
+}
+
 test "a suffix that isn't registered is answered with the doors that are" {
   expect ask("1017GA 11B")
     == `{"status":"not_found","reason":"unknown_suffix","nearby":{"total":1,"doors":[`
