@@ -5,6 +5,7 @@ import ./layouts { Address, Layout, layouts }
 import ./register { Register }
 import ./resolve { resolve }
 import ./samples
+import ./towns
 
 // How the sample's towns register each floor.
 table Storey | town: Str       | floor: Int | letter: Str | addition: Str {
@@ -141,10 +142,7 @@ fn check_house(mine: Flat, neighbors: [Flat], layout: Layout) {
 fn check_house_without(mine: Flat, neighbors: [Flat], layout: Layout) {
   register = house_of(neighbors.filter(other => not other.is_same_place(mine)))
   for floor in floor_names[mine.storey.floor] {
-    id = found(register, mine.described(floor, layout)) else continue
-    expect neighbors.any(
-      other => other.id() == id and other.side == mine.side and reads_as(mine, floor, other)
-    )
+    expect found(register, mine.described(floor, layout)) is none
   }
 }
 
@@ -225,4 +223,29 @@ test "a numeral can also be a house letter and a lower floor" {
   neighbors = [Flat { storey: :ii, side: :front, entrance: :i }]
   check_house(mine, neighbors, 0)
   check_house_without(mine, neighbors, 0)
+}
+
+const floor_words: [Str] = [
+  "ii", "iii", "iv", "vi", "vii", "viii", "ix", "bg", "een", "drie", "tien", "derde", "first",
+  "et 2",
+]
+
+test "no floor's name or town's word is cut up to find a door, though that door is offered" {
+  town = each(towns.parse(samples.towns_json).values())
+  local_words = town.conventions.phrases.map(phrase => phrase.words.join(" "))
+  for word in local_words.filter(word => word.size > 1) + floor_words.map(word => "{word}") {
+    (letter, rest) = (word[..1], word[1..])
+    additions = Set.of(Storey.all.map(storey => "{storey.addition}") + [rest.replace(" ", "")])
+    for addition in additions.keys().filter(addition => addition.size <= 4) {
+      row = "cut,Dam,7,{letter},{addition},1012JS,{town.name}\n"
+      alone = samples.register_of(row)
+      expect (word, found(alone, "1012JS 7 {word}")) == (word, none)
+
+      // The door that the pieces would find is a rival, even to the house that it's part of.
+      if found(alone, "1012JS 7 {letter} {rest}") is none { continue }
+      expect offered(alone, "1012JS 7 {word}") == ["cut"]
+      shared = samples.register_of("{row}plain,Dam,7,,,1012JS,{town.name}")
+      expect offered(shared, "1012JS 7 {word}").has("cut")
+    }
+  }
 }
