@@ -7,7 +7,6 @@
 4. **What if the register has one spelling twice?** It couldn't resolve to both, so the server refuses to start, and names the line.
 5. **What if one reading of the text disagrees with the postcode, and another is a registered door?** It's a disagreement if the first is a registered door too, on a street with a longer name. So `1017GC 12 Tweede Kerkstraat` offers both Kerkstraat 12-2 and Tweede Kerkstraat 12, if that exists. Otherwise the door that goes with the postcode is found.
 6. **In a block with two postcodes, is the typed one trusted?** Yes, if a door there fits. So in The Hague, `Laan 1-2` finds that postcode's 1B, on the second floor, even if the other has a 1-2. Likewise a choice lists only that postcode's doors. The alternative is a disagreement, which some correct addresses would get too.
-7. **Can `12 III` mean house letter I, second floor?** Yes, so it finds 12I-2 if the house has no third floor. The alternative is only to offer that door.
 9. **Is `12 -1` a basement?** No, it finds 12-1, as do `12 -1 hoog` and `12 etage-1`. The alternative is to turn away every badly spaced dash.
 11. **Is Utrecht's `12A begane grond` 12A?** It's `not_found`, with 12A nearby, because in The Hague a letter is itself a floor. The towns file would have to say which kind of town it is.
 12. **Can strangers reach the port?** Nothing limits a sender's pace. A crafted request takes 50 to 200 ms, so twenty a second would hold up every form.
@@ -27,6 +26,7 @@
 - A mark that could change the door matches nothing, as in `12½`, `12²`, `12''`, `12A '`, `12 (-1)`, `verd. -1` and `-1e etage`. A dash is taken for a minus sign only if it touches the number after it and not the word before it, and it follows a word or other punctuation, or leads to an ordinal or a word like `etage`. So `12 -1`, `12 -3A` and `etage-1` have plain dashes.
 - Two numbers in a suffix never run together: `12-1-2` isn't 12-12 or 12-III. Nor is `12 I voor` 12-IV.
 - A house letter can be typed against a Roman numeral, `bg`, a town's word or the addition itself, as in `12AII` and `12Abis`. No other word is cut in two, so `12 geen` isn't 12G-1.
+- If a whole word names a floor (`III`, `bg`, or `et` in `et 2`) or is one of the town's words (`hs`), a door that's reached only by cutting a house letter off it is offered, and never found. So `12 III` lists 12I-2, even alone, and that door is a rival to any other.
 - A bare number is read both as written and as a floor. After a label, as in `app. 2`, it's only read as written.
 - Naming a floor could mean any door on it, so `12 tweede etage` lists both 12-2 and 12-2A, where `12-2` finds the first. The same goes for 12-II and 12-IIA, or 12-H and 12-HA, and for a town's word for a floor, such as `boven`. But a suffix that the town lists as a floor of its own, like -IV or -BSA, is never a door on a shorter one.
 - Names match through common abbreviations (`str.`, `ln`, `Burg.`, `2e` for `Tweede`). In a typed street, `pl` may stand for `plein`, `plaats` or `plantsoen`, and the usual rules decide among the doors of all those streets. `pln` is only `plein`, and so is `pl` in a town's name or in the register.

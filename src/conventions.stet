@@ -5,13 +5,17 @@ import ./suffix { Suffix, adds_to, plainly_adds_to, runs_together, without_leadi
 // Says that these words may stand for this suffix, as "huis" does for -H in Amsterdam.
 pub data Phrase { words: List<Text>, suffix: Suffix }
 
+fn Phrase.begins(self, typed: [Text]) -> Bool { typed.first_items(@words.size) == @words }
+
 pub data Conventions {
   floors: Map<Int, List<Suffix>> = Map(),  // how each floor may be registered
   phrases: List<Phrase> = [],
 }
 
 // A suffix that was reached by naming a floor `is_floor`, and could mean any door on that floor.
-pub data Meaning { suffix: Suffix, is_floor: Bool = false }
+// One `is_doubtful` if it's reached only by cutting a house letter off a word that means something
+// whole, as I-2 is from "III".
+pub data Meaning { suffix: Suffix, is_floor: Bool = false, is_doubtful: Bool = false }
 
 fn Conventions.is_floor(self, suffix: Suffix) -> Bool {
   // No suffix at all is one door, and doesn't begin the suffixes of the doors above it.
@@ -72,7 +76,7 @@ fn Conventions.pieces_at_start(self, words: [Text]) -> List<Piece> {
   }
 
   for phrase in @phrases {
-    if words.first_items(phrase.words.size) == phrase.words {
+    if phrase.begins(words) {
       // With more after them, the words may only begin a floor's name, as in Utrecht's "bis A".
       is_floor = phrase.words.size == words.size and @is_floor(phrase.suffix)
       meaning = Meaning { suffix: phrase.suffix, is_floor }
@@ -132,11 +136,22 @@ fn Conventions.with_letter_split_off(self, words: [Text]) -> List<Meaning> {
   })
 }
 
+fn Conventions.starts_with_floor_or_phrase(self, words: [Text]) -> Bool {
+  not floors.phrases_at_start(words).is_empty() or @phrases.any(phrase => phrase.begins(words))
+}
+
 // Returns everything that the words could mean. Each meaning accounts for all of them.
 pub fn Conventions.meanings(self, words: [Text]) -> List<Meaning> {
-  all = Set.of(@join_pieces(words) + @with_letter_split_off(words))
+  uncut = @join_pieces(words)
+  all = Set.of(uncut + @with_letter_split_off(words))
 
   // Where floor 2 is registered as -2, someone who types "2" has named that very door.
-  all.keys()
+  var kept = all.keys()
     .filter(meaning => not (meaning.is_floor and all.has(Meaning { suffix: meaning.suffix })))
+  for edit meaning in kept {
+    needs_cut = not uncut.any(other => other.suffix == meaning.suffix)
+    meaning.is_doubtful = needs_cut and @starts_with_floor_or_phrase(words)
+  }
+
+  kept
 }

@@ -12,13 +12,15 @@ const lettered = Conventions {
   floors: Map.of_pairs([(0, [Suffix {}]), (2, [Suffix { letter: "b" }])]),
 }
 
-// Writes each meaning as the register would, with a star if it stands for a whole floor.
+// Writes each meaning as the register would, with a star if it stands for a whole floor, and a
+// question mark if it's doubtful.
 fn Conventions.shown(self, text: Str) -> List<Text> {
   @meanings(split(text))
     .map(meaning => {
       dash = if meaning.suffix.addition.is_empty() { "" } else { "-" }
       star = if meaning.is_floor { "*" } else { "" }
-      "{meaning.suffix.letter}{dash}{meaning.suffix.addition}{star}"
+      doubt = if meaning.is_doubtful { "?" } else { "" }
+      "{meaning.suffix.letter}{dash}{meaning.suffix.addition}{star}{doubt}"
     })
     .sorted()
 }
@@ -27,7 +29,7 @@ test "without conventions, a suffix means what it says" {
   expect Conventions {}.shown("") == [""]
   expect Conventions {}.shown("A") == ["-a", "a"]
   expect Conventions {}.shown("a 02") == ["-a2", "a-2"]
-  expect Conventions {}.shown("II") == ["-ii", "i-i"]
+  expect Conventions {}.shown("II") == ["-ii", "i-i?"]
   expect Conventions {}.shown("second floor").is_empty()
 }
 
@@ -61,9 +63,18 @@ test "only a code or a town's word can have a house letter typed against it" {
     }
 
     for (rest, addition) in [("ii", "2*"), ("bg", "0*"), ("huis", "h"), ("zw", "zw")] {
-      expect town.shown("{letter}{rest}").has("{letter}-{addition}")
+      doubt = if "{letter}{rest}" is "iii" | "vii" { "?" } else { "" }
+      expect town.shown("{letter}{rest}").has("{letter}-{addition}{doubt}")
     }
   }
+}
+
+test "a cut is doubtful only in a town that has the word, and doesn't give it that suffix" {
+  expect numbered.shown("huis") == ["-h", "-huis", "h-uis?"]
+  expect lettered.shown("huis") == ["-huis", "h-uis"]
+
+  town = Conventions { floors: Map.of_pairs([(0, [Suffix { letter: "b", addition: "g" }])]) }
+  expect town.shown("bg") == ["-bg", "b-g"]
 }
 
 test "words that can't all be accounted for mean nothing" {

@@ -7,23 +7,30 @@ import ./suffix { Suffix, plainly_adds_to }
 // From best to worst. The text could mean the door in all but the last case.
 pub type Fit =
   | exact
+  | doubtful    // "III" for I-2
   | same_floor  // "third floor" for -3L
   | incomplete  // "12" for 12A
   | unrelated
 
 // The fit takes account of this meaning. It may be better, by another meaning or a town's floors.
 pub spec fn allows_for(fit: Fit, meaning: Meaning, registered: Suffix) -> Bool {
-  if meaning.suffix == registered { return fit is :exact }
+  if meaning.suffix == registered {
+    return fit is :exact or (meaning.is_doubtful and fit is :doubtful)
+  }
+
   if not plainly_adds_to(registered, meaning.suffix) { return true }
   if meaning.is_floor and meaning.suffix.letter == registered.letter {
-    fit is :exact | :same_floor
+    fit is :exact | :doubtful | :same_floor
   } else {
     fit is not :unrelated
   }
 }
 
 fn of_meaning(conventions: Conventions, meaning: Meaning, registered: Suffix) -> Fit {
-  if meaning.suffix == registered { return :exact }
+  if meaning.suffix == registered {
+    return if meaning.is_doubtful { :doubtful } else { :exact }
+  }
+
   if not conventions.is_short_for(meaning.suffix, registered) { return :unrelated }
   if meaning.is_floor and meaning.suffix.letter == registered.letter {
     :same_floor
@@ -39,7 +46,9 @@ fn better(a: Fit, b: Fit) -> Fit {
 pub fn of_suffix(words: [Text], door: Door) -> Fit {
   claim every meaning in door.meanings_of(words) { allows_for(result, meaning, door.suffix()) }
   claim if result is :exact {
-    any meaning in door.meanings_of(words) { meaning.suffix == door.suffix() }
+    any meaning in door.meanings_of(words) {
+      meaning.suffix == door.suffix() and not meaning.is_doubtful
+    }
   }
 
   registered = door.suffix()
@@ -85,8 +94,9 @@ pub fn of_readings(readings: [Reading], door: Door) -> Fit {
   // An exact fit has the house and the whole suffix from one reading.
   claim if result is :exact {
     any reading in readings {
-      is_consistent(reading, door)
-        and any meaning in door.meanings_of(reading.suffix) { meaning.suffix == door.suffix() }
+      is_consistent(reading, door) and any meaning in door.meanings_of(reading.suffix) {
+        meaning.suffix == door.suffix() and not meaning.is_doubtful
+      }
     }
   }
 

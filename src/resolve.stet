@@ -124,12 +124,12 @@ fn settle(register: Register, readings: [Reading]) -> Resolution {
   }
 
   // The same, without relying on how a fit is worked out. One reading gives the found door's house
-  // and its whole suffix.
+  // and its whole suffix, by a meaning that isn't doubtful.
   claim if result is :found(found) {
     any reading in readings {
       fit.is_consistent(reading, register.doors[found])
         and any meaning in register.doors[found].meanings_of(reading.suffix) {
-          meaning.suffix == register.doors[found].suffix()
+          meaning.suffix == register.doors[found].suffix() and not meaning.is_doubtful
         }
     }
   }
