@@ -149,6 +149,15 @@ test "a door that takes its letter from a floor's name is only offered" {
   expect gist("Kerkstraat 20I-II, 1017 GA Amsterdam") == "Kerkstraat 20I-II"
 }
 
+test "the start of a street's name isn't a floor, even if that street lacks the door" {
+  expect gist("16 {each("Tweede", "2e")} Weteringdwarsstraat, 1017SV")
+    == "street: Weteringdwarsstraat 16-2 / "
+
+  expect gist("Weteringdwarsstraat 16 tweede, 1017SV") == "Weteringdwarsstraat 16-2"
+  expect gist("16-2 Weteringdwarsstraat, 1017SV") == "Weteringdwarsstraat 16-2"
+  expect gist("12 Tweede Weteringdwarsstraat, 1017SW") == "Tweede Weteringdwarsstraat 12"
+}
+
 test "a suffix that isn't registered is answered with the doors that are" {
   expect ask("1017GA 11B")
     == `{"status":"not_found","reason":"unknown_suffix","nearby":{"total":1,"doors":[`
