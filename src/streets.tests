@@ -110,3 +110,36 @@ test "pl is only plein in a town's name, and in a street's registered name" {
   expect outcome(register, "Kerkplaats 7, 1012JS") == :wrong_street(Set())
   expect outcome(register, "Kerkplein 7, 1012JS Marktpl") == :no_door
 }
+
+// Part of the longer street's name, with the house that's typed, reads as a door on the shorter.
+table Overlap | longer: Str        | house: Str | shorter_door: Str {
+  ordinal     | "Tweede Hofstraat" | "7"        | "Hofstraat,7,,2"
+  digits      | "3e Hofstraat"     | "7"        | "Hofstraat,7,,III"
+  unfinished  | "Tweede Hofstraat" | "7"        | "Hofstraat,7,,2A"
+  side        | "Achter Oosteinde" | "7"        | "Oosteinde,7,,A"
+  initial     | "A. Frankstraat"   | "7"        | "Frankstraat,7,A,"
+  abbreviated | "Eerste Hofplaats" | "7"        | "Hofplantsoen,7,,1"
+  numbered    | "Jol 12"           | "3"        | "Jol,12,,3"
+}
+
+test "a street in the postcode's town is never read as a shorter one, whatever doors it has" {
+  overlap = each(Overlap.all)
+  (number, letter) = each((overlap.house, ""), (overlap.house, "B"), ("99", ""))
+
+  // The postcode is in two towns, and either counts.
+  town = each("Amsterdam", "Haarlem")
+  register = register_of(
+    "shorter,{overlap.shorter_door},1012JS,Amsterdam\nborder,Grens,1,,,1012JS,Haarlem\n"
+      + "longer,{overlap.longer},{number},{letter},,1012ZZ,{town}"
+  )
+
+  by_street: List<Text> = if number == overlap.house { ["longer"] } else { [] }
+  street = overlap.longer.replace("plaats", "pl.")
+  address = Address { street, house: overlap.house, postcode: "1012JS", town }
+  for layout in layouts.filter(layout => layout.has(:street)) {
+    text = address.laid_out(layout)
+    expect (text, outcome(register, text)) == (text, Outcome.wrong_street(Set.of(by_street)))
+  }
+
+  expect outcome(register, register.doors[0].spelling()) == :found("shorter")
+}
