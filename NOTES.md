@@ -5,7 +5,6 @@
 2. **Could a plain `12` mean 12A?** Not if 12 is itself registered: a suffix that is complete as typed isn't taken to be missing something. Likewise `12A` is 12A and not 12A-1, and `12 tweede etage` is 12-2 and not 12A-2. A 12A across a town's border is another house, so it's listed too. If 12 isn't registered, its doors are listed, even when there is only one.
 3. **Is a misspelled street a disagreement?** Yes, since mending it would be a guess. The reply offers the postcode's doors.
 4. **What if the register has one spelling twice?** It couldn't resolve to both, so the server refuses to start, and names the line.
-5. **What if one reading of the text disagrees with the postcode, and another is a registered door?** It's a disagreement if the first is a registered door too, on a street with a longer name. So `1017GC 12 Tweede Kerkstraat` offers both Kerkstraat 12-2 and Tweede Kerkstraat 12, if that exists. Otherwise the door that goes with the postcode is found.
 6. **In a block with two postcodes, is the typed one trusted?** Yes, if a door there fits. So in The Hague, `Laan 1-2` finds that postcode's 1B, on the second floor, even if the other has a 1-2. Likewise a choice lists only that postcode's doors. The alternative is a disagreement, which some correct addresses would get too.
 9. **Is `12 -1` a basement?** No, it finds 12-1, as do `12 -1 hoog` and `12 etage-1`. The alternative is to turn away every badly spaced dash.
 11. **Is Utrecht's `12A begane grond` 12A?** It's `not_found`, with 12A nearby, because in The Hague a letter is itself a floor. The towns file would have to say which kind of town it is.
@@ -30,5 +29,6 @@
 - A bare number is read both as written and as a floor. After a label, as in `app. 2`, it's only read as written.
 - Naming a floor could mean any door on it, so `12 tweede etage` lists both 12-2 and 12-2A, where `12-2` finds the first. The same goes for 12-II and 12-IIA, or 12-H and 12-HA, and for a town's word for a floor, such as `boven`. But a suffix that the town lists as a floor of its own, like -IV or -BSA, is never a door on a shorter one.
 - Names match through common abbreviations (`str.`, `ln`, `Burg.`, `2e` for `Tweede`). In a typed street, `pl` may stand for `plein`, `plaats` or `plantsoen`, and the usual rules decide among the doors of all those streets. `pln` is only `plein`, and so is `pl` in a town's name or in the register.
+- Text can be read both as a door of the postcode and as a longer street that the postcode doesn't cover, as `12 Tweede Kerkstraat` can beside Kerkstraat 12-2. That's a `street` disagreement if the longer street is in one of the postcode's towns, or has the door. Otherwise the postcode's door is found.
 - Words that aren't understood count as part of the street, the town or the suffix, by where they stand. A registered street among them is still checked against the postcode, as in `12 Prinsengracht, second floor`. A country after the town is a disagreement about the town, unless `also_called` has that form.
 - A street that isn't registered can't always be told from a number and its suffix. So `12 Molenhof, 1017GC`, `12 Nieuwe Kerkstraat, 1017GC` and `2e Molenhof 99, 1017GC` come back as `not_found`, and not as disagreements. The other way round, a suffix that isn't understood can be taken for a street, as in `1017GC 99 kamer 12`.

@@ -199,14 +199,42 @@ pub spec fn likeliest_street_disagrees(register: Register, readings: [Reading]) 
   any reading in readings { disagrees_and_leads(register, readings, reading) }
 }
 
-// Whether the text is best read as a door on a street that the postcode doesn't cover. A shorter
-// street doesn't count, or "12 Tweede Kerkstraat" with its own postcode would be doubted because
-// there's a Kerkstraat 12-2.
-pub fn names_door_elsewhere(register: Register, readings: [Reading]) -> Bool {
+// The reading's street is registered in one of its postcode's towns, and another reading takes part
+// of its name for a street that the postcode covers.
+pub spec fn is_longer_street_in_town(doors: [Door], readings: [Reading], reading: Reading) -> Bool {
+  (any shorter in readings {
+    reading.includes_street_of(shorter) and not street_disagrees(doors, shorter)
+  })
+    and any door in doors {
+      fit.is_on_street(door, reading.place) and any neighbor in doors {
+        neighbor.postcode == reading.postcode and neighbor.street.town.name == door.street.town.name
+      }
+    }
+}
+
+fn has_longer_street_in_town(register: Register, readings: [Reading], reading: Reading) -> Bool {
+  claim result == is_longer_street_in_town(register.doors, readings, reading)
+
+  is_longer = readings.any(
+    other => reading.includes_street_of(other) and not has_wrong_street(register, other)
+  )
+  if not is_longer { return false }
+
+  doors = register.doors
+  towns =
+    Set.of(register.in_postcode(reading.postcode).map(position => doors[position].street.town.name))
+  register.on_street(reading.place).any(position => towns.has(doors[position].street.town.name))
+}
+
+// Whether the text is best read as a street that the postcode doesn't cover, which either has the
+// door, or is a longer street in the postcode's town. A shorter street doesn't count, or
+// "12 Tweede Kerkstraat" with its own postcode would be doubted because there's a Kerkstraat 12-2.
+pub fn names_street_elsewhere(register: Register, readings: [Reading]) -> Bool {
   claim if result { likeliest_street_disagrees(register, readings) }
   claim every reading in readings {
     if disagrees_and_leads(register, readings, reading)
-        and (any door in register.doors { fit.apart_from_postcode(reading, door) }) {
+        and (is_longer_street_in_town(register.doors, readings, reading)
+          or any door in register.doors { fit.apart_from_postcode(reading, door) }) {
       result
     }
   }
@@ -214,9 +242,8 @@ pub fn names_door_elsewhere(register: Register, readings: [Reading]) -> Bool {
   for reading in readings {
     positions = register.on_street(reading.place)
     if positions.is_empty() or not has_wrong_street(register, reading) { continue }
-    if not positions.any(position => fit.apart_from_postcode(reading, register.doors[position])) {
-      continue
-    }
+    has_door = positions.any(position => fit.apart_from_postcode(reading, register.doors[position]))
+    if not has_door and not has_longer_street_in_town(register, readings, reading) { continue }
 
     size = register.names.recognized_size(reading.place)
     leads = readings.all(other => {

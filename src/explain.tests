@@ -62,9 +62,19 @@ test "the start of another door's street isn't taken for a suffix" {
   expect told.contains("Kerkstraat 12-2") and told.ends_with(" / Tweede Kerkstraat 12")
 }
 
-test "a reading that goes with the postcode beats one that's no door, or has a shorter street" {
-  expect why("1017GC 12 Tweede Kerkstraat", "a,Tweede Kerkstraat,13,,,1017ZZ,Amsterdam")
+test "a longer street that's only in another town counts only if it has the door" {
+  expect why("1017GC 12 Tweede Kerkstraat", "a,Tweede Kerkstraat,13,,,2011ZZ,Haarlem")
     == "it matched"
+  expect why("1017GC 12 Tweede Kerkstraat", "a,Tweede Kerkstraat,12,,,2011ZZ,Haarlem")
+    .starts_with("street: ")
+}
+
+test "a suffix isn't doubted just because a street without that door has its name" {
+  text = each("1017GC 12 huis", "12 huis Dam 1012JS")
+  expect why(text, "a,Huis,13,,,1017ZZ,Amsterdam\nb,Dam,12,,H,1012JS,Amsterdam") == "it matched"
+}
+
+test "a reading that goes with the postcode beats one that has a shorter street" {
   expect why("1017ZZ 12 Tweede Kerkstraat", "a,Tweede Kerkstraat,12,,,1017ZZ,Amsterdam")
     == "it matched"
   expect why("3511AN 12 Utrecht", "a,Utrecht,12,,,1017ZZ,Amsterdam") == "it matched"

@@ -4,8 +4,8 @@ import format
 import json { Json }
 import ./door { Door }
 import ./explain {
-  Disagreement, Subject, Unknown, disagrees_and_leads, explain, likeliest_street_disagrees,
-  lists_distinct_doors, street_disagrees,
+  Disagreement, Subject, Unknown, disagrees_and_leads, explain, is_longer_street_in_town,
+  likeliest_street_disagrees, lists_distinct_doors, street_disagrees,
 }
 import ./fit
 import ./reading { Unreadable }
@@ -141,11 +141,13 @@ fn look_up(register: Register, address: Str) -> Body {
     }
   }
 
-  // Nor does such a door win over a registered door on the street that was typed.
+  // Nor does such a door win over a registered door on the street that was typed, or over a longer
+  // street in the postcode's town.
   claim if register.spelled(address) is none and register.names.readings(address) returns readings {
     every reading in readings {
       if disagrees_and_leads(register, readings, reading)
-          and (any door in register.doors { fit.apart_from_postcode(reading, door) }) {
+          and (is_longer_street_in_town(register.doors, readings, reading)
+            or any door in register.doors { fit.apart_from_postcode(reading, door) }) {
         result is :disagreement(told) and told.about is :street
       }
     }

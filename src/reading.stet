@@ -35,6 +35,13 @@ pub fn Reading.is_at_house_of(self, door: Door) -> Bool {
   @postcode == door.postcode and @number == door.number and @place.agrees_with(door.street)
 }
 
+// Whether the other reading names a street for the same postcode, and this one's name contains it.
+pub fn Reading.includes_street_of(self, other: Reading) -> Bool {
+  @postcode == other.postcode
+    and not other.place.street.is_empty()
+    and @place.street.contains(other.place.street)
+}
+
 pub type Unreadable = no_postcode | no_number | too_long
 
 // The keys of all the register's streets and towns.

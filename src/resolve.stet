@@ -1,6 +1,6 @@
 // Decides whether typed text means one door, or leaves a choice.
 import ./door { Door, Postcode, is_same_house }
-import ./explain { names_door_elsewhere }
+import ./explain { names_street_elsewhere }
 import ./fit { Fit }
 import ./reading { Reading, Unreadable }
 import ./register { Position, Register }
@@ -202,10 +202,10 @@ pub fn resolve(register: Register, text: Str) -> Resolution {
     }
   }
 
-  // All that `settle` promises holds for any other text that can be read, unless it names a door
-  // on a street that the postcode doesn't cover.
+  // All that `settle` promises holds for any other text that can be read, unless it names a street
+  // that the postcode doesn't cover.
   claim if register.spelled(text) is none and register.names.readings(text) returns readings {
-    if names_door_elsewhere(register, readings) {
+    if names_street_elsewhere(register, readings) {
       result is :unmatched(kept) and kept == readings
     } else {
       result == settle(register, readings)
@@ -215,6 +215,6 @@ pub fn resolve(register: Register, text: Str) -> Resolution {
   if register.spelled(text) is some(position) { return :found(position) }
 
   readings = register.names.readings(text) catch reason { return :unreadable(reason) }
-  if names_door_elsewhere(register, readings) { return :unmatched(readings) }
+  if names_street_elsewhere(register, readings) { return :unmatched(readings) }
   settle(register, readings)
 }
