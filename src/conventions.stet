@@ -143,7 +143,8 @@ fn Conventions.starts_with_floor_or_phrase(self, words: [Text]) -> Bool {
 // Returns everything that the words could mean. Each meaning accounts for all of them.
 pub fn Conventions.meanings(self, words: [Text]) -> List<Meaning> {
   uncut = @join_pieces(words)
-  all = Set.of(uncut + @with_letter_split_off(words))
+  var all = Set.of(uncut)
+  all.extend(@with_letter_split_off(words))
 
   // Where floor 2 is registered as -2, someone who types "2" has named that very door.
   var kept = all.keys()
