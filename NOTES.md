@@ -1,14 +1,9 @@
 # Notes
 
 ## Open questions
-1. **What wins when an official spelling could also mean another door?** A building can have both 12-2 and 12-II. The official spelling wins, but only as a whole line, letter for letter: `Kerkstraat 12-2, 1017 GC Amsterdam`. Any looser text, even `1017GC 12-2`, lists both.
-2. **Could a plain `12` mean 12A?** Not if 12 is itself registered: a suffix that is complete as typed isn't taken to be missing something. Likewise `12A` is 12A and not 12A-1, and `12 tweede etage` is 12-2 and not 12A-2. A 12A across a town's border is another house, so it's listed too. If 12 isn't registered, its doors are listed, even when there is only one.
-3. **Is a misspelled street a disagreement?** Yes, since mending it would be a guess. The reply offers the postcode's doors.
-4. **What if the register has one spelling twice?** It couldn't resolve to both, so the server refuses to start, and names the line.
-6. **In a block with two postcodes, is the typed one trusted?** Yes, if a door there fits. So in The Hague, `Laan 1-2` finds that postcode's 1B, on the second floor, even if the other has a 1-2. Likewise a choice lists only that postcode's doors. The alternative is a disagreement, which some correct addresses would get too.
-9. **Is `12 -1` a basement?** No, it finds 12-1, as do `12 -1 hoog` and `12 etage-1`. The alternative is to turn away every badly spaced dash.
-11. **Is Utrecht's `12A begane grond` 12A?** It's `not_found`, with 12A nearby, because in The Hague a letter is itself a floor. The towns file would have to say which kind of town it is.
-12. **Can strangers reach the port?** Nothing limits a sender's pace. A crafted request takes 50 to 200 ms, so twenty a second would hold up every form.
+1. **Should a longer street count if the postcode covers it too?** It only counts if it has the door. So in a postcode with both streets, `16 Tweede Weteringdwarsstraat` finds Weteringdwarsstraat 16-2 if the longer one has no 16. The alternative is only to offer that door.
+2. **Is a suffix that's the whole name of a street a "longer street"?** No, as there's no shorter one in it. So `1017GC 12 huis` finds 12-H in a town with a street called Huis, unless that has a 12. The alternative would turn away that suffix all over the town, whenever the street is left out.
+3. **Should more ways to write a floor be kept from giving a house letter?** `24 b.g.` finds 24B-G, since it has the same words as `24 B-G`. `12 zw` finds 12Z-W unless the town lists `zw` among its words, and `12 XII` finds 12X-2, since Roman floors stop at X.
 
 ## Rules that always hold
 1. An address in its official spelling always resolves to itself.
@@ -19,6 +14,12 @@
 6. No datagram stops the server, or makes it flood a stranger on the internet.
 
 ## Other rules
+- An official spelling wins over any other door that it could mean, but only as a whole line, letter for letter: `Kerkstraat 12-2, 1017 GC Amsterdam`. Beside a 12-II, any looser text lists both, even `1017GC 12-2`.
+- If the register has one spelling twice, the server refuses to start, and names the line.
+- A suffix that's complete as typed isn't taken to be missing something. So a registered 12 is found beside 12A, `12A` is 12A and not 12A-1, and `12 tweede etage` is 12-2 and not 12A-2. A 12A on another street, or across a town's border, is another house, so it's listed too. If 12 isn't registered, its doors are listed, even when there is only one.
+- A misspelled street is a disagreement, and the reply offers the postcode's doors.
+- In a block with two postcodes, a choice lists only the typed postcode's doors.
+- A house letter and the ground floor don't combine where that floor has no suffix. So Utrecht's `12A begane grond` is `not_found`, with 12A nearby.
 - Floors count the Dutch way, in English too: the first floor is above the ground floor.
 - Case, accents, spacing and ordinary punctuation don't matter, nor do a suffix's leading zeros. So only the official spelling tells 12A, 12a and 12-A apart.
 - Words that are run together, as in `1017GCAmsterdam` and `beganegrond`, aren't understood. Nor are a postcode's letters typed apart, double quotes or invisible characters.
