@@ -203,7 +203,10 @@ pub spec fn likeliest_street_disagrees(register: Register, readings: [Reading]) 
 // of its name for a street that the postcode covers.
 pub spec fn is_longer_street_in_town(doors: [Door], readings: [Reading], reading: Reading) -> Bool {
   (any shorter in readings {
-    reading.includes_street_of(shorter) and not street_disagrees(doors, shorter)
+    shorter.postcode == reading.postcode
+      and shorter.place.street != ""
+      and reading.place.street.contains(shorter.place.street)
+      and not street_disagrees(doors, shorter)
   })
     and any door in doors {
       fit.is_on_street(door, reading.place) and any neighbor in doors {
@@ -223,6 +226,10 @@ fn has_longer_street_in_town(register: Register, readings: [Reading], reading: R
   doors = register.doors
   towns =
     Set.of(register.in_postcode(reading.postcode).map(position => doors[position].street.town.name))
+  prove every neighbor in doors {
+    if neighbor.postcode == reading.postcode { towns.has(neighbor.street.town.name) }
+  }
+
   register.on_street(reading.place).any(position => towns.has(doors[position].street.town.name))
 }
 

@@ -96,7 +96,8 @@ test "an ending means every street that it can stand for, and no other" (
 
 test "each pl in a name has its own ending, and the other words keep theirs" {
   register = register_of(
-    "a,Hofplaats bij het Plantsoen,7,,,1012JS,Amsterdam\nb,Hofplein bij het Plantsoen,7,,,1012JS,Amsterdam"
+    "a,Hofplaats bij het Plantsoen,7,,,1012JS,Amsterdam\n"
+      + "b,Hofplein bij het Plantsoen,7,,,1012JS,Amsterdam"
   )
   expect outcome(register, "Hofpl. bij het Pl. 7, 1012JS") == :choose(Set.of(["a", "b"]))
   expect outcome(register, "Hofplaats bij het Pl. 7, 1012JS") == :found("a")
