@@ -1,9 +1,8 @@
 # Notes
 
 ## Open questions
-1. **Should a longer street count if the postcode covers it too?** It only counts if it has the door. So in a postcode with both streets, `16 Tweede Weteringdwarsstraat` finds Weteringdwarsstraat 16-2 if the longer one has no 16. The alternative is only to offer that door.
-2. **Is a suffix that's the whole name of a street a "longer street"?** No, as there's no shorter one in it. So `1017GC 12 huis` finds 12-H in a town with a street called Huis, unless that has a 12. The alternative would turn away that suffix all over the town, whenever the street is left out.
-3. **Should more ways to write a floor be kept from giving a house letter?** `24 b.g.` finds 24B-G, since it has the same words as `24 B-G`. `12 zw` finds 12Z-W unless the town lists `zw` among its words, and `12 XII` finds 12X-2, since Roman floors stop at X.
+1. **May four digits and two letters be anything but a postcode, or a number and its suffix?** No, since the ticket allows just those. So `Plein 1944 nr 3, Den Haag` and `Dorpsstraat 1, 3731 De Bilt` are answered as if 1944 NR and 3731 DE were their postcodes. The alternative is to try such text without a postcode too, whenever that one isn't registered.
+2. **Is a door only offered if it takes just its number from a longer street's name?** No, since the ticket says "for its suffix". So in a postcode or town with both Jol and Jol 12, `Jol 12 3` finds Jol 12-3 if the longer street has no 3. With the alternative, `Jol 12-3` would be a choice of one.
 
 ## Rules that always hold
 1. An address in its official spelling always resolves to itself.
@@ -12,12 +11,13 @@
 4. Nothing that I send about my address is ignored to get a match, and one town's conventions never apply to another's doors.
 5. Every door that I'm offered is in the register, and a list that was cut short says so.
 6. No datagram stops the server, or makes it flood a stranger on the internet.
+7. Without a whole postcode, I'm only given a door as `found` if I named its street, its number and its town, and any half postcode that I typed is its own.
 
 ## Other rules
 - An official spelling wins over any other door that it could mean, but only as a whole line, letter for letter: `Kerkstraat 12-2, 1017 GC Amsterdam`. Beside a 12-II, any looser text lists both, even `1017GC 12-2`.
 - If the register has one spelling twice, the server refuses to start, and names the line.
 - A suffix that's complete as typed isn't taken to be missing something. So a registered 12 is found beside 12A, `12A` is 12A and not 12A-1, and `12 tweede etage` is 12-2 and not 12A-2. A 12A on another street, or across a town's border, is another house, so it's listed too. If 12 isn't registered, its doors are listed, even when there is only one.
-- A misspelled street is a disagreement, and the reply offers the postcode's doors.
+- With a whole postcode, a misspelled street is a disagreement, and the reply offers the postcode's doors.
 - In a block with two postcodes, a choice lists only the typed postcode's doors.
 - A house letter and the ground floor don't combine where that floor has no suffix. So Utrecht's `12A begane grond` is `not_found`, with 12A nearby.
 - Floors count the Dutch way, in English too: the first floor is above the ground floor.
@@ -27,9 +27,17 @@
 - Two numbers in a suffix never run together: `12-1-2` isn't 12-12 or 12-III. Nor is `12 I voor` 12-IV.
 - A house letter can be typed against a Roman numeral, `bg`, a town's word or the addition itself, as in `12AII` and `12Abis`. No other word is cut in two, so `12 geen` isn't 12G-1.
 - If a whole word names a floor (`III`, `bg`, or `et` in `et 2`) or is one of the town's words (`hs`), a door that's reached only by cutting a house letter off it is offered, and never found. So `12 III` lists 12I-2, even alone, and that door is a rival to any other.
+- Other ways to write a floor can give a house letter. `24 b.g.` finds 24B-G, since it has the same words as `24 B-G`. `12 zw` finds 12Z-W unless the town lists `zw` among its words, and `12 XII` finds 12X-2, since Roman floors stop at X.
 - A bare number is read both as written and as a floor. After a label, as in `app. 2`, it's only read as written.
 - Naming a floor could mean any door on it, so `12 tweede etage` lists both 12-2 and 12-2A, where `12-2` finds the first. The same goes for 12-II and 12-IIA, or 12-H and 12-HA, and for a town's word for a floor, such as `boven`. But a suffix that the town lists as a floor of its own, like -IV or -BSA, is never a door on a shorter one.
 - Names match through common abbreviations (`str.`, `ln`, `Burg.`, `2e` for `Tweede`). In a typed street, `pl` may stand for `plein`, `plaats` or `plantsoen`, and the usual rules decide among the doors of all those streets. `pln` is only `plein`, and so is `pl` in a town's name or in the register.
 - Text can be read both as a door of the postcode and as a longer street that the postcode doesn't cover, as `12 Tweede Kerkstraat` can beside Kerkstraat 12-2. That's a `street` disagreement if the longer street is in one of the postcode's towns, or has the door. Otherwise the postcode's door is found.
+- A door that's reached only by taking part of a longer street's name for its suffix is offered, and never found, if the postcode covers that street too. Without a whole postcode, the same goes if the town has it. So `16 Tweede Weteringdwarsstraat` only offers Weteringdwarsstraat 16-2, and `2e Weteringdwarsstraat` only offers 2E.
+- A suffix that's the whole name of a street isn't a longer street. So `1017GC 12 huis` finds 12-H in a town with a street called Huis, unless that has a 12.
 - Words that aren't understood count as part of the street, the town or the suffix, by where they stand. A registered street among them is still checked against the postcode, as in `12 Prinsengracht, second floor`. A country after the town is a disagreement about the town, unless `also_called` has that form.
 - A street that isn't registered can't always be told from a number and its suffix. So `12 Molenhof, 1017GC`, `12 Nieuwe Kerkstraat, 1017GC` and `2e Molenhof 99, 1017GC` come back as `not_found`, and not as disagreements. The other way round, a suffix that isn't understood can be taken for a street, as in `1017GC 99 kamer 12`.
+- Text with no postcode needs a registered street and a house number. The usual rules decide among that street's doors in the town, where doors with one street, number and town are one house, whatever their postcodes.
+- With no town either, the doors that fit in any town are a choice, even if there's just one. Unfinished suffixes fit too, so `Kerkstraat 10` lists 10 and 10A.
+- Four digits straight before a registered town may be half a postcode, unless they begin with 0. They're checked as if all the postcodes that begin so were one. They may also belong to the street, number or suffix, and doors that fit either way are rivals. If no door fits, they're half a postcode whenever that leaves a registered street and a house number, so `Kerkstraat, 1017 Amsterdam` asks for number 1017.
+- Four digits and two letters that aren't a registered postcode may be a house number and the start of its suffix, if the text has no other postcode. If no door fits that way, they're a postcode.
+- When nothing fits text with no postcode, it's `no_postcode` without a registered street, `no_number` without a house number, and `unknown_street` if its town is registered and lacks the street. Otherwise it's `unknown_number` or `unknown_suffix`.
