@@ -16,7 +16,13 @@ pub data Place {
   town: Text = "",
 }
 
-pub data Reading { postcode: Postcode, place: Place, number: HouseNumber, suffix: List<Text> }
+pub data Reading {
+  postcode: Postcode,
+  place: Place,
+  number: HouseNumber,
+  suffix: List<Text>,
+  longer_streets: List<Place>,  // registered ones whose names it splits into a street and a suffix
+}
 
 pub fn Place.names_street(self, street: Street) -> Bool {
   @street == street.key or @other_streets.has(street.key)
@@ -127,6 +133,31 @@ fn KnownNames.suffix_ends(self, words: [Text], from: Size, to: Size) -> List<Siz
   ends
 }
 
+// The words in `from..to` are the name of a registered street.
+data Mention { from: Size, to: Size, place: Place }
+
+fn KnownNames.mentions(self, words: [Text], start: Size, end: Size) -> List<Mention> {
+  var mentions = List<Mention>()
+  for from in start..end {
+    for to in from + 1..=end {
+      place = @place(words[from..to])
+      if @has_street_of(place) { mentions.push(Mention { from, to, place }) }
+    }
+  }
+
+  mentions
+}
+
+// Returns the streets whose names contain the shorter one's, and have a word in `from..to`.
+fn longer_streets_across(mentions: [Mention], shorter: Str, from: Size, to: Size) -> List<Place> {
+  if shorter.is_empty() { return [] }
+  mentions.filter_map(mention => {
+    overlaps = max(from, mention.from) < min(to, mention.to)
+    name = mention.place.street
+    if overlaps and name != shorter and name.contains(shorter) { mention.place } else { none }
+  })
+}
+
 fn is_number_label(word: Str) -> Bool { word is "nr" | "nummer" | "huisnr" | "huisnummer" }
 
 // Returns the readings in which the two words at `at` are the postcode.
@@ -134,6 +165,7 @@ fn KnownNames.readings_around(self, words: [Text], at: Size, postcode: Postcode)
   var readings = List<Reading>()
   for (from, to) in [(0, at), (at + 2, words.size)] {
     ends = @suffix_ends(words, from, to)
+    mentions = @mentions(words, from, to)
     for start in from..to {
       number = HouseNumber.of(words[start].parse_digits(10) else continue) else continue
       label = if start > from and is_number_label(words[start - 1]) { start - 1 } else { start }
@@ -146,7 +178,9 @@ fn KnownNames.readings_around(self, words: [Text], at: Size, postcode: Postcode)
         }
 
         for place in @places(runs) {
-          readings.push(Reading { postcode, place, number, suffix: words[start + 1..end] })
+          suffix = words[start + 1..end]
+          longer_streets = longer_streets_across(mentions, place.street, start + 1, end)
+          readings.push(Reading { postcode, place, number, suffix, longer_streets })
         }
       }
     }

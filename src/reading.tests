@@ -8,7 +8,7 @@ const known = KnownNames {
 
 fn shown(text: Str) -> List<Text> {
   known.readings(text).map(reading => {
-    Reading { postcode, place, number, suffix } = reading
+    Reading { postcode, place, number, suffix, .. } = reading
     "{place.street}|{number}|{suffix.join(" ")}|{postcode.spelling()}|{place.town}"
   })
 }

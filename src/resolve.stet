@@ -107,6 +107,33 @@ fn sole_door(doors: [Door], candidates: [Candidate]) -> Position? {
   exact.position
 }
 
+// A firm reading can find a door, where any other only offers it. Its suffix has no part of the
+// name of a longer street that the postcode covers.
+pub spec fn is_firm(doors: [Door], reading: Reading) -> Bool {
+  every longer in reading.longer_streets {
+    every door in doors {
+      not (fit.is_on_street(door, longer) and door.postcode == reading.postcode)
+    }
+  }
+}
+
+fn can_find(register: Register, reading: Reading) -> Bool {
+  claim result == is_firm(register.doors, reading)
+
+  not reading.longer_streets.any(longer => {
+    register.on_street(longer)
+      .any(position => register.doors[position].postcode == reading.postcode)
+  })
+}
+
+fn is_named_firmly(register: Register, readings: [Reading], door: Door) -> Bool {
+  readings.any(reading => {
+    reading.is_at_house_of(door)
+      and can_find(register, reading)
+      and fit.of_suffix(reading.suffix, door) is :exact
+  })
+}
+
 fn settle(register: Register, readings: [Reading]) -> Resolution {
   // A door is found only if it fits exactly, and the whole register has no rival to it.
   claim if result is :found(found) {
@@ -123,11 +150,12 @@ fn settle(register: Register, readings: [Reading]) -> Resolution {
     }
   }
 
-  // The same, without relying on how a fit is worked out. One reading gives the found door's house
-  // and its whole suffix, by a meaning that isn't doubtful.
+  // The same, without relying on how a fit is worked out. One firm reading gives the found door's
+  // house and its whole suffix, by a meaning that isn't doubtful.
   claim if result is :found(found) {
     any reading in readings {
       fit.is_consistent(reading, register.doors[found])
+        and is_firm(register.doors, reading)
         and any meaning in register.doors[found].meanings_of(reading.suffix) {
           meaning.suffix == register.doors[found].suffix() and not meaning.is_doubtful
         }
@@ -175,12 +203,20 @@ fn settle(register: Register, readings: [Reading]) -> Resolution {
     }
   }
 
-  // Nobody is asked to choose when just one door fits, and does so exactly.
-  claim if result is :choose([only]) { only.fit is not :exact }
+  // Nobody is asked to choose when just one door fits, and a firm reading fits it exactly.
+  claim if result is :choose([only]) {
+    door = register.doors[only.position]
+    every reading in readings {
+      if fit.is_consistent(reading, door) and is_firm(register.doors, reading) {
+        if fit.of_suffix(reading.suffix, door) returns how { how is not :exact }
+      }
+    }
+  }
 
   candidates = candidates_for(register, readings)
   if candidates.is_empty() { return :unmatched(readings) }
-  if sole_door(register.doors, candidates) is some(position) {
+  if sole_door(register.doors, candidates) is some(position)
+      and is_named_firmly(register, readings, register.doors[position]) {
     :found(position)
   } else {
     :choose(candidates)

@@ -37,3 +37,26 @@ const lookalike_rows = """
   """
 
 pub fn lookalike_register() -> Register { register_of(lookalike_rows) }
+
+// These streets run through several postcodes and towns, and some numbers look like postcodes.
+const spread_rows = """
+  1,Kerkstraat,10,,,1017GA,Amsterdam
+  2,Kerkstraat,12,,1,1017GA,Amsterdam
+  3,Kerkstraat,12,,2,1017GA,Amsterdam
+  4,Kerkstraat,14,,2,1017GA,Amsterdam
+  5,Kerkstraat,20,,,1017GA,Amsterdam
+  6,Kerkstraat,20,,1017,1017GA,Amsterdam
+  7,Kerkstraat,10,A,,1017GB,Amsterdam
+  8,Kerkstraat,14,,II,1018AB,Amsterdam
+  9,Weteringdwarsstraat,16,,2,1017SV,Amsterdam
+  10,Tweede Weteringdwarsstraat,12,,,1017SV,Amsterdam
+  11,IJburglaan,1500,,2,1087BS,Amsterdam
+  12,Kerkstraat,12,,ZW,2011KW,Haarlem
+  13,Kerkstraat,12,,RD,2011KW,Haarlem
+  14,Plein 1944,3,,,2511BT,'s-Gravenhage
+  15,Plein 1944,3,B,,2511BT,'s-Gravenhage
+  """
+
+pub fn spread_register(more_rows: Str = "") -> Register {
+  register_of("{spread_rows}\n{more_rows}")
+}

@@ -3,7 +3,7 @@ import ./explain { Subject, explain }
 import ./layouts { Address, layouts }
 import ./register { Register }
 import ./resolve { Candidate, resolve }
-import ./samples { register_of }
+import ./samples { register_of, spread_register }
 
 // Doors go by their identifiers.
 type Outcome = found(Text) | choose(Set<Text>) | wrong_street(by_street: Set<Text>) | no_door
@@ -143,4 +143,46 @@ test "a street in the postcode's town is never read as a shorter one, whatever d
   }
 
   expect outcome(register, register.doors[0].spelling()) == :found("shorter")
+}
+
+test "a door whose suffix is part of a street that the postcode covers too is only offered" {
+  overlap = each(Overlap.all.filter(overlap => overlap is not :numbered))
+  register = register_of(
+    "shorter,{overlap.shorter_door},1012JS,Amsterdam\nlonger,{overlap.longer},99,,,1012JS,Amsterdam"
+  )
+
+  street = overlap.longer.replace("plaats", "pl.")
+  address = Address { street, house: "7", postcode: "1012JS", town: "Amsterdam" }
+  for layout in layouts.filter(layout => layout.has(:street)) {
+    text = address.laid_out(layout)
+    expected: Outcome = if text.contains("7 {street}") {
+      :choose(Set.of(["shorter"]))
+    } else {
+      :no_door
+    }
+
+    expect (text, outcome(register, text)) == (text, expected)
+  }
+}
+
+test "that door is found if its suffix isn't typed as part of the longer name" {
+  register = spread_register("2E,Weteringdwarsstraat,2,E,,1017SV,Amsterdam")
+  expect outcome(register, "16 Tweede Weteringdwarsstraat, 1017SV") == :choose(Set.of(["9"]))
+  expect outcome(register, "Weteringdwarsstraat 16 tweede, 1017SV") == :found("9")
+  expect outcome(register, "16 tweede etage Weteringdwarsstraat, 1017SV") == :found("9")
+  expect outcome(register, "16 tweede 1017SV Weteringdwarsstraat") == :found("9")
+  expect outcome(register, "16-2 Weteringdwarsstraat, 1017SV") == :found("9")
+  expect outcome(register, "12 Tweede Weteringdwarsstraat, 1017SV") == :found("10")
+
+  expect outcome(register, "2e Weteringdwarsstraat, 1017SV") == :choose(Set.of(["2E"]))
+  expect outcome(register, "Weteringdwarsstraat 2e, 1017SV") == :found("2E")
+}
+
+test "a door is found if it takes just its number from a street's name, or all of that name" {
+  register = register_of(
+    "a,Jol,12,,3,1012JS,Amsterdam\nb,Jol 12,99,,,1012JS,Amsterdam\n"
+      + "c,Jol,7,,H,1012JS,Amsterdam\nd,Huis,99,,,1012JS,Amsterdam"
+  )
+  expect outcome(register, "Jol 12-3, 1012JS") == :found("a")
+  expect outcome(register, each("1012JS 7 huis", "7 huis Jol 1012JS")) == :found("c")
 }
