@@ -69,9 +69,9 @@ pub fn Door.meanings_of(self, words: [Text]) -> List<Meaning> {
   @street.town.conventions.meanings(words)
 }
 
+// A house may be in several postcodes.
 pub spec fn is_same_house(a: Door, b: Door) -> Bool {
-  a.postcode == b.postcode
-    and a.street.town.name == b.street.town.name
+  a.street.town.name == b.street.town.name
     and a.street.name == b.street.name
     and a.number == b.number
 }
@@ -84,8 +84,7 @@ pub fn Door.extends(self, other: Door) -> Bool {
 
   claim if is_same_house(self, other) and plainly_adds_to(@suffix(), other.suffix()) { result }
 
-  @postcode == other.postcode
-    and @street.town.name == other.street.town.name
+  @street.town.name == other.street.town.name
     and @street.name == other.street.name
     and @number == other.number
     and @street.town.conventions.is_short_for(other.suffix(), @suffix())

@@ -1,9 +1,9 @@
 // Says why text matched no door. It goes by the likeliest reading, which is safe because nothing
 // here can settle on a door.
-import ./door { Door, Postcode }
+import ./door { Door }
 import ./fit
 import ./names
-import ./reading { Reading }
+import ./reading { Reading, TypedPostcode }
 import ./register { Position, Register }
 import ./resolve { Candidate, are_distinct_doors }
 
@@ -13,7 +13,7 @@ pub type Subject = street | town | number
 
 pub data Disagreement {
   about: Subject,
-  postcode: Postcode,
+  postcode: TypedPostcode,
   by_postcode: List<Candidate>,  // the doors with that number if the postcode is right
   by_street: List<Candidate>,    // and if the street is
 }
@@ -78,9 +78,9 @@ fn with_number(register: Register, positions: [Position], reading: Reading) -> L
 // A street was typed, and the postcode has doors, but none on that street.
 pub spec fn street_disagrees(doors: [Door], reading: Reading) -> Bool {
   reading.place.street != ""
-    and (any door in doors { door.postcode == reading.postcode })
+    and (any door in doors { fit.is_in_postcode(door, reading.postcode) })
     and every door in doors {
-      door.postcode != reading.postcode or not fit.is_on_street(door, reading.place)
+      not fit.is_in_postcode(door, reading.postcode) or not fit.is_on_street(door, reading.place)
     }
 }
 
@@ -108,7 +108,7 @@ spec fn offers_both_sides(found: Disagreement, doors: [Door], reading: Reading) 
     has_number = door.number == reading.number
     is_in_town = reading.place.town == "" or door.street.town.keys.has(reading.place.town)
     (any candidate in found.by_postcode { candidate.position == position })
-        == (has_number and door.postcode == reading.postcode)
+        == (has_number and fit.is_in_postcode(door, reading.postcode))
       and (any candidate in found.by_street { candidate.position == position })
         == (has_number and fit.is_on_street(door, reading.place) and is_in_town)
   }
@@ -116,16 +116,16 @@ spec fn offers_both_sides(found: Disagreement, doors: [Door], reading: Reading) 
 
 // Whether the door is on one of the postcode's streets, but outside it. A street of the same name
 // in another town is no reason to doubt the postcode.
-fn is_further_along(register: Register, postcode: Postcode, door: Door) -> Bool {
+fn is_further_along(register: Register, postcode: TypedPostcode, door: Door) -> Bool {
   claim every neighbor in register.doors {
-    if door.postcode != postcode
-        and neighbor.postcode == postcode
+    if not fit.is_in_postcode(door, postcode)
+        and fit.is_in_postcode(neighbor, postcode)
         and neighbor.street == door.street {
       result
     }
   }
 
-  door.postcode != postcode and register.in_postcode(postcode).any(position => {
+  not postcode.covers(door) and register.in_postcode(postcode).any(position => {
     street = register.doors[position].street
     street.key == door.street.key and street.town.name == door.street.town.name
   })
@@ -145,9 +145,9 @@ fn explain_reading(register: Register, reading: Reading) -> Explanation {
   // A door further along one of the postcode's streets is never said to be missing.
   claim if result is :not_found(_, _) {
     every door in register.doors {
-      if door.postcode != reading.postcode and fit.apart_from_postcode(reading, door) {
+      if not fit.is_in_postcode(door, reading.postcode) and fit.apart_from_postcode(reading, door) {
         every neighbor in register.doors {
-          neighbor.postcode != reading.postcode or neighbor.street != door.street
+          not fit.is_in_postcode(neighbor, reading.postcode) or neighbor.street != door.street
         }
       }
     }
@@ -190,7 +190,7 @@ fn explain_reading(register: Register, reading: Reading) -> Explanation {
 pub spec fn disagrees_and_leads(register: Register, readings: [Reading], reading: Reading) -> Bool {
   street_disagrees(register.doors, reading) and every other in readings {
     street_disagrees(register.doors, other)
-      or (every door in register.doors { door.postcode != other.postcode })
+      or (every door in register.doors { not fit.is_in_postcode(door, other.postcode) })
       or register.names.recognized_size(other.place) < register.names.recognized_size(reading.place)
   }
 }
@@ -210,7 +210,8 @@ pub spec fn is_longer_street_in_town(doors: [Door], readings: [Reading], reading
   })
     and any door in doors {
       fit.is_on_street(door, reading.place) and any neighbor in doors {
-        neighbor.postcode == reading.postcode and neighbor.street.town.name == door.street.town.name
+        fit.is_in_postcode(neighbor, reading.postcode)
+          and neighbor.street.town.name == door.street.town.name
       }
     }
 }
@@ -227,7 +228,7 @@ fn has_longer_street_in_town(register: Register, readings: [Reading], reading: R
   towns =
     Set.of(register.in_postcode(reading.postcode).map(position => doors[position].street.town.name))
   prove every neighbor in doors {
-    if neighbor.postcode == reading.postcode { towns.has(neighbor.street.town.name) }
+    if fit.is_in_postcode(neighbor, reading.postcode) { towns.has(neighbor.street.town.name) }
   }
 
   register.on_street(reading.place).any(position => towns.has(doors[position].street.town.name))

@@ -1,7 +1,7 @@
 // How well typed text fits one door.
 import ./conventions { Conventions, Meaning }
 import ./door { Door }
-import ./reading { Place, Reading }
+import ./reading { Place, Reading, TypedPostcode }
 import ./suffix { Suffix, plainly_adds_to }
 
 // From best to worst. The text could mean the door in all but the last case.
@@ -65,9 +65,15 @@ pub spec fn is_on_street(door: Door, place: Place) -> Bool {
   door.street.key == place.street or place.other_streets.has(door.street.key)
 }
 
-// The reading has the door's postcode and number, and names no other street or town.
+pub spec fn is_in_postcode(door: Door, typed: TypedPostcode) -> Bool {
+  typed == :whole(door.postcode)
+}
+
+// The reading has the door's number, and its whole postcode or its street. It names no other
+// postcode, street or town.
 pub spec fn is_consistent(reading: Reading, door: Door) -> Bool {
-  reading.postcode == door.postcode
+  (reading.postcode is :whole(_) or reading.place.street != "")
+    and (reading.postcode is :missing or is_in_postcode(door, reading.postcode))
     and reading.number == door.number
     and (reading.place.street == "" or is_on_street(door, reading.place))
     and (reading.place.town == "" or door.street.town.keys.has(reading.place.town))

@@ -8,6 +8,7 @@ import ./explain {
   likeliest_street_disagrees, lists_distinct_doors, street_disagrees,
 }
 import ./fit
+import ./interpret { readings_of }
 import ./reading { Unreadable }
 import ./register { Register }
 import ./resolve { Candidate, are_distinct_doors, resolve }
@@ -127,7 +128,7 @@ fn look_up(register: Register, address: Str) -> Body {
 
   // When the street and the postcode disagree, the reply says so, unless the text can also be read
   // as a door that does go with its postcode.
-  claim if register.spelled(address) is none and register.names.readings(address) returns readings {
+  claim if register.spelled(address) is none and readings_of(register, address) returns readings {
     if likeliest_street_disagrees(register, readings)
         and (every door in register.doors { fit.of_readings(readings, door) is :unrelated }) {
       result is :disagreement(told) and told.about is :street
@@ -135,7 +136,7 @@ fn look_up(register: Register, address: Str) -> Body {
   }
 
   // There's no such door if the street disagrees however the text is read.
-  claim if register.spelled(address) is none and register.names.readings(address) returns readings {
+  claim if register.spelled(address) is none and readings_of(register, address) returns readings {
     if every reading in readings { street_disagrees(register.doors, reading) } {
       result is :disagreement(told) and told.about is :street
     }
@@ -143,7 +144,7 @@ fn look_up(register: Register, address: Str) -> Body {
 
   // Nor does such a door win over a registered door on the street that was typed, or over a longer
   // street in the postcode's town.
-  claim if register.spelled(address) is none and register.names.readings(address) returns readings {
+  claim if register.spelled(address) is none and readings_of(register, address) returns readings {
     every reading in readings {
       if disagrees_and_leads(register, readings, reading)
           and (is_longer_street_in_town(register.doors, readings, reading)
@@ -155,7 +156,7 @@ fn look_up(register: Register, address: Str) -> Body {
 
   // It never says so unless they do disagree, for the postcode that it names.
   claim if result is :disagreement(told) and told.about is :street {
-    any reading in register.names.readings(address) {
+    any reading in readings_of(register, address) {
       street_disagrees(register.doors, reading) and told.postcode == reading.postcode.spelling()
     }
   }

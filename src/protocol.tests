@@ -1,7 +1,7 @@
 import ./layouts { Address, layouts }
 import ./names
 import ./register_file
-import ./samples { lookalike_register, register_of, sample_register }
+import ./samples { lookalike_register, register_of, sample_register, spread_register }
 import ./towns
 
 fn ask(address: Str, register: Register = sample_register()) -> Text {
@@ -12,8 +12,8 @@ fn ask(address: Str, register: Register = sample_register()) -> Text {
 fn Listing.in_brief(self) -> Str { @spelling.cut(',').0 }
 fn Shortlist.in_brief(self) -> Text { @doors.map(door => "{door.in_brief()}").join(", ") }
 
-fn gist(address: Str) -> Text {
-  match json.decode<Body>(ask(address, lookalike_register())) {
+fn gist(address: Str, register: Register = lookalike_register()) -> Text {
+  match json.decode<Body>(ask(address, register)) {
     :found(door) => door.in_brief()
     :choose(list) => "choose {list.in_brief()}"
     :disagreement(told) =>
@@ -158,13 +158,50 @@ test "the start of a street's name isn't a floor, even if that street lacks the 
   expect gist("12 Tweede Weteringdwarsstraat, 1017SW") == "Tweede Weteringdwarsstraat 12"
 }
 
+fn spread_gist(address: Str, more_rows: Str = "") -> Text {
+  gist(address, spread_register(more_rows))
+}
+
+test "a street, a number and a town find a door" {
+  expect ask(each("kerkstr 12 II, Amsterdam", "A'dam, 12-2 Kerkstraat"), spread_register())
+    == `{"status":"found","id":"3","spelling":"Kerkstraat 12-2, 1017 GA Amsterdam"}`
+  expect spread_gist("Kerkstraat 12 eerste etage, Haarlem") == "Kerkstraat 12-RD"
+  expect spread_gist("Plein 1944 3 second floor, Den Haag") == "Plein 1944 3B"
+  expect spread_gist("Kerkstraat 12, Amsterdam") == "choose Kerkstraat 12-1, Kerkstraat 12-2"
+}
+
+test "without a postcode, a house is one house across its postcodes" {
+  expect spread_gist("Kerkstraat 10, Amsterdam") == "Kerkstraat 10"
+  expect spread_gist("Kerkstraat 14-2, Amsterdam") == "choose Kerkstraat 14-II, Kerkstraat 14-2"
+  expect spread_gist("Kerkstraat 14-2, 1017GA") == "Kerkstraat 14-2"
+}
+
+test "with no town, each town's doors are offered by its own conventions, and none is found" {
+  expect spread_gist("Kerkstraat 12 eerste etage") == "choose Kerkstraat 12-RD, Kerkstraat 12-1"
+  expect spread_gist("Kerkstraat 12 rood") == "choose Kerkstraat 12-RD"
+  expect spread_gist("Kerkstraat 10") == "choose Kerkstraat 10, Kerkstraat 10A"
+}
+
+test "a door whose suffix is part of a longer street in its town is only offered" {
+  expect spread_gist("16 Tweede Weteringdwarsstraat, {each("Amsterdam", "1017SV")}")
+    == "choose Weteringdwarsstraat 16-2"
+  expect spread_gist("Weteringdwarsstraat 16 tweede, Amsterdam") == "Weteringdwarsstraat 16-2"
+  expect spread_gist("12 Tweede Weteringdwarsstraat, Amsterdam") == "Tweede Weteringdwarsstraat 12"
+
+  text = "12 Tweede Kerkstraat, Amsterdam"
+  expect spread_gist(text, "a,Tweede Kerkstraat,9,,,1099ZZ,Amsterdam") == "choose Kerkstraat 12-2"
+  expect spread_gist(text, "a,Tweede Kerkstraat,12,,,1099ZZ,Amsterdam")
+    == "choose Tweede Kerkstraat 12, Kerkstraat 12-2"
+  expect spread_gist(text, "a,Tweede Kerkstraat,12,,,2011ZZ,Haarlem") == "Kerkstraat 12-2"
+}
+
 test "a suffix that isn't registered is answered with the doors that are" {
   expect ask("1017GA 11B")
     == `{"status":"not_found","reason":"unknown_suffix","nearby":{"total":1,"doors":[`
       + `{"id":"0363200000000012","spelling":"Kerkstraat 11, 1017 GA Amsterdam"}]}}`
 }
 
-expect ask("Kerkstraat 12") == `{"status":"unreadable","reason":"no_postcode"}`
+expect ask("Molenhof 12") == `{"status":"unreadable","reason":"no_postcode"}`
 expect ask("Kerkstraat, 1017GC") == `{"status":"unreadable","reason":"no_number"}`
 
 test "a bad request is told what's wrong, with its tag if that's usable" {

@@ -3,7 +3,7 @@
 // postcode. So this gives every reading, and leaves it to the register to rule them out.
 import ./door { Door, HouseNumber, Postcode, Street }
 import ./names
-import ./words { is_number, is_ordinal_ending, split }
+import ./words { is_number, is_ordinal_ending }
 
 // These bound the work for one datagram, and are far more than an address needs.
 const max_words = 40
@@ -16,8 +16,24 @@ pub data Place {
   town: Text = "",
 }
 
+pub type TypedPostcode = whole(Postcode) | missing
+
+pub fn TypedPostcode.covers(self, door: Door) -> Bool {
+  match self {
+    :whole(postcode) => door.postcode == postcode
+    :missing => false
+  }
+}
+
+pub fn TypedPostcode.spelling(self) -> Text {
+  match self {
+    :whole(postcode) => postcode.spelling()
+    :missing => ""
+  }
+}
+
 pub data Reading {
-  postcode: Postcode,
+  postcode: TypedPostcode,
   place: Place,
   number: HouseNumber,
   suffix: List<Text>,
@@ -38,7 +54,10 @@ pub fn Place.agrees_with(self, street: Street) -> Bool {
 
 // Whether the reading and the door agree on everything but perhaps the suffix.
 pub fn Reading.is_at_house_of(self, door: Door) -> Bool {
-  @postcode == door.postcode and @number == door.number and @place.agrees_with(door.street)
+  @number == door.number
+    and (@postcode is :missing or @postcode.covers(door))
+    and (@postcode is :whole(_) or not @place.street.is_empty())
+    and @place.agrees_with(door.street)
 }
 
 // Whether the other reading names a street for the same postcode, and this one's name contains it.
@@ -77,8 +96,8 @@ fn KnownNames.place(self, street_words: [Text], take town: Text = "") -> Place {
   Place { street, other_streets: Set.of(others), town }
 }
 
-fn KnownNames.has_street_of(self, place: Place) -> Bool {
-  @streets.has(place.street) or not place.other_streets.is_empty()
+pub fn KnownNames.has_street_of(self, place: Place) -> Bool {
+  not place.street.is_empty() and (@streets.has(place.street) or not place.other_streets.is_empty())
 }
 
 // Counts how many bytes of the place are in names that the register has.
@@ -160,10 +179,16 @@ fn longer_streets_across(mentions: [Mention], shorter: Str, from: Size, to: Size
 
 fn is_number_label(word: Str) -> Bool { word is "nr" | "nummer" | "huisnr" | "huisnummer" }
 
-// Returns the readings in which the two words at `at` are the postcode.
-fn KnownNames.readings_around(self, words: [Text], at: Size, postcode: Postcode) -> List<Reading> {
+// Returns the readings of the words outside `at..past`, which are those of the postcode.
+fn KnownNames.readings_around(
+  self,
+  words: [Text],
+  at: Size,
+  past: Size,
+  postcode: TypedPostcode,
+) -> List<Reading> {
   var readings = List<Reading>()
-  for (from, to) in [(0, at), (at + 2, words.size)] {
+  for (from, to) in [(0, at), (past, words.size)] {
     ends = @suffix_ends(words, from, to)
     mentions = @mentions(words, from, to)
     for start in from..to {
@@ -172,9 +197,9 @@ fn KnownNames.readings_around(self, words: [Text], at: Size, postcode: Postcode)
       for end in ends {
         if end <= start { break }
         runs = if start < at {
-          [words[..label], words[end..at], words[at + 2..]]
+          [words[..label], words[end..at], words[past..]]
         } else {
-          [words[..at], words[at + 2..label], words[end..]]
+          [words[..at], words[past..label], words[end..]]
         }
 
         for place in @places(runs) {
@@ -215,8 +240,7 @@ fn KnownNames.with_street_from_suffix(self, reading: Reading) -> Reading? {
   Reading { ..reading, place: Place { ..place, town: reading.place.town } }
 }
 
-pub fn KnownNames.readings(self, text: Str) -> List<Reading> fails Unreadable {
-  words = split(text)
+pub fn KnownNames.readings_with_postcode(self, words: [Text]) -> List<Reading> fails Unreadable {
   if words.size > max_words { fail :too_long }
 
   var readings = List<Reading>(), postcode_count = 0
@@ -224,11 +248,17 @@ pub fn KnownNames.readings(self, text: Str) -> List<Reading> fails Unreadable {
     postcode = Postcode.of(words[next - 1], words[next]) else continue
     postcode_count += 1
     if postcode_count > max_postcodes { fail :too_long }
-    readings.append(@readings_around(words, next - 1, postcode))
+    readings.append(@readings_around(words, next - 1, next + 1, :whole(postcode)))
   }
 
   if postcode_count == 0 { fail :no_postcode }
   if readings.is_empty() { fail :no_number }
   readings.append(readings.filter_map(reading => @with_street_from_suffix(reading)))
   readings
+}
+
+// A town that the register lacks is left to the readings that have it in their street or suffix.
+pub fn KnownNames.readings_without_postcode(self, words: [Text]) -> List<Reading> {
+  @readings_around(words, words.size, words.size, :missing)
+    .filter(reading => reading.place.town.is_empty() or @towns.has(reading.place.town))
 }

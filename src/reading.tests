@@ -1,5 +1,6 @@
 import ./layouts { Address, Layout, layouts }
 import ./samples { register_of }
+import ./words { split }
 
 const known = KnownNames {
   streets: Set.of(["kerkstraat", "dam"]),
@@ -7,7 +8,7 @@ const known = KnownNames {
 }
 
 fn shown(text: Str) -> List<Text> {
-  known.readings(text).map(reading => {
+  known.readings_with_postcode(split(text)).map(reading => {
     Reading { postcode, place, number, suffix, .. } = reading
     "{place.street}|{number}|{suffix.join(" ")}|{postcode.spelling()}|{place.town}"
   })
@@ -122,7 +123,7 @@ test "a door has just the readings that a slow model gives it" (
     }
 
     text = typed.join(" ")
-    readings = register.names.readings(text) catch reason {
+    readings = register.names.readings_with_postcode(split(text)) catch reason {
       if reason is :too_long { continue }
       []
     }

@@ -1,6 +1,6 @@
 // All the registered doors, with the indexes that find them.
 import ./door { Door, Postcode }
-import ./reading { KnownNames, Place }
+import ./reading { KnownNames, Place, TypedPostcode }
 
 // A door's position in `Register.doors`.
 pub type Position = Size
@@ -73,18 +73,18 @@ pub fn Register.spelled(self, text: Str) -> Position? {
   @by_spelling.get(text)
 }
 
-pub fn Register.in_postcode(self, postcode: Postcode) -> [Position] {
+pub fn Register.in_postcode(self, typed: TypedPostcode) -> [Position] {
   claim every position, door in @doors {
-    if door.postcode == postcode { result.has(position) }
+    if typed.covers(door) { result.has(position) }
   }
 
-  claim every position in result {
-    position < @doors.size and @doors[position].postcode == postcode
-  }
-
+  claim every position in result { position < @doors.size and typed.covers(@doors[position]) }
   claim result.all_distinct(position => position)
 
-  @by_postcode.get(postcode) else []
+  match typed {
+    :whole(postcode) => @by_postcode.get(postcode) else []
+    :missing => []
+  }
 }
 
 fn Register.with_street_key(self, key: Str) -> [Position] {

@@ -2,6 +2,7 @@
 import ./door { Door, Postcode, is_same_house }
 import ./explain { names_street_elsewhere }
 import ./fit { Fit }
+import ./interpret { readings_of }
 import ./reading { Reading, Unreadable }
 import ./register { Position, Register }
 import ./suffix { adds_to, plainly_adds_to }
@@ -20,11 +21,13 @@ pub spec fn are_distinct_doors(candidates: [Candidate], register: Register) -> B
     and candidates.all_distinct(candidate => candidate.position)
 }
 
-fn doors_to_try(register: Register, readings: [Reading]) -> List<Position> {
+fn doors_in_postcodes(register: Register, readings: [Reading]) -> List<Position> {
   claim result.all_distinct(position => position)
   claim every position in result { position < register.doors.size }
   claim every position, door in register.doors {
-    if any reading in readings { reading.postcode == door.postcode } { result.has(position) }
+    if any reading in readings { reading.postcode == :whole(door.postcode) } {
+      result.has(position)
+    }
   }
 
   var postcodes = List<Postcode>(), positions = List<Position>()
@@ -37,12 +40,33 @@ fn doors_to_try(register: Register, readings: [Reading]) -> List<Position> {
       if postcodes.has(door.postcode) { positions.has(position) }
     }
 
-    if postcodes.has(reading.postcode) { continue }
-    postcodes.push(reading.postcode)
+    :whole(postcode) = reading.postcode else continue
+    if postcodes.has(postcode) { continue }
+    postcodes.push(postcode)
     positions.extend(register.in_postcode(reading.postcode))
   }
 
   positions
+}
+
+fn doors_to_try(register: Register, readings: [Reading]) -> List<Position> {
+  claim result.all_distinct(position => position)
+  claim every position in result { position < register.doors.size }
+  claim every position, door in register.doors {
+    if any reading in readings { fit.is_consistent(reading, door) } { result.has(position) }
+  }
+
+  in_postcodes = doors_in_postcodes(register, readings)
+  if readings.all(reading => reading.postcode is :whole(_)) { return in_postcodes }
+
+  var positions = Set.of(in_postcodes)
+  for reading in readings {
+    for position in register.on_street(reading.place) {
+      if reading.is_at_house_of(register.doors[position]) { positions.add(position) }
+    }
+  }
+
+  positions.keys()
 }
 
 // Returns every door that any of the readings could mean.
@@ -65,7 +89,7 @@ fn candidates_for(register: Register, readings: [Reading]) -> List<Candidate> {
 
   // A door that a reading could mean has been looked at.
   claim every door in register.doors {
-    if any reading in readings { reading.postcode == door.postcode } {
+    if any reading in readings { fit.is_consistent(reading, door) } {
       fit.of_readings(readings, door) returns _
     }
   }
@@ -91,39 +115,66 @@ fn candidates_for(register: Register, readings: [Reading]) -> List<Candidate> {
   candidates
 }
 
-// Text that is complete for one door isn't taken as an unfinished form of a longer one, so "12" is
-// 12 even beside a 12A. Every other candidate is a rival.
-fn gives_way(other: Door, other_fit: Fit, exact: Door) -> Bool {
-  other_fit is :incomplete and other.extends(exact)
+pub fn any_door_fits(register: Register, readings: [Reading]) -> Bool {
+  not candidates_for(register, readings).is_empty()
 }
 
-fn sole_door(doors: [Door], candidates: [Candidate]) -> Position? {
+// Doors in two postcodes only count as one house for text that has no whole postcode.
+spec fn may_share_house(readings: [Reading], a: Door, b: Door) -> Bool {
+  a.postcode == b.postcode or every reading in readings { reading.postcode is not :whole(_) }
+}
+
+// Text that is complete for one door isn't taken as an unfinished form of a longer one, so "12" is
+// 12 even beside a 12A. Every other candidate is a rival.
+fn gives_way(readings: [Reading], other: Door, other_fit: Fit, exact: Door) -> Bool {
+  other_fit is :incomplete
+    and other.extends(exact)
+    and (other.postcode == exact.postcode
+      or readings.all(reading => reading.postcode is not :whole(_)))
+}
+
+fn sole_door(doors: [Door], readings: [Reading], candidates: [Candidate]) -> Position? {
   exact = try candidates.first_where(candidate => candidate.fit is :exact)
   for other in candidates {
     if other.position == exact.position { continue }
-    if not gives_way(doors[other.position], other.fit, doors[exact.position]) { return none }
+    if not gives_way(readings, doors[other.position], other.fit, doors[exact.position]) {
+      return none
+    }
   }
 
   exact.position
 }
 
-// A firm reading can find a door, where any other only offers it. Its suffix has no part of the
-// name of a longer street that the postcode covers.
+// A firm reading can find a door, where any other only offers it. It has a whole postcode or a
+// town, since the person may live in a town that the register lacks. And its suffix has no part of
+// the name of a longer street that's in its postcode or, without a whole one, in its town.
 pub spec fn is_firm(doors: [Door], reading: Reading) -> Bool {
-  every longer in reading.longer_streets {
-    every door in doors {
-      not (fit.is_on_street(door, longer) and door.postcode == reading.postcode)
+  (reading.postcode is :whole(_) or reading.place.town != "")
+    and every longer in reading.longer_streets {
+      every door in doors {
+        if fit.is_on_street(door, longer) {
+          not fit.is_in_postcode(door, reading.postcode)
+            and (reading.postcode is :whole(_) or not door.street.town.keys.has(reading.place.town))
+        }
+      }
     }
-  }
 }
 
 fn can_find(register: Register, reading: Reading) -> Bool {
   claim result == is_firm(register.doors, reading)
 
-  not reading.longer_streets.any(longer => {
-    register.on_street(longer)
-      .any(position => register.doors[position].postcode == reading.postcode)
-  })
+  goes_by_town = reading.postcode is not :whole(_)
+  if goes_by_town and reading.place.town.is_empty() { return false }
+
+  for longer in reading.longer_streets {
+    for position in register.on_street(longer) {
+      door = register.doors[position]
+      if reading.postcode.covers(door) { return false }
+      if goes_by_town and door.street.town.keys.has(reading.place.town) { return false }
+    }
+  }
+
+  true
 }
 
 fn is_named_firmly(register: Register, readings: [Reading], door: Door) -> Bool {
@@ -145,7 +196,9 @@ fn settle(register: Register, readings: [Reading]) -> Resolution {
       if fit.of_readings(readings, door) returns how {
         position == found
           or how is :unrelated
-          or (how is :incomplete and door.extends(register.doors[found]))
+          or (how is :incomplete
+            and door.extends(register.doors[found])
+            and may_share_house(readings, door, register.doors[found]))
       }
     }
   }
@@ -173,6 +226,7 @@ fn settle(register: Register, readings: [Reading]) -> Resolution {
                 and if plainly_adds_to(door.suffix(), meaning.suffix) {
                   not (meaning.is_floor and meaning.suffix.letter == door.suffix().letter)
                     and is_same_house(door, register.doors[found])
+                    and may_share_house(readings, door, register.doors[found])
                     and adds_to(door.suffix(), register.doors[found].suffix())
                 }
             }
@@ -215,7 +269,7 @@ fn settle(register: Register, readings: [Reading]) -> Resolution {
 
   candidates = candidates_for(register, readings)
   if candidates.is_empty() { return :unmatched(readings) }
-  if sole_door(register.doors, candidates) is some(position)
+  if sole_door(register.doors, readings, candidates) is some(position)
       and is_named_firmly(register, readings, register.doors[position]) {
     :found(position)
   } else {
@@ -232,7 +286,7 @@ pub fn resolve(register: Register, text: Str) -> Resolution {
   // No other text is settled on one door while it fits another exactly.
   claim if result is :found(found) and register.doors[found].spelling() != text {
     every position, door in register.doors {
-      if fit.of_readings(register.names.readings(text), door) returns how {
+      if fit.of_readings(readings_of(register, text), door) returns how {
         position == found or how is not :exact
       }
     }
@@ -240,7 +294,7 @@ pub fn resolve(register: Register, text: Str) -> Resolution {
 
   // All that `settle` promises holds for any other text that can be read, unless it names a street
   // that the postcode doesn't cover.
-  claim if register.spelled(text) is none and register.names.readings(text) returns readings {
+  claim if register.spelled(text) is none and readings_of(register, text) returns readings {
     if names_street_elsewhere(register, readings) {
       result is :unmatched(kept) and kept == readings
     } else {
@@ -250,7 +304,7 @@ pub fn resolve(register: Register, text: Str) -> Resolution {
 
   if register.spelled(text) is some(position) { return :found(position) }
 
-  readings = register.names.readings(text) catch reason { return :unreadable(reason) }
+  readings = readings_of(register, text) catch reason { return :unreadable(reason) }
   if names_street_elsewhere(register, readings) { return :unmatched(readings) }
   settle(register, readings)
 }
