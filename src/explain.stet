@@ -18,7 +18,7 @@ pub data Disagreement {
   by_street: List<Candidate>,    // and if the street is
 }
 
-pub type Unknown = unknown_postcode | unknown_number | unknown_suffix
+pub type Unknown = unknown_postcode | unknown_street | unknown_number | unknown_suffix
 
 pub type Explanation =
   | disagreement(Disagreement)
@@ -106,7 +106,7 @@ pub spec fn lists_distinct_doors(explanation: Explanation, register: Register) -
 spec fn offers_both_sides(found: Disagreement, doors: [Door], reading: Reading) -> Bool {
   found.postcode == reading.postcode and every position, door in doors {
     has_number = door.number == reading.number
-    is_in_town = reading.place.town == "" or door.street.town.keys.has(reading.place.town)
+    is_in_town = fit.is_in_town(door, reading.place)
     (any candidate in found.by_postcode { candidate.position == position })
         == (has_number and fit.is_in_postcode(door, reading.postcode))
       and (any candidate in found.by_street { candidate.position == position })
@@ -131,6 +131,33 @@ fn is_further_along(register: Register, postcode: TypedPostcode, door: Door) -> 
   })
 }
 
+fn explain_without_postcode(register: Register, reading: Reading) -> Explanation {
+  claim lists_distinct_doors(result, register)
+
+  // The street is unknown just if the town lacks it, and then the other towns' doors are nearby.
+  claim result is :not_found(reason, nearby)
+    and (reason is :unknown_street) == (every door in register.doors {
+      not (fit.is_on_street(door, reading.place) and fit.is_in_town(door, reading.place))
+    })
+    and every position, door in register.doors {
+      (any candidate in nearby { candidate.position == position })
+        == (door.number == reading.number
+          and fit.is_on_street(door, reading.place)
+          and (reason is :unknown_street or fit.is_in_town(door, reading.place)))
+    }
+
+  doors = register.doors
+  place = reading.place
+  positions = register.on_street(place)
+  numbered = with_number(register, positions, reading)
+  if not positions.any(position => place.agrees_with(doors[position].street)) {
+    return :not_found(:unknown_street, numbered)
+  }
+
+  house = numbered.filter(candidate => place.agrees_with(doors[candidate.position].street))
+  :not_found(if house.is_empty() { :unknown_number } else { :unknown_suffix }, house)
+}
+
 fn explain_reading(register: Register, reading: Reading) -> Explanation {
   claim lists_distinct_doors(result, register)
   claim if result is :disagreement(found) { offers_both_sides(found, register.doors, reading) }
@@ -152,6 +179,8 @@ fn explain_reading(register: Register, reading: Reading) -> Explanation {
       }
     }
   }
+
+  if reading.postcode is :missing { return explain_without_postcode(register, reading) }
 
   Reading { postcode, place, .. } = reading
   doors = register.doors

@@ -65,6 +65,11 @@ pub spec fn is_on_street(door: Door, place: Place) -> Bool {
   door.street.key == place.street or place.other_streets.has(door.street.key)
 }
 
+// No town was typed, or the door's was.
+pub spec fn is_in_town(door: Door, place: Place) -> Bool {
+  place.town == "" or door.street.town.keys.has(place.town)
+}
+
 pub spec fn is_in_postcode(door: Door, typed: TypedPostcode) -> Bool {
   typed == :whole(door.postcode)
 }
@@ -76,7 +81,7 @@ pub spec fn is_consistent(reading: Reading, door: Door) -> Bool {
     and (reading.postcode is :missing or is_in_postcode(door, reading.postcode))
     and reading.number == door.number
     and (reading.place.street == "" or is_on_street(door, reading.place))
-    and (reading.place.town == "" or door.street.town.keys.has(reading.place.town))
+    and is_in_town(door, reading.place)
 }
 
 // The reading names the door's street, and could mean the door if it weren't for the postcode.

@@ -4,10 +4,24 @@ import ./register { Register }
 import ./resolve { any_door_fits }
 import ./words { split }
 
+fn on_registered_streets(register: Register, readings: [Reading]) -> List<Reading> {
+  readings.filter_map(reading => {
+    if register.names.has_street_of(reading.place) { return reading }
+
+    // A street that's inside the suffix only serves to say what's wrong. The same words mustn't
+    // give a door both its street and its suffix, as they could on a street called Huis.
+    named = try register.names.with_street_from_suffix(reading)
+    if any_door_fits(register, [named]) { none } else { named }
+  })
+}
+
 fn without_postcode(register: Register, words: [Text]) -> List<Reading> fails Unreadable {
-  readings = register.names.readings_without_postcode(words)
-    .filter(reading => register.names.has_street_of(reading.place))
-  if not any_door_fits(register, readings) { fail :no_postcode }
+  readings = on_registered_streets(register, register.names.readings_without_postcode(words))
+  if register.names.is_street_without_number(words) and not any_door_fits(register, readings) {
+    fail :no_number
+  }
+
+  if readings.is_empty() { fail :no_postcode }
   readings
 }
 

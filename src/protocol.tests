@@ -18,6 +18,8 @@ fn gist(address: Str, register: Register = lookalike_register()) -> Text {
     :choose(list) => "choose {list.in_brief()}"
     :disagreement(told) =>
       "{told.about.name}: {told.by_postcode.in_brief()} / {told.by_street.in_brief()}"
+    :not_found(told) => "{told.reason.name}: {told.nearby.in_brief()}"
+    :unreadable(told) => told.reason.name
     else => "nothing"
   }
 }
@@ -193,6 +195,55 @@ test "a door whose suffix is part of a longer street in its town is only offered
   expect spread_gist(text, "a,Tweede Kerkstraat,12,,,1099ZZ,Amsterdam")
     == "choose Tweede Kerkstraat 12, Kerkstraat 12-2"
   expect spread_gist(text, "a,Tweede Kerkstraat,12,,,2011ZZ,Haarlem") == "Kerkstraat 12-2"
+}
+
+test "without a postcode, the reply names the part that the register lacks" {
+  expect spread_gist("Kerkstraat 99{each(", Amsterdam", "")}") == "unknown_number: "
+  expect spread_gist("Kerkstraat 10, Haarlem") == "unknown_number: "
+  expect spread_gist(each("Kerkstraat 12 rood, Amsterdam", "12 Kerkstraat, 2nd floor, Amsterdam"))
+    == "unknown_suffix: Kerkstraat 12-1, Kerkstraat 12-2"
+
+  everywhere = "Kerkstraat 12-RD, Kerkstraat 12-ZW, Kerkstraat 12-1, Kerkstraat 12-2"
+  expect spread_gist("Kerkstraat 12, Den Haag") == "unknown_street: {everywhere}"
+  expect spread_gist("Kerkstraat 99, Den Haag") == "unknown_street: "
+  expect spread_gist("Kerkstraat 12 zolder") == "unknown_suffix: {everywhere}"
+}
+
+test "a town that the register lacks is like any other unknown word" {
+  expect spread_gist("Kerkstraat 10, {each("Zwolle", "Langedijk")}")
+    == "unknown_suffix: Kerkstraat 10, Kerkstraat 10A"
+  expect spread_gist("Zwolle, Kerkstraat 10") == "no_postcode"
+}
+
+test "without a registered street, the form has to ask for a postcode" {
+  text = each(
+    "",
+    "12",
+    "Amsterdam",
+    "12-2 Amsterdam",
+    "Molenhof 10, Amsterdam",
+    "Nieuwe Kerkstraat 10, Amsterdam",
+    "Nieuwe Kerkstraat, Amsterdam",
+  )
+  expect spread_gist(text) == "no_postcode"
+}
+
+test "no door is found on a street that wasn't named apart from the suffix" {
+  expect spread_gist("12 huis achter, Amsterdam", "a,Huis,12,,HA,1099ZZ,Amsterdam")
+    == "unknown_suffix: Huis 12-HA"
+  expect spread_gist("12, Amsterdam", "a,-,12,,,1099ZZ,Amsterdam") == "no_postcode"
+}
+
+test "with a registered street and no house number, it has to ask for the number" {
+  street = each(
+    "Kerkstraat",
+    "Kerkstr. 0",
+    "100000 Kerkstraat",
+    "Kerkstraat twaalf",
+    "Plein 1944",
+    "2e Weteringdwarsstraat",
+  )
+  expect spread_gist(each("{street}", "{street}, Amsterdam", "Den Haag, {street}")) == "no_number"
 }
 
 test "a suffix that isn't registered is answered with the doors that are" {

@@ -177,6 +177,8 @@ fn longer_streets_across(mentions: [Mention], shorter: Str, from: Size, to: Size
   })
 }
 
+fn house_number(word: Str) -> HouseNumber? { HouseNumber.of(try word.parse_digits(10)) }
+
 fn is_number_label(word: Str) -> Bool { word is "nr" | "nummer" | "huisnr" | "huisnummer" }
 
 // Returns the readings of the words outside `at..past`, which are those of the postcode.
@@ -192,7 +194,7 @@ fn KnownNames.readings_around(
     ends = @suffix_ends(words, from, to)
     mentions = @mentions(words, from, to)
     for start in from..to {
-      number = HouseNumber.of(words[start].parse_digits(10) else continue) else continue
+      number = house_number(words[start]) else continue
       label = if start > from and is_number_label(words[start - 1]) { start - 1 } else { start }
       for end in ends {
         if end <= start { break }
@@ -234,7 +236,7 @@ fn KnownNames.street_inside(self, suffix: [Text]) -> Place? {
 // In "12 Prinsengracht, second floor", the street ends up in the suffix, where it wouldn't be
 // checked against the postcode. This reading names it too. It keeps the whole suffix, so it fits no
 // door that the other doesn't.
-fn KnownNames.with_street_from_suffix(self, reading: Reading) -> Reading? {
+pub fn KnownNames.with_street_from_suffix(self, reading: Reading) -> Reading? {
   if not reading.place.street.is_empty() { return none }
   place = try @street_inside(reading.suffix)
   Reading { ..reading, place: Place { ..place, town: reading.place.town } }
@@ -261,4 +263,17 @@ pub fn KnownNames.readings_with_postcode(self, words: [Text]) -> List<Reading> f
 pub fn KnownNames.readings_without_postcode(self, words: [Text]) -> List<Reading> {
   @readings_around(words, words.size, words.size, :missing)
     .filter(reading => reading.place.town.is_empty() or @towns.has(reading.place.town))
+}
+
+// Whether the words name a registered street, and have no house number outside that name.
+pub fn KnownNames.is_street_without_number(self, words: [Text]) -> Bool {
+  @mentions(words, 0, words.size).any(mention => {
+    (before, after) = (words[..mention.from], words[mention.to..])
+
+    // Other words before it may make another street of it, as in "Nieuwe Kerkstraat".
+    others = names.key(before.filter(word => not is_number(word)))
+    (others.is_empty() or @towns.has(others))
+      and before.all(word => house_number(word) is none)
+      and after.all(word => house_number(word) is none)
+  })
 }
