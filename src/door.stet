@@ -22,13 +22,18 @@ pub type Addition = Text
   where it.size <= max_addition_size and it.bytes.all(byte => byte.is_letter() or byte.is_digit()),
     "must be at most 4 letters and digits"
 
-pub type Postcode { digits: u16, first: u8, second: u8 }
+pub type Postcode { pub readonly digits: u16, first: u8, second: u8 }
+
+pub fn postcode_digits(word: [u8]) -> u16? {
+  if word.size != 4 or word[0] == '0' { return none }
+  u16.of(try word.parse_digits(10))
+}
 
 pub fn Postcode.of(digits: [u8], letters: [u8]) -> Postcode? {
-  if digits.size != 4 or digits[0] == '0' { return none }
+  number = try postcode_digits(digits)
   [first, second] = letters.upper_ascii()[..] else return none
   if not first.is_letter() or not second.is_letter() { return none }
-  Postcode { digits: try u16.of(try digits.parse_digits(10)), first, second }
+  Postcode { digits: number, first, second }
 }
 
 // Reads "1017GC" or "1017 GC".

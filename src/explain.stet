@@ -40,7 +40,7 @@ fn has_meaning(register: Register, positions: [Position], suffix: [Text]) -> Boo
 fn likelihood(register: Register, reading: Reading) -> (Bool, Int, Int, Bool, Bool, Bool) {
   positions = register.in_postcode(reading.postcode)
   (
-    not positions.is_empty(),
+    not register.lacks_postcode(reading.postcode),
     register.names.recognized_size(reading.place),
     Int(names.plausibility_as_street(reading.place.street)),
     reading.place.street.is_empty() and has_meaning(register, positions, reading.suffix),
@@ -219,7 +219,8 @@ fn explain_reading(register: Register, reading: Reading) -> Explanation {
 pub spec fn disagrees_and_leads(register: Register, readings: [Reading], reading: Reading) -> Bool {
   street_disagrees(register.doors, reading) and every other in readings {
     street_disagrees(register.doors, other)
-      or (every door in register.doors { not fit.is_in_postcode(door, other.postcode) })
+      or (other.postcode is not :missing
+        and every door in register.doors { not fit.is_in_postcode(door, other.postcode) })
       or register.names.recognized_size(other.place) < register.names.recognized_size(reading.place)
   }
 }
@@ -285,7 +286,7 @@ pub fn names_street_elsewhere(register: Register, readings: [Reading]) -> Bool {
     size = register.names.recognized_size(reading.place)
     leads = readings.all(other => {
       register.names.recognized_size(other.place) < size
-        or register.in_postcode(other.postcode).is_empty()
+        or register.lacks_postcode(other.postcode)
         or has_wrong_street(register, other)
     })
 

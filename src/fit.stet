@@ -71,7 +71,7 @@ pub spec fn is_in_town(door: Door, place: Place) -> Bool {
 }
 
 pub spec fn is_in_postcode(door: Door, typed: TypedPostcode) -> Bool {
-  typed == :whole(door.postcode)
+  typed == :whole(door.postcode) or typed == :half(door.postcode.digits)
 }
 
 // The reading has the door's number, and its whole postcode or its street. It names no other

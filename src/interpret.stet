@@ -16,13 +16,20 @@ fn on_registered_streets(register: Register, readings: [Reading]) -> List<Readin
 }
 
 fn without_postcode(register: Register, words: [Text]) -> List<Reading> fails Unreadable {
-  readings = on_registered_streets(register, register.names.readings_without_postcode(words))
-  if register.names.is_street_without_number(words) and not any_door_fits(register, readings) {
+  plain = on_registered_streets(register, register.names.readings_without_postcode(words))
+  with_half = on_registered_streets(register, register.names.readings_with_half_postcode(words))
+  if not with_half.is_empty() {
+    // The digits only count as part of the street, the number or the suffix if a door fits that
+    // way.
+    return if any_door_fits(register, plain) { with_half + plain } else { with_half }
+  }
+
+  if register.names.is_street_without_number(words) and not any_door_fits(register, plain) {
     fail :no_number
   }
 
-  if readings.is_empty() { fail :no_postcode }
-  readings
+  if plain.is_empty() { fail :no_postcode }
+  plain
 }
 
 pub fn readings_of(register: Register, text: Str) -> List<Reading> fails Unreadable {

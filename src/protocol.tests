@@ -246,6 +246,66 @@ test "with a registered street and no house number, it has to ask for the number
   expect spread_gist(each("{street}", "{street}, Amsterdam", "Den Haag, {street}")) == "no_number"
 }
 
+test "half a postcode narrows the doors" {
+  expect spread_gist("Kerkstraat 14-2, 1018 Amsterdam") == "Kerkstraat 14-II"
+  expect spread_gist("Kerkstraat 10, 1017 Amsterdam") == "Kerkstraat 10"
+  expect spread_gist(each("2511 Den Haag, Plein 1944 3", "3 Plein 1944, 2511 's-Gravenhage"))
+    == "Plein 1944 3"
+}
+
+test "four digits before the town may also be in the street, the number or the suffix" {
+  expect spread_gist("Kerkstraat 20, 1017 Amsterdam") == "choose Kerkstraat 20, Kerkstraat 20-1017"
+  expect spread_gist("IJburglaan 1500 Amsterdam") == "choose IJburglaan 1500-2"
+  expect spread_gist("Kerkstraat, 1017 Amsterdam") == "unknown_number: "
+
+  text = "3 Plein 1944 Den Haag"
+  expect spread_gist(text, "a,Plein,3,,,1944AA,'s-Gravenhage")
+    == "choose Plein 3, Plein 1944 3, Plein 1944 3B"
+
+  // As half a postcode, the digits would disagree with a registered door.
+  expect spread_gist(text, "a,Plein,3,,,2511CR,'s-Gravenhage\nb,Hof,3,,,1944AA,Haarlem")
+    == "Plein 1944 3"
+}
+
+test "half a postcode is checked as a whole one is" {
+  :disagreement(told) = look_up(spread_register(), "Kerkstraat 12-2, 1087 Amsterdam")
+    else panic("it should be a disagreement")
+  expect told.postcode == "1087" and told.postcode_covers == ["IJburglaan, Amsterdam"]
+
+  house = "Kerkstraat 12-2, Kerkstraat 12-1"
+  expect spread_gist("Kerkstraat 12-2, 1087 Amsterdam") == "street:  / {house}"
+  expect spread_gist("Kerkstraat 12-2, 1018 Amsterdam") == "number:  / {house}"
+  expect spread_gist("Kerkstraat 12-2, 2011 Amsterdam")
+    == "town: Kerkstraat 12-RD, Kerkstraat 12-ZW / {house}"
+  expect spread_gist("Kerkstraat 12-2, 9999 Amsterdam") == "unknown_postcode: {house}"
+  expect spread_gist("Kerkstraat 99, 1017 Amsterdam") == "unknown_number: "
+  expect spread_gist("Kerkstraat 10B, 1017 Amsterdam")
+    == "unknown_suffix: Kerkstraat 10, Kerkstraat 10A"
+  expect spread_gist("12 Kerkstraat, 2nd floor, 1087 Amsterdam").starts_with("street: ")
+}
+
+test "so is a longer street" {
+  expect spread_gist("16 Tweede Weteringdwarsstraat, 1017 Amsterdam")
+    == "choose Weteringdwarsstraat 16-2"
+
+  rows = "a,Tweede Kerkstraat,9,,,1099ZZ,Amsterdam\nb,Kerkstraat 12,9,,,1099ZZ,Amsterdam"
+  expect spread_gist("14 Tweede Kerkstraat, 1017 Amsterdam", rows) == "street: Kerkstraat 14-2 / "
+  expect spread_gist("Kerkstraat 12 2, 1017 Amsterdam", rows) == "street:  / "
+}
+
+test "other digits aren't half a postcode" {
+  rest = each(
+    "1017",
+    "Amsterdam 1017",
+    "1017 Zwolle",
+    "101 Amsterdam",
+    "0117 Amsterdam",
+    "01017 Amsterdam",
+  )
+  expect spread_gist("Kerkstraat 10, {rest}") == "unknown_suffix: Kerkstraat 10, Kerkstraat 10A"
+  expect spread_gist("{each("10", "Molenhof 10")}, 1017 Amsterdam") == "no_postcode"
+}
+
 test "a suffix that isn't registered is answered with the doors that are" {
   expect ask("1017GA 11B")
     == `{"status":"not_found","reason":"unknown_suffix","nearby":{"total":1,"doors":[`

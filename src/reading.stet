@@ -1,7 +1,7 @@
 // Separates typed text into street, number, suffix, postcode and town. There's often more than one
 // way to do that: "Plein 1944 12" has two numbers, and "Zwanenveld 1234 HS" seems to have a
 // postcode. So this gives every reading, and leaves it to the register to rule them out.
-import ./door { Door, HouseNumber, Postcode, Street }
+import ./door { Door, HouseNumber, Postcode, Street, postcode_digits }
 import ./names
 import ./words { is_number, is_ordinal_ending }
 
@@ -16,11 +16,13 @@ pub data Place {
   town: Text = "",
 }
 
-pub type TypedPostcode = whole(Postcode) | missing
+// Half a postcode is its digits, and counts as if all the postcodes that begin so were one.
+pub type TypedPostcode = whole(Postcode) | half(u16) | missing
 
 pub fn TypedPostcode.covers(self, door: Door) -> Bool {
   match self {
     :whole(postcode) => door.postcode == postcode
+    :half(digits) => door.postcode.digits == digits
     :missing => false
   }
 }
@@ -28,6 +30,7 @@ pub fn TypedPostcode.covers(self, door: Door) -> Bool {
 pub fn TypedPostcode.spelling(self) -> Text {
   match self {
     :whole(postcode) => postcode.spelling()
+    :half(digits) => "{digits}"
     :missing => ""
   }
 }
@@ -181,7 +184,7 @@ fn house_number(word: Str) -> HouseNumber? { HouseNumber.of(try word.parse_digit
 
 fn is_number_label(word: Str) -> Bool { word is "nr" | "nummer" | "huisnr" | "huisnummer" }
 
-// Returns the readings of the words outside `at..past`, which are those of the postcode.
+// Returns the readings of the words outside `at..past`, which is where the postcode is.
 fn KnownNames.readings_around(
   self,
   words: [Text],
@@ -263,6 +266,24 @@ pub fn KnownNames.readings_with_postcode(self, words: [Text]) -> List<Reading> f
 pub fn KnownNames.readings_without_postcode(self, words: [Text]) -> List<Reading> {
   @readings_around(words, words.size, words.size, :missing)
     .filter(reading => reading.place.town.is_empty() or @towns.has(reading.place.town))
+}
+
+// Returns the readings in which four digits straight before the town are half a postcode.
+pub fn KnownNames.readings_with_half_postcode(self, words: [Text]) -> List<Reading> {
+  var readings = List<Reading>()
+  for at, word in words {
+    digits = postcode_digits(word) else continue
+    for past in at + 2..=words.size {
+      town = names.key(words[at + 1..past])
+      if not @towns.has(town) { continue }
+      for reading in @readings_around(words, at, past, :half(digits)) {
+        if not reading.place.town.is_empty() { continue }  // An address has one town.
+        readings.push(Reading { ..reading, place: Place { ..reading.place, town } })
+      }
+    }
+  }
+
+  readings
 }
 
 // Whether the words name a registered street, and have no house number outside that name.

@@ -11,6 +11,7 @@ pub type Register {
   ids: Set<Text> = Set(),
   by_spelling: Map<Text, Position> = Map(),
   by_postcode: Map<Postcode, List<Position>> = Map(),
+  by_half_postcode: Map<u16, List<Position>> = Map(),
   by_street: Map<Text, List<Position>> = Map(),
 }
   // Each door is found by its own spelling, and by no other text.
@@ -27,6 +28,16 @@ pub type Register {
       position < @doors.size and @doors[position].postcode == postcode
     }
   }
+  // So has half a postcode's.
+  claim every position, door in @doors {
+    @by_half_postcode.has(door.postcode.digits)
+      and @by_half_postcode[door.postcode.digits].has(position)
+  }
+  claim every digits, positions in @by_half_postcode {
+    every position in positions {
+      position < @doors.size and @doors[position].postcode.digits == digits
+    }
+  }
   // So has a street's.
   claim every position, door in @doors {
     @by_street.has(door.street.key) and @by_street[door.street.key].has(position)
@@ -38,6 +49,7 @@ pub type Register {
   }
   // No list has a door twice, and no two doors have the same identifier.
   claim every _, positions in @by_postcode { positions.all_distinct(position => position) }
+  claim every _, positions in @by_half_postcode { positions.all_distinct(position => position) }
   claim every _, positions in @by_street { positions.all_distinct(position => position) }
   claim every door in @doors { @ids.has(door.id) }
   claim @doors.all_distinct(door => door.id)
@@ -56,6 +68,7 @@ pub fn Register.add(edit self, take door: Door) fails Duplicate {
   @ids.add(door.id)
   @by_spelling[spelling] = @doors.size
   @by_postcode.get_or_insert(door.postcode, []).push(@doors.size)
+  @by_half_postcode.get_or_insert(door.postcode.digits, []).push(@doors.size)
   @by_street.get_or_insert(door.street.key, []).push(@doors.size)
   @names.add(door.street)
   @doors.push(door)
@@ -83,8 +96,13 @@ pub fn Register.in_postcode(self, typed: TypedPostcode) -> [Position] {
 
   match typed {
     :whole(postcode) => @by_postcode.get(postcode) else []
+    :half(digits) => @by_half_postcode.get(digits) else []
     :missing => []
   }
+}
+
+pub fn Register.lacks_postcode(self, typed: TypedPostcode) -> Bool {
+  typed is not :missing and @in_postcode(typed).is_empty()
 }
 
 fn Register.with_street_key(self, key: Str) -> [Position] {
