@@ -1,8 +1,11 @@
 // Decides which of a text's readings count, by how much of a postcode it has.
-import ./reading { Reading, Unreadable }
+import ./reading { Reading, Unreadable, postcodes_in }
 import ./register { Register }
 import ./resolve { any_door_fits }
 import ./words { split }
+
+// This bounds the work for one datagram, and is far more than an address needs.
+const max_words = 40
 
 fn on_registered_streets(register: Register, readings: [Reading]) -> List<Reading> {
   readings.filter_map(reading => {
@@ -32,8 +35,25 @@ fn without_postcode(register: Register, words: [Text]) -> List<Reading> fails Un
   plain
 }
 
+// In "IJburglaan 1500 II", what looks like a postcode is a house number and its suffix. That only
+// counts if the register lacks the postcode, the text has no other, and a door fits that way.
+fn with_postcode_as_house(register: Register, words: [Text]) -> List<Reading>? {
+  [(at, postcode)] = postcodes_in(words)[..] else return none
+  if not register.lacks_postcode(:whole(postcode)) { return none }
+
+  // All the readings are kept, since another may give a rival to that door.
+  readings = without_postcode(register, words) catch _ { return none }
+  as_house = readings.filter(
+    reading => reading.number == postcode.digits and reading.suffix.first() == words[at + 1]
+  )
+  if any_door_fits(register, as_house) { readings } else { none }
+}
+
 pub fn readings_of(register: Register, text: Str) -> List<Reading> fails Unreadable {
   words = split(text)
+  if words.size > max_words { fail :too_long }
+  if with_postcode_as_house(register, words) is some(readings) { return readings }
+
   register.names.readings_with_postcode(words) catch :no_postcode {
     without_postcode(register, words)
   }

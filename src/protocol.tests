@@ -306,6 +306,37 @@ test "other digits aren't half a postcode" {
   expect spread_gist("{each("10", "Molenhof 10")}, 1017 Amsterdam") == "no_postcode"
 }
 
+test "a number and its suffix may look like a postcode that isn't registered" {
+  text = each(
+    "IJburglaan 1500 II, Amsterdam",
+    "1500 II hoog IJburglaan, Amsterdam",
+    "IJburglaan 1500II, 1087 Amsterdam",
+  )
+  expect spread_gist(text) == "IJburglaan 1500-2"
+  expect spread_gist("IJburglaan 1500 II") == "choose IJburglaan 1500-2"
+}
+
+test "it's a postcode if it's registered, or if no door fits otherwise" {
+  expect spread_gist(
+    "Kerkstraat, 1017 GA Amsterdam",
+    each("", "a,Kerkstraat,1017,,GA,1018AB,Amsterdam"),
+  ) == "no_number"
+  expect spread_gist(each("IJburglaan 1500 IV, Amsterdam", "IJburglaan 1500 II, Haarlem"))
+    == "no_number"
+}
+
+test "a door that fits that way has the same rivals as any other" {
+  expect spread_gist("Plein 1944 nr 3B, Den Haag", "a,Plein,1944,,3B,2511CR,'s-Gravenhage")
+    == "choose Plein 1944-3B, Plein 1944 3B"
+}
+
+test "a typed postcode is never dropped to get a match" {
+  expect spread_gist("Kerkstraat 12-2, {each("9999", "1017")} ZZ Amsterdam")
+    == "unknown_postcode: Kerkstraat 12-2, Kerkstraat 12-1"
+  expect spread_gist("IJburglaan 1500 II, 9999 ZZ Amsterdam").starts_with("unknown_postcode: ")
+  expect spread_gist("Plein 1944 NR 3, Den Haag") == "unknown_postcode: "
+}
+
 test "a suffix that isn't registered is answered with the doors that are" {
   expect ask("1017GA 11B")
     == `{"status":"not_found","reason":"unknown_suffix","nearby":{"total":1,"doors":[`

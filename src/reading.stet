@@ -5,8 +5,7 @@ import ./door { Door, HouseNumber, Postcode, Street, postcode_digits }
 import ./names
 import ./words { is_number, is_ordinal_ending }
 
-// These bound the work for one datagram, and are far more than an address needs.
-const max_words = 40
+// This bounds the work for one datagram, and is far more than an address needs.
 const max_postcodes = 3
 
 // The keys of the street and the town that were typed. One that was left out is empty.
@@ -245,18 +244,23 @@ pub fn KnownNames.with_street_from_suffix(self, reading: Reading) -> Reading? {
   Reading { ..reading, place: Place { ..place, town: reading.place.town } }
 }
 
-pub fn KnownNames.readings_with_postcode(self, words: [Text]) -> List<Reading> fails Unreadable {
-  if words.size > max_words { fail :too_long }
-
-  var readings = List<Reading>(), postcode_count = 0
+// Returns each pair of words that looks like a postcode, with the position of the first.
+pub fn postcodes_in(words: [Text]) -> List<(Size, Postcode)> {
+  var postcodes = List<(Size, Postcode)>()
   for next in 1..words.size {
-    postcode = Postcode.of(words[next - 1], words[next]) else continue
-    postcode_count += 1
-    if postcode_count > max_postcodes { fail :too_long }
-    readings.append(@readings_around(words, next - 1, next + 1, :whole(postcode)))
+    postcodes.push((next - 1, Postcode.of(words[next - 1], words[next]) else continue))
   }
 
-  if postcode_count == 0 { fail :no_postcode }
+  postcodes
+}
+
+pub fn KnownNames.readings_with_postcode(self, words: [Text]) -> List<Reading> fails Unreadable {
+  postcodes = postcodes_in(words)
+  if postcodes.size > max_postcodes { fail :too_long }
+  if postcodes.is_empty() { fail :no_postcode }
+
+  var readings =
+    postcodes.flat_map(((at, postcode)) => @readings_around(words, at, at + 2, :whole(postcode)))
   if readings.is_empty() { fail :no_number }
   readings.append(readings.filter_map(reading => @with_street_from_suffix(reading)))
   readings

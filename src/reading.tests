@@ -56,7 +56,7 @@ expect shown(
   each("Dam, 1017GC", "1017GC 0", "1017GC 100000", "1017GC 99999999999999999999")
 ) fails :no_number
 
-expect shown(each("1017GC ".repeat(4), "1017GC" + " 1".repeat(39))) fails :too_long
+expect shown("1017GC ".repeat(4)) fails :too_long
 expect shown("1017GC" + " 1".repeat(38)).size == 38
 
 // These names are easily confused with a number, a postcode, a town or each other.

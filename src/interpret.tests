@@ -1,0 +1,12 @@
+import ./samples { spread_register }
+
+test "text may have 40 words, however much of a postcode it has" {
+  start = each(
+    "Kerkstraat 1017GA",
+    "Kerkstraat 1017 Amsterdam",
+    "Kerkstraat Den Haag",
+    "IJburglaan 1500 II",
+  )
+  expect not readings_of(spread_register(), start + " 1".repeat(37)).is_empty()
+  expect readings_of(spread_register(), start + " 1".repeat(38)) fails :too_long
+}
