@@ -2,7 +2,7 @@
 
 pub type Part = street | house | postcode | town
 
-fn orders(parts: [Part]) -> List<List<Part>> {
+pub fn orders(parts: [Part]) -> List<List<Part>> {
   if parts.is_empty() { return [[]] }
   parts.flat_map(last => orders(parts.filter(part => part != last)).map(rest => rest + [last]))
 }

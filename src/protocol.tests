@@ -210,7 +210,7 @@ test "without a postcode, the reply names the part that the register lacks" {
 }
 
 test "a town that the register lacks is like any other unknown word" {
-  expect spread_gist("Kerkstraat 10, {each("Zwolle", "Langedijk")}")
+  expect spread_gist("Kerkstraat 10, {each("Zwolle", "Langedijk", "Utrecht")}")
     == "unknown_suffix: Kerkstraat 10, Kerkstraat 10A"
   expect spread_gist("Zwolle, Kerkstraat 10") == "no_postcode"
 }
