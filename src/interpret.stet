@@ -18,43 +18,52 @@ fn on_registered_streets(register: Register, readings: [Reading]) -> List<Readin
   })
 }
 
-fn without_postcode(register: Register, words: [Text]) -> List<Reading> fails Unreadable {
-  plain = on_registered_streets(register, register.names.readings_without_postcode(words))
-  with_half = on_registered_streets(register, register.names.readings_with_half_postcode(words))
-  if not with_half.is_empty() {
-    // The digits only count as part of the street, the number or the suffix if a door fits that
-    // way.
-    return if any_door_fits(register, plain) { with_half + plain } else { with_half }
-  }
+// Four digits before the town only count as part of the street, the number or the suffix if a door
+// fits that way, or if half a postcode would leave no registered street and house number.
+fn without_whole_postcode(register: Register, words: [Text]) -> List<Reading> fails Unreadable {
+  all_with_half = register.names.readings_with_half_postcode(words)
+  all_plain = register.names.readings_without_postcode(words)
+  with_half = all_with_half.filter(reading => register.names.has_street_of(reading.place))
+  plain = all_plain.filter(reading => register.names.has_street_of(reading.place))
+  if any_door_fits(register, plain) { return with_half + plain }
+  if any_door_fits(register, with_half) { return with_half }
 
-  if register.names.is_street_without_number(words) and not any_door_fits(register, plain) {
-    fail :no_number
-  }
+  unmatched_with_half = on_registered_streets(register, all_with_half)
+  if not unmatched_with_half.is_empty() { return unmatched_with_half }
+  if register.names.is_street_without_number(words) { fail :no_number }
 
-  if plain.is_empty() { fail :no_postcode }
-  plain
+  unmatched = on_registered_streets(register, all_plain)
+  if unmatched.is_empty() { fail :no_postcode }
+  unmatched
 }
 
 // In "IJburglaan 1500 II", what looks like a postcode is a house number and its suffix. That only
 // counts if the register lacks the postcode, the text has no other, and a door fits that way.
-fn with_postcode_as_house(register: Register, words: [Text]) -> List<Reading>? {
-  [(at, postcode)] = postcodes_in(words)[..] else return none
-  if not register.lacks_postcode(:whole(postcode)) { return none }
+fn is_postcode_a_house(register: Register, words: [Text]) -> Bool {
+  [(at, postcode)] = postcodes_in(words)[..] else return false
+  if not register.lacks_postcode(:whole(postcode)) { return false }
 
-  // All the readings are kept, since another may give a rival to that door.
-  readings = without_postcode(register, words) catch _ { return none }
-  as_house = readings.filter(
+  var readings = register.names.readings_without_postcode(words)
+    + register.names.readings_with_half_postcode(words)
+  readings.retain(
     reading => reading.number == postcode.digits and reading.suffix.first() == words[at + 1]
   )
-  if any_door_fits(register, as_house) { readings } else { none }
+  any_door_fits(register, readings)
 }
 
 pub fn readings_of(register: Register, text: Str) -> List<Reading> fails Unreadable {
+  // Text that has a registered postcode is never read as if it had none.
+  claim if succeeds and any (_, postcode) in postcodes_in(split(text)) {
+    any door in register.doors { door.postcode == postcode }
+  } {
+    result == register.names.readings_with_postcode(split(text))
+  }
+
   words = split(text)
   if words.size > max_words { fail :too_long }
-  if with_postcode_as_house(register, words) is some(readings) { return readings }
+  if is_postcode_a_house(register, words) { return without_whole_postcode(register, words) }
 
   register.names.readings_with_postcode(words) catch :no_postcode {
-    without_postcode(register, words)
+    without_whole_postcode(register, words)
   }
 }

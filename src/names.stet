@@ -25,14 +25,16 @@ table written_out(word: Str) -> Str? {
   else   => none
 }
 
-fn standard_form(word: Str) -> Text {
-  if written_out(word) is some(full) { return full }
-  if dutch_ordinals.find(word) is some(index) { return "{index + 1}e" }
+fn add_standard_form(edit name_key: Text, word: Str) {
+  if written_out(word) is some(full) { return name_key.add(full) }
+  if dutch_ordinals.find(word) is some(index) { return name_key.add("{index + 1}e") }
   for (ending, abbreviation) in street_endings {
-    if word.strip_suffix(abbreviation) is some(stem) { return stem + ending }
+    stem = word.strip_suffix(abbreviation) else continue
+    name_key.add(stem)
+    return name_key.add(ending)
   }
 
-  word
+  name_key.add(word)
 }
 
 // Two names count as the same if their keys are equal. A misspelling has a different key.
@@ -40,7 +42,10 @@ pub fn key(words: [Text]) -> Text {
   var joined = "", follows_number = false
   for word in words {
     if follows_number and is_number(word) { joined.push(' ') }
-    joined.add(if follows_number and is_ordinal_ending(word) { "e" } else { standard_form(word) })
+    add_standard_form(
+      edit joined,
+      if follows_number and is_ordinal_ending(word) { "e" } else { word },
+    )
     follows_number = is_number(word)
   }
 

@@ -109,6 +109,10 @@ pub fn KnownNames.recognized_size(self, place: Place) -> Int {
   street + town
 }
 
+fn KnownNames.has_names_of(self, place: Place) -> Bool {
+  @recognized_size(place) == place.street.size + place.town.size
+}
+
 // One run of words is a street, which may have a town at either end, or just a town.
 fn KnownNames.places_in_run(self, words: [Text]) -> List<Place> {
   var places: List<Place> = [@place(words)]
@@ -141,7 +145,7 @@ fn KnownNames.could_be_names(self, words: [Text]) -> Bool {
     if words.size == 1 or @towns.has(names.key(words[1..])) { return true }
   }
 
-  @places_in_run(words).any(place => @recognized_size(place) == place.street.size + place.town.size)
+  @places_in_run(words).any(place => @has_names_of(place))
 }
 
 // Returns the positions in `from..=to` where a suffix could end, the last one first.
@@ -154,29 +158,31 @@ fn KnownNames.suffix_ends(self, words: [Text], from: Size, to: Size) -> List<Siz
   ends
 }
 
-// The words in `from..to` are the name of a registered street.
-data Mention { from: Size, to: Size, place: Place }
+// Returns the registered streets whose names contain that of the place's, and run on into the
+// suffix, which is `words[start..end]`.
+fn KnownNames.longer_streets(
+  self,
+  words: [Text],
+  place: Place,
+  start: Size,
+  end: Size,
+) -> List<Place> {
+  var streets = List<Place>()
+  if start == end or place.street.is_empty() or not @has_names_of(place) { return streets }
 
-fn KnownNames.mentions(self, words: [Text], start: Size, end: Size) -> List<Mention> {
-  var mentions = List<Mention>()
-  for from in start..end {
-    for to in from + 1..=end {
-      place = @place(words[from..to])
-      if @has_street_of(place) { mentions.push(Mention { from, to, place }) }
+  for from in 0..end {
+    // A name that's wholly in the suffix, as Huis can be, isn't a longer street.
+    for to in (if from < start { start } else { end }) + 1..=words.size {
+      longer = @place(words[from..to])
+      if @has_street_of(longer)
+          and longer.street != place.street
+          and longer.street.contains(place.street) {
+        streets.push(longer)
+      }
     }
   }
 
-  mentions
-}
-
-// Returns the streets whose names contain the shorter one's, and have a word in `from..to`.
-fn longer_streets_across(mentions: [Mention], shorter: Str, from: Size, to: Size) -> List<Place> {
-  if shorter.is_empty() { return [] }
-  mentions.filter_map(mention => {
-    overlaps = max(from, mention.from) < min(to, mention.to)
-    name = mention.place.street
-    if overlaps and name != shorter and name.contains(shorter) { mention.place } else { none }
-  })
+  streets
 }
 
 fn house_number(word: Str) -> HouseNumber? { HouseNumber.of(try word.parse_digits(10)) }
@@ -193,9 +199,9 @@ fn KnownNames.readings_around(
 ) -> List<Reading> {
   var readings = List<Reading>()
   for (from, to) in [(0, at), (past, words.size)] {
-    ends = @suffix_ends(words, from, to)
-    mentions = @mentions(words, from, to)
-    for start in from..to {
+    first = from + (words[from..to].find_where(word => is_number(word)) else continue)
+    ends = @suffix_ends(words, first + 1, to)
+    for start in first..to {
       number = house_number(words[start]) else continue
       label = if start > from and is_number_label(words[start - 1]) { start - 1 } else { start }
       for end in ends {
@@ -208,7 +214,7 @@ fn KnownNames.readings_around(
 
         for place in @places(runs) {
           suffix = words[start + 1..end]
-          longer_streets = longer_streets_across(mentions, place.street, start + 1, end)
+          longer_streets = @longer_streets(words[from..to], place, start + 1 - from, end - from)
           readings.push(Reading { postcode, place, number, suffix, longer_streets })
         }
       }
@@ -268,8 +274,9 @@ pub fn KnownNames.readings_with_postcode(self, words: [Text]) -> List<Reading> f
 
 // A town that the register lacks is left to the readings that have it in their street or suffix.
 pub fn KnownNames.readings_without_postcode(self, words: [Text]) -> List<Reading> {
-  @readings_around(words, words.size, words.size, :missing)
-    .filter(reading => reading.place.town.is_empty() or @towns.has(reading.place.town))
+  var readings = @readings_around(words, words.size, words.size, :missing)
+  readings.retain(reading => reading.place.town.is_empty() or @towns.has(reading.place.town))
+  readings
 }
 
 // Returns the readings in which four digits straight before the town are half a postcode.
@@ -292,13 +299,18 @@ pub fn KnownNames.readings_with_half_postcode(self, words: [Text]) -> List<Readi
 
 // Whether the words name a registered street, and have no house number outside that name.
 pub fn KnownNames.is_street_without_number(self, words: [Text]) -> Bool {
-  @mentions(words, 0, words.size).any(mention => {
-    (before, after) = (words[..mention.from], words[mention.to..])
+  for from in 0..words.size {
+    if from > 0 and house_number(words[from - 1]) is not none { break }
 
-    // Other words before it may make another street of it, as in "Nieuwe Kerkstraat".
-    others = names.key(before.filter(word => not is_number(word)))
-    (others.is_empty() or @towns.has(others))
-      and before.all(word => house_number(word) is none)
-      and after.all(word => house_number(word) is none)
-  })
+    // Other words before a name may make another street of it, as in "Nieuwe Kerkstraat".
+    before = names.key(words[..from].filter(word => not is_number(word)))
+    if not before.is_empty() and not @towns.has(before) { continue }
+
+    for to in from + 1..=words.size {
+      if words[to..].any(word => house_number(word) is not none) { continue }
+      if @has_street_of(@place(words[from..to])) { return true }
+    }
+  }
+
+  false
 }

@@ -177,7 +177,13 @@ fn can_find(register: Register, reading: Reading) -> Bool {
   true
 }
 
+// Given that one of the readings fits the door exactly, says whether a firm one does.
 fn is_named_firmly(register: Register, readings: [Reading], door: Door) -> Bool {
+  // This usually saves working out the fit again.
+  if readings.all(reading => not reading.is_at_house_of(door) or can_find(register, reading)) {
+    return true
+  }
+
   readings.any(reading => {
     reading.is_at_house_of(door)
       and can_find(register, reading)
