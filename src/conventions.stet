@@ -7,10 +7,10 @@ pub data Phrase { words: List<Text>, suffix: Suffix }
 
 fn Phrase.begins(self, typed: [Text]) -> Bool { typed.first_items(@words.size) == @words }
 
-pub data Conventions {
-  floors: Map<Int, List<Suffix>> = Map(),  // how each floor may be registered
-  phrases: List<Phrase> = [],
-}
+// Says that this floor may be registered with this suffix.
+pub data Floor { number: Int, suffix: Suffix }
+
+pub data Conventions { floors: List<Floor> = [], phrases: List<Phrase> = [] }
 
 // A suffix that was reached by naming a floor `is_floor`, and could mean any door on that floor.
 // One `is_doubtful` if it's reached only by cutting a house letter off a word that means something
@@ -19,17 +19,15 @@ pub data Meaning { suffix: Suffix, is_floor: Bool = false, is_doubtful: Bool = f
 
 fn Conventions.is_floor(self, suffix: Suffix) -> Bool {
   // No suffix at all is one door, and doesn't begin the suffixes of the doors above it.
-  not suffix.is_empty() and @floors.any((_, suffixes) => suffixes.has(suffix))
+  not suffix.is_empty() and @floors.any(floor => floor.suffix == suffix)
 }
 
 // Returns the size of the longest floor that the addition begins with, or 0. So -IVA is on
 // floor -IV and not on -I.
 fn Conventions.floor_size(self, addition: Str) -> Size {
   var size = 0
-  for _, suffixes in @floors {
-    for floor in suffixes {
-      if addition.starts_with(floor.addition) { size = max(size, floor.addition.size) }
-    }
+  for floor in @floors {
+    if addition.starts_with(floor.suffix.addition) { size = max(size, floor.suffix.addition.size) }
   }
 
   size
@@ -85,8 +83,9 @@ fn Conventions.pieces_at_start(self, words: [Text]) -> List<Piece> {
   }
 
   for phrase in floors.phrases_at_start(words) {
-    for suffix in @floors.get(phrase.floor) else continue {
-      meaning = Meaning { suffix, is_floor: @is_floor(suffix) }
+    for floor in @floors {
+      if floor.number != phrase.floor { continue }
+      meaning = Meaning { suffix: floor.suffix, is_floor: @is_floor(floor.suffix) }
       pieces.push(Piece { size: phrase.size, meaning })
     }
   }

@@ -1,7 +1,10 @@
 import ./words { split }
 
 const numbered = Conventions {
-  floors: Map.of_pairs([(1, [Suffix { addition: "1" }]), (2, [Suffix { addition: "2" }])]),
+  floors: [
+    Floor { number: 1, suffix: Suffix { addition: "1" } },
+    Floor { number: 2, suffix: Suffix { addition: "2" } },
+  ],
   phrases: [
     Phrase { words: ["huis"], suffix: Suffix { addition: "h" } },
     Phrase { words: ["voor"], suffix: Suffix { addition: "v" } },
@@ -9,7 +12,10 @@ const numbered = Conventions {
 }
 
 const lettered = Conventions {
-  floors: Map.of_pairs([(0, [Suffix {}]), (2, [Suffix { letter: "b" }])]),
+  floors: [
+    Floor { number: 0, suffix: Suffix {} },
+    Floor { number: 2, suffix: Suffix { letter: "b" } },
+  ],
 }
 
 // Writes each meaning as the register would, with a star if it stands for a whole floor, and a
@@ -55,7 +61,10 @@ test "only a code or a town's word can have a house letter typed against it" {
       + "begane grond,ground floor,et 1,etage 2,verd 1,floor 2,app 1,apt 2,flat 1,nr 2,unit 1"
   )
   var town = numbered
-  for floor in 0..=10 { town.floors[floor] = [Suffix { addition: "{floor}" }] }
+  for floor in 0..=10 {
+    town.floors.push(Floor { number: floor, suffix: Suffix { addition: "{floor}" } })
+  }
+
   for letter in "abcdefghijklmnopqrstuvwxyz".chars {
     for rest in spelled_out.split(',') {
       text = "{letter}{rest}"
@@ -73,7 +82,10 @@ test "a cut is doubtful only in a town that has the word, and doesn't give it th
   expect numbered.shown("huis") == ["-h", "-huis", "h-uis?"]
   expect lettered.shown("huis") == ["-huis", "h-uis"]
 
-  town = Conventions { floors: Map.of_pairs([(0, [Suffix { letter: "b", addition: "g" }])]) }
+  town = Conventions {
+    floors: [Floor { number: 0, suffix: Suffix { letter: "b", addition: "g" } }],
+  }
+
   expect town.shown("bg") == ["-bg", "b-g"]
 }
 
@@ -87,7 +99,7 @@ test "a label introduces a door and not a floor, and could itself be part of the
 }
 
 test "a higher Roman floor isn't a door on a lower one, even if the town doesn't list it" {
-  town = Conventions { floors: Map.of_pairs([(1, [Suffix { addition: "i" }])]) }
+  town = Conventions { floors: [Floor { number: 1, suffix: Suffix { addition: "i" } }] }
   expect town.is_short_for(Suffix { addition: "i" }, Suffix { addition: "ia" })
   expect not town.is_short_for(
     Suffix { addition: "i" },

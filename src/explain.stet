@@ -63,13 +63,13 @@ fn with_number(register: Register, positions: [Position], reading: Reading) -> L
     }
   }
 
-  var candidates = List<Candidate>()
+  var candidates = List<Candidate>(), matcher = fit.Matcher(reading.suffix)
   for at, position in positions {
     invariant every candidate in candidates { positions[..at].has(candidate.position) }
 
     door = register.doors[position]
     if door.number != reading.number { continue }
-    candidates.push(Candidate { position, fit: fit.of_suffix(reading.suffix, door) })
+    candidates.push(Candidate { position, fit: matcher.fit(door) })
   }
 
   candidates
@@ -114,19 +114,22 @@ spec fn offers_both_sides(found: Disagreement, doors: [Door], reading: Reading) 
   }
 }
 
-// Whether the door is on one of the postcode's streets, but outside it. A street of the same name
-// in another town is no reason to doubt the postcode.
-fn is_further_along(register: Register, postcode: TypedPostcode, door: Door) -> Bool {
-  claim every neighbor in register.doors {
-    if not fit.is_in_postcode(door, postcode)
-        and fit.is_in_postcode(neighbor, postcode)
-        and neighbor.street == door.street {
+// Whether the door is outside the postcode, but on a street with one of these neighbors in it. A
+// street of the same name in another town is no reason to doubt the postcode.
+fn is_further_along(
+  doors: [Door],
+  postcode: TypedPostcode,
+  neighbors: [Position],
+  door: Door,
+) -> Bool {
+  claim every position in neighbors {
+    if not fit.is_in_postcode(door, postcode) and doors.get(position)?.street == door.street {
       result
     }
   }
 
-  not postcode.covers(door) and register.in_postcode(postcode).any(position => {
-    street = register.doors[position].street
+  not postcode.covers(door) and neighbors.any(position => {
+    street = doors[position].street
     street.key == door.street.key and street.town.name == door.street.town.name
   })
 }
@@ -149,12 +152,11 @@ fn explain_without_postcode(register: Register, reading: Reading) -> Explanation
   doors = register.doors
   place = reading.place
   positions = register.on_street(place)
-  numbered = with_number(register, positions, reading)
   if not positions.any(position => place.agrees_with(doors[position].street)) {
-    return :not_found(:unknown_street, numbered)
+    return :not_found(:unknown_street, with_number(register, positions, reading))
   }
 
-  house = numbered.filter(candidate => place.agrees_with(doors[candidate.position].street))
+  house = with_number(register, register.at_house(place, reading.number), reading)
   :not_found(if house.is_empty() { :unknown_number } else { :unknown_suffix }, house)
 }
 
@@ -185,8 +187,7 @@ fn explain_reading(register: Register, reading: Reading) -> Explanation {
   Reading { postcode, place, .. } = reading
   doors = register.doors
   positions = register.in_postcode(postcode)
-  by_street = with_number(register, register.on_street(place), reading)
-    .filter(candidate => place.agrees_with(doors[candidate.position].street))
+  by_street = with_number(register, register.at_house(place, reading.number), reading)
   if positions.is_empty() { return :not_found(:unknown_postcode, by_street) }
 
   by_postcode = with_number(register, positions, reading)
@@ -194,14 +195,16 @@ fn explain_reading(register: Register, reading: Reading) -> Explanation {
   prove offers_both_sides(disagreement, doors, reading)
   if has_wrong_street(register, reading) { return :disagreement(disagreement) }
 
-  if not positions.any(position => place.agrees_with(doors[position].street)) {
+  neighbors = positions.filter(position => place.agrees_with(doors[position].street))
+  if neighbors.is_empty() {
     return :disagreement(Disagreement { ..disagreement, about: :town })
   }
 
   // A block of flats can have several postcodes, so the door may be in another though the house
   // is in this one.
-  further_along =
-    by_street.filter(candidate => is_further_along(register, postcode, doors[candidate.position]))
+  further_along = by_street.filter(
+    candidate => is_further_along(doors, postcode, neighbors, doors[candidate.position])
+  )
 
   if further_along.all(candidate => candidate.fit is :unrelated) {
     house = by_postcode.filter(candidate => reading.is_at_house_of(doors[candidate.position]))

@@ -3,6 +3,7 @@ import ./conventions { Conventions, Meaning }
 import ./door { Door }
 import ./reading { Place, Reading, TypedPostcode }
 import ./suffix { Suffix, plainly_adds_to }
+import ./towns { Town }
 
 // From best to worst. The text could mean the door in all but the last case.
 pub type Fit =
@@ -43,6 +44,18 @@ fn better(a: Fit, b: Fit) -> Fit {
   if Int(a) <= Int(b) { a } else { b }
 }
 
+fn of_meanings(meanings: [Meaning], door: Door) -> Fit {
+  if meanings.is_empty() { return :unrelated }
+
+  registered = door.suffix()
+  var best = Fit.unrelated
+  for meaning in meanings {
+    best = better(best, of_meaning(door.street.town.conventions, meaning, registered))
+  }
+
+  best
+}
+
 pub fn of_suffix(words: [Text], door: Door) -> Fit {
   claim every meaning in door.meanings_of(words) { allows_for(result, meaning, door.suffix()) }
   claim if result is :exact {
@@ -51,13 +64,29 @@ pub fn of_suffix(words: [Text], door: Door) -> Fit {
     }
   }
 
-  registered = door.suffix()
-  var best = Fit.unrelated
-  for meaning in door.meanings_of(words) {
-    best = better(best, of_meaning(door.street.town.conventions, meaning, registered))
+  of_meanings(door.meanings_of(words), door)
+}
+
+data LocalMeanings { town: Frozen<Town>, meanings: List<Meaning> }
+
+// Fits one typed suffix to many doors, and works out its meanings just once for each town.
+pub type Matcher { pub readonly words: List<Text>, by_town: Map<Text, LocalMeanings> = Map() }
+  claim every _, local in @by_town { local.meanings == local.town.conventions.meanings(@words) }
+
+pub fn Matcher.new(words: [Text]) -> Matcher { Matcher { words } }
+
+pub fn Matcher.fit(edit self, door: Door) -> Fit {
+  claim result == of_suffix(@words, door) and @words == old @words
+
+  town = door.street.town
+  if @by_town.get(town.name) is some(local) and local.town == town {
+    return of_meanings(local.meanings, door)
   }
 
-  best
+  meanings = door.meanings_of(@words)
+  how = of_meanings(meanings, door)
+  @by_town[town.name] = LocalMeanings { town, meanings }
+  how
 }
 
 // The door is on a street that the typed one stands for.

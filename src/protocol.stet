@@ -102,9 +102,11 @@ fn report(register: Register, disagreement: Disagreement) -> Report {
   claim shows(result.by_postcode, register, disagreement.by_postcode)
   claim shows(result.by_street, register, disagreement.by_street)
 
+  // Half a postcode can have thousands of doors, so a name is only written out when it changes.
   var streets = Set<Text>()
-  for position in register.in_postcode(disagreement.postcode) {
-    street = register.doors[position].street
+  for run in register.in_postcode(disagreement.postcode)
+      .chunks_by(position => register.doors[position].street) {
+    street = register.doors[run[0]].street
     streets.add("{street.name}, {street.town.name}")
   }
 

@@ -1,5 +1,5 @@
 // All the registered doors, with the indexes that find them.
-import ./door { Door, Postcode }
+import ./door { Door, HouseNumber, Postcode }
 import ./reading { KnownNames, Place, TypedPostcode }
 
 // A door's position in `Register.doors`.
@@ -144,4 +144,21 @@ pub fn Register.on_street(self, place: Place) -> List<Position> {
   }
 
   positions
+}
+
+// Returns the doors with this number on the typed street, in the typed town or else in any.
+pub fn Register.at_house(self, place: Place, number: HouseNumber) -> List<Position> {
+  claim every position in result { position < @doors.size }
+  claim every position, door in @doors {
+    result.has(position)
+      == (door.number == number
+        and place.names_street(door.street)
+        and place.agrees_with(door.street))
+  }
+
+  claim result.all_distinct(position => position)
+
+  @on_street(place).filter(
+    position => @doors[position].number == number and place.agrees_with(@doors[position].street)
+  )
 }

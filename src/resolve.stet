@@ -49,6 +49,26 @@ fn doors_in_postcodes(register: Register, readings: [Reading]) -> List<Position>
   positions
 }
 
+// Returns the doors on the reading's street that it could mean.
+fn doors_on_street(register: Register, reading: Reading) -> List<Position> {
+  claim every position in result { position < register.doors.size }
+  claim every position, door in register.doors {
+    if fit.is_on_street(door, reading.place) and fit.is_consistent(reading, door) {
+      result.has(position) == (fit.of_suffix(reading.suffix, door) is not :unrelated)
+    }
+  }
+
+  var positions = List<Position>(), matcher = fit.Matcher(reading.suffix)
+  for position in register.at_house(reading.place, reading.number) {
+    door = register.doors[position]
+    if reading.is_at_house_of(door) and matcher.fit(door) is not :unrelated {
+      positions.push(position)
+    }
+  }
+
+  positions
+}
+
 fn doors_to_try(register: Register, readings: [Reading]) -> List<Position> {
   claim result.all_distinct(position => position)
   claim every position in result { position < register.doors.size }
@@ -60,12 +80,7 @@ fn doors_to_try(register: Register, readings: [Reading]) -> List<Position> {
   if readings.all(reading => reading.postcode is :whole(_)) { return in_postcodes }
 
   var positions = Set.of(in_postcodes)
-  for reading in readings {
-    for position in register.on_street(reading.place) {
-      if reading.is_at_house_of(register.doors[position]) { positions.add(position) }
-    }
-  }
-
+  for reading in readings { positions.extend(doors_on_street(register, reading)) }
   positions.keys()
 }
 
@@ -115,8 +130,9 @@ fn candidates_for(register: Register, readings: [Reading]) -> List<Candidate> {
   candidates
 }
 
+// This is for readings without a whole postcode, which only fit doors on their own street.
 pub fn any_door_fits(register: Register, readings: [Reading]) -> Bool {
-  not candidates_for(register, readings).is_empty()
+  readings.any(reading => not doors_on_street(register, reading).is_empty())
 }
 
 // Doors in two postcodes only count as one house for text that has no whole postcode.

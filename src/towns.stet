@@ -1,6 +1,6 @@
 // The towns that share the office, and the JSON file that gives their conventions.
 import json { Json }
-import ./conventions { Conventions, Phrase }
+import ./conventions { Conventions, Floor, Phrase }
 import ./door { Addition, Letter, Name }
 import ./names
 import ./suffix { Suffix }
@@ -43,7 +43,7 @@ fn Entry.conventions(self, town: Str) -> Conventions {
   for number, suffixes in @floors {
     floor = number.to_int() else fail BadTown { town, problem: "'{number}' isn't a floor's number" }
     for text in suffixes {
-      conventions.floors.get_or_insert(floor, []).push(parse_suffix(town, text))
+      conventions.floors.push(Floor { number: floor, suffix: parse_suffix(town, text) })
     }
   }
 

@@ -7,8 +7,8 @@ test "a town's entry gives its names and conventions" {
   )
   town = towns["Utrecht"]
   expect town.keys == ["utreg", "utrecht"]
-  expect town.conventions.floors[0] == [Suffix {}]
-  expect town.conventions.floors[1] == [Suffix { addition: "bs" }, Suffix { letter: "a" }]
+  expect town.conventions.floors.map(floor => (floor.number, floor.suffix))
+    == [(0, Suffix {}), (1, Suffix { addition: "bs" }), (1, Suffix { letter: "a" })]
   expect town.conventions.phrases
     == [Phrase { words: ["bis", "a"], suffix: Suffix { addition: "bsa" } }]
 }

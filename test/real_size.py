@@ -19,6 +19,8 @@ COMMAND = [
 HEADER = "id,street,number,letter,addition,postcode,town\n"
 LONGEST_NAME = "é" * 100
 TOWER_DOORS = 2000
+TOWNS = [f"Dorp{chr(97 + town // 26)}{chr(97 + town % 26)}" for town in range(50)]
+KERKSTRAAT_HOUSES = 125  # in each of those towns
 FLOORS = {
     "H": ["-H", " huis", " begane grond"],
     "1": ["-1", " I", " first floor"],
@@ -33,8 +35,9 @@ def postcode(street, number):
 
 def write_towns():
     floors = {"0": ["-H"], "1": ["-1", "-I"], "2": ["-2", "-II"], "3": ["-3", "-III"]}
+    towns = {town: {"floors": floors, "words": {"huis": ["-H"]}} for town in ["Stad"] + TOWNS}
     with open("towns.json", "w") as file:
-        json.dump({"Stad": {"floors": floors, "words": {"huis": ["-H"]}}, LONGEST_NAME: {}}, file)
+        json.dump({**towns, LONGEST_NAME: {}}, file)
 
 
 def write_register():
@@ -45,6 +48,11 @@ def write_register():
                 for floor in FLOORS:
                     file.write(f"{street}.{number}.{floor},Laan {street},{number},,{floor},")
                     file.write(f"{postcode(street, number)},Stad\n")
+        for at, town in enumerate(TOWNS):
+            for number in range(1, KERKSTRAAT_HOUSES + 1):
+                for floor in FLOORS:
+                    file.write(f"{town}.{number}.{floor},Kerkstraat,{number},,{floor},")
+                    file.write(f"{5000 + at}A{chr(65 + number // 10)},{town}\n")
         for door in range(TOWER_DOORS):
             file.write(f"tower{door},Toren,1,,{door},9999ZZ,Stad\n")
         for door in range(1000, 1020):
@@ -91,6 +99,22 @@ def check_lookups(client):
     print(f"{count / (time.monotonic() - start):.0f} lookups a second, one at a time")
 
 
+def check_lookups_without_postcode(client):
+    rng = random.Random(3)
+    count = 500
+    start = time.monotonic()
+    for _ in range(count):
+        at, number = rng.randrange(len(TOWNS)), rng.randint(1, KERKSTRAAT_HOUSES)
+        floor = rng.choice(list(FLOORS))
+        house = f"Kerkstraat {number}{rng.choice(FLOORS[floor])}"
+        for text in [f"{house}, {TOWNS[at]}", f"{house}, {5000 + at} {TOWNS[at]}"]:
+            reply = ask(client, text)
+            assert reply.get("id") == f"{TOWNS[at]}.{number}.{floor}", (text, reply)
+        reply = ask(client, house)
+        assert reply["total"] == len(TOWNS) and len(reply["doors"]) == 10, (house, reply)
+    print(f"{(time.monotonic() - start) * 1000 / (3 * count):.1f} ms a lookup without a postcode")
+
+
 def check_largest_requests(client):
     for text, status in [
         ("9999ZZ 1", "choose"),
@@ -102,6 +126,13 @@ def check_largest_requests(client):
         ("9999ZZ 1 " + "pl " * 37, "disagreement"),
         (f"{LONGEST_NAME} 99999 9999ZY {LONGEST_NAME}", "choose"),
         (f"{LONGEST_NAME} 99999A-1000, 9999 ZY {LONGEST_NAME}", "found"),
+        ("Toren 1", "choose"),
+        ("Toren 1 ii h" + " 1 h" * 18, "not_found"),
+        ("Kerkstraat 1 ii h" + " 1 h" * 18, "not_found"),
+        ("1 Kerkstraat " + "1000 Stad " * 19, "disagreement"),
+        ("Kerkstraat 9998 II " + "1000 Stad " * 18, "not_found"),
+        ("1 " + "pl " * 39, "unreadable"),
+        (f"{LONGEST_NAME} 99999A-1000, 9999 {LONGEST_NAME}", "found"),
         ("1 " * 256, "unreadable"),
     ]:
         start = time.monotonic()
@@ -115,6 +146,7 @@ def check_largest_requests(client):
 def check_junk(client):
     rng = random.Random(2)
     parts = ["1000AA", "1", "2", "0", "9" * 20, "Laan", "Stad", "II", "e", "etage", "app", "hoog"]
+    parts += ["Kerkstraat", "1000", "5000"]
     parts += [" ", " ", "-", "'", "²", "ß", "İ", "\u0308", "\0", "家", "😀"]
     for _ in range(5000):
         client.send(rng.randbytes(rng.randrange(40)))
@@ -138,6 +170,7 @@ def main():
             client.connect(("127.0.0.1", PORT))
             client.settimeout(10)
             check_lookups(client)
+            check_lookups_without_postcode(client)
             check_largest_requests(client)
             check_junk(client)
         server.terminate()
