@@ -293,7 +293,10 @@ pub fn names_street_elsewhere(register: Register, readings: [Reading]) -> Bool {
         or has_wrong_street(register, other)
     })
 
-    if leads { return true }
+    if leads {
+      prove disagrees_and_leads(register, readings, reading)
+      return true
+    }
   }
 
   false

@@ -67,16 +67,25 @@ pub fn of_suffix(words: [Text], door: Door) -> Fit {
   of_meanings(door.meanings_of(words), door)
 }
 
+// The suffix has been tried on the door, and doesn't fit it.
+pub spec fn rules_out(words: [Text], door: Door) -> Bool {
+  of_suffix(words, door) returns _ and of_suffix(words, door) is :unrelated
+}
+
 data LocalMeanings { town: Frozen<Town>, meanings: List<Meaning> }
 
 // Fits one typed suffix to many doors, and works out its meanings just once for each town.
 pub type Matcher { pub readonly words: List<Text>, by_town: Map<Text, LocalMeanings> = Map() }
-  claim every _, local in @by_town { local.meanings == local.town.conventions.meanings(@words) }
+  claim every _, local in @by_town {
+    local.town.conventions.meanings(@words) returns _
+      and local.meanings == local.town.conventions.meanings(@words)
+  }
 
 pub fn Matcher.new(words: [Text]) -> Matcher { Matcher { words } }
 
 pub fn Matcher.fit(edit self, door: Door) -> Fit {
-  claim result == of_suffix(@words, door) and @words == old @words
+  claim @words == old @words
+  claim of_suffix(@words, door) returns _ and result == of_suffix(@words, door)
 
   town = door.street.town
   if @by_town.get(town.name) is some(local) and local.town == town {
@@ -122,7 +131,11 @@ pub fn apart_from_postcode(reading: Reading, door: Door) -> Bool {
 }
 
 pub fn of_readings(readings: [Reading], door: Door) -> Fit {
-  claim result is :unrelated or any reading in readings { is_consistent(reading, door) }
+  claim result is :unrelated or any reading in readings {
+    is_consistent(reading, door)
+      and of_suffix(reading.suffix, door) returns _
+      and of_suffix(reading.suffix, door) is not :unrelated
+  }
 
   // No reading, and no meaning that the door's own town gives it, is overlooked.
   claim every reading in readings {

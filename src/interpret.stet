@@ -1,7 +1,7 @@
 // Decides which of a text's readings count, by how much of a postcode it has.
 import ./reading { Reading, Unreadable, postcodes_in }
 import ./register { Register }
-import ./resolve { any_door_fits }
+import ./resolve { any_door_fits, fits_no_door }
 import ./words { split }
 
 // This bounds the work for one datagram, and is far more than an address needs.
@@ -21,6 +21,14 @@ fn on_registered_streets(register: Register, readings: [Reading]) -> List<Readin
 // Four digits before the town only count as part of the street, the number or the suffix if a door
 // fits that way, or if half a postcode would leave no registered street and house number.
 fn without_whole_postcode(register: Register, words: [Text]) -> List<Reading> fails Unreadable {
+  // No rival is lost: a reading of a registered street is only left out if it fits no door.
+  claim every reading in register.names.readings_with_half_postcode(words)
+      + register.names.readings_without_postcode(words) {
+    if register.names.has_street_of(reading.place) {
+      fits_no_door(register.doors, reading) or (succeeds and result.has(reading))
+    }
+  }
+
   all_with_half = register.names.readings_with_half_postcode(words)
   all_plain = register.names.readings_without_postcode(words)
   with_half = all_with_half.filter(reading => register.names.has_street_of(reading.place))

@@ -128,6 +128,24 @@ fn look_up(register: Register, address: Str) -> Body {
     }
   }
 
+  // For any other text, I'm only given a door if I typed its number, and either its whole postcode
+  // or its street and its town. Any half postcode that I typed is its own.
+  claim if result is :found(shown) and register.spelled(address) is none {
+    any door in register.doors {
+      names_door(shown, door) and any reading in readings_of(register, address) {
+        has_names = reading.place.street != ""
+          and fit.is_on_street(door, reading.place)
+          and reading.place.town != ""
+          and door.street.town.keys.has(reading.place.town)
+        reading.number == door.number and match reading.postcode {
+          :whole(postcode) => postcode == door.postcode
+          :half(digits) => has_names and digits == door.postcode.digits
+          :missing => has_names
+        }
+      }
+    }
+  }
+
   // When the street and the postcode disagree, the reply says so, unless the text can also be read
   // as a door that does go with its postcode.
   claim if register.spelled(address) is none and readings_of(register, address) returns readings {

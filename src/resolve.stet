@@ -54,7 +54,7 @@ fn doors_on_street(register: Register, reading: Reading) -> List<Position> {
   claim every position in result { position < register.doors.size }
   claim every position, door in register.doors {
     if fit.is_on_street(door, reading.place) and fit.is_consistent(reading, door) {
-      result.has(position) == (fit.of_suffix(reading.suffix, door) is not :unrelated)
+      result.has(position) or fit.rules_out(reading.suffix, door)
     }
   }
 
@@ -73,14 +73,30 @@ fn doors_to_try(register: Register, readings: [Reading]) -> List<Position> {
   claim result.all_distinct(position => position)
   claim every position in result { position < register.doors.size }
   claim every position, door in register.doors {
-    if any reading in readings { fit.is_consistent(reading, door) } { result.has(position) }
+    every reading in readings {
+      if fit.is_consistent(reading, door) {
+        result.has(position) or fit.rules_out(reading.suffix, door)
+      }
+    }
   }
 
   in_postcodes = doors_in_postcodes(register, readings)
   if readings.all(reading => reading.postcode is :whole(_)) { return in_postcodes }
 
   var positions = Set.of(in_postcodes)
-  for reading in readings { positions.extend(doors_on_street(register, reading)) }
+  for at, reading in readings {
+    invariant every position in in_postcodes { positions.has(position) }
+    invariant every position, door in register.doors {
+      every tried in readings[..at] {
+        if fit.is_on_street(door, tried.place) and fit.is_consistent(tried, door) {
+          positions.has(position) or fit.rules_out(tried.suffix, door)
+        }
+      }
+    }
+
+    positions.extend(doors_on_street(register, reading))
+  }
+
   positions.keys()
 }
 
@@ -90,6 +106,7 @@ fn candidates_for(register: Register, readings: [Reading]) -> List<Candidate> {
   claim every candidate in result {
     candidate.position < register.doors.size
       and candidate.fit is not :unrelated
+      and fit.of_readings(readings, register.doors[candidate.position]) returns _
       and candidate.fit == fit.of_readings(readings, register.doors[candidate.position])
       and any reading in readings {
         fit.is_consistent(reading, register.doors[candidate.position])
@@ -104,8 +121,10 @@ fn candidates_for(register: Register, readings: [Reading]) -> List<Candidate> {
 
   // A door that a reading could mean has been looked at.
   claim every door in register.doors {
-    if any reading in readings { fit.is_consistent(reading, door) } {
-      fit.of_readings(readings, door) returns _
+    every reading in readings {
+      if fit.is_consistent(reading, door) {
+        fit.rules_out(reading.suffix, door) or fit.of_readings(readings, door) returns _
+      }
     }
   }
 
@@ -130,8 +149,18 @@ fn candidates_for(register: Register, readings: [Reading]) -> List<Candidate> {
   candidates
 }
 
+pub spec fn fits_no_door(doors: [Door], reading: Reading) -> Bool {
+  every door in doors {
+    if fit.is_on_street(door, reading.place) and fit.is_consistent(reading, door) {
+      fit.rules_out(reading.suffix, door)
+    }
+  }
+}
+
 // This is for readings without a whole postcode, which only fit doors on their own street.
 pub fn any_door_fits(register: Register, readings: [Reading]) -> Bool {
+  claim result or every reading in readings { fits_no_door(register.doors, reading) }
+
   readings.any(reading => not doors_on_street(register, reading).is_empty())
 }
 
@@ -193,8 +222,18 @@ fn can_find(register: Register, reading: Reading) -> Bool {
   true
 }
 
-// Given that one of the readings fits the door exactly, says whether a firm one does.
+// Whether a firm reading is among those that fit the door exactly.
 fn is_named_firmly(register: Register, readings: [Reading], door: Door) -> Bool {
+  claim if result and fit.of_readings(readings, door) returns :exact {
+    any reading in readings {
+      fit.is_consistent(reading, door)
+        and is_firm(register.doors, reading)
+        and any meaning in door.meanings_of(reading.suffix) {
+          meaning.suffix == door.suffix() and not meaning.is_doubtful
+        }
+    }
+  }
+
   // This usually saves working out the fit again.
   if readings.all(reading => not reading.is_at_house_of(door) or can_find(register, reading)) {
     return true
