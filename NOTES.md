@@ -34,7 +34,7 @@
 - Text can be read both as a door of the postcode and as a longer street that the postcode doesn't cover, as `12 Tweede Kerkstraat` can beside Kerkstraat 12-2. That's a `street` disagreement if the longer street is in one of the postcode's towns, or has the door. Otherwise the postcode's door is found.
 - A door that's reached only by taking part of a longer street's name for its suffix is offered, and never found, if the postcode covers that street too. Without a whole postcode, the same goes if the town has it. So `16 Tweede Weteringdwarsstraat` only offers Weteringdwarsstraat 16-2, and `2e Weteringdwarsstraat` only offers 2E.
 - A suffix that's the whole name of a street isn't a longer street. So `1017GC 12 huis` finds 12-H in a town with a street called Huis, unless that has a 12.
-- Words that aren't understood count as part of the street, the town or the suffix, by where they stand. A registered street among them is still checked against the postcode, as in `12 Prinsengracht, second floor`. A country after the town is a disagreement about the town, unless `also_called` has that form.
+- Words that aren't understood count as part of the street, the town or the suffix, by where they stand. A registered street among them is still checked against the postcode, as in `12 Prinsengracht, second floor`. A country after the town is a disagreement about the town, or without a whole postcode a town that the register lacks, unless `also_called` has that form.
 - A street that isn't registered can't always be told from a number and its suffix. So `12 Molenhof, 1017GC`, `12 Nieuwe Kerkstraat, 1017GC` and `2e Molenhof 99, 1017GC` come back as `not_found`, and not as disagreements. The other way round, a suffix that isn't understood can be taken for a street, as in `1017GC 99 kamer 12`.
 - Text with no postcode needs a registered street and a house number. The usual rules decide among that street's doors in the town, where doors with one street, number and town are one house, whatever their postcodes.
 - With no town either, the doors that fit in any town are a choice, even if there's just one. Unfinished suffixes fit too, so `Kerkstraat 10` lists 10 and 10A.
