@@ -162,6 +162,7 @@ fn explain_without_postcode(register: Register, reading: Reading) -> Explanation
 
 fn explain_reading(register: Register, reading: Reading) -> Explanation {
   claim lists_distinct_doors(result, register)
+  claim if reading.postcode is :missing { result == explain_without_postcode(register, reading) }
   claim if result is :disagreement(found) { offers_both_sides(found, register.doors, reading) }
   claim if street_disagrees(register.doors, reading) {
     result is :disagreement(found) and found.about is :street
