@@ -1,8 +1,8 @@
 # Notes
 
 ## Open questions
-1. **May four digits and two letters be anything but a postcode, or a number and its suffix?** No, since the ticket allows just those. So `Plein 1944 nr 3, Den Haag` and `Dorpsstraat 1, 3731 De Bilt` are answered as if 1944 NR and 3731 DE were their postcodes. The alternative is to try such text without a postcode too, whenever that one isn't registered.
-2. **Is a door only offered if it takes just its number from a longer street's name?** No, since the ticket says "for its suffix". So in a postcode or town with both Jol and Jol 12, `Jol 12 3` finds Jol 12-3 if the longer street has no 3. With the alternative, `Jol 12-3` would be a choice of one.
+1. **Is `NL` the country if it makes a registered postcode of the house number before it?** Only if the text has another registered postcode, since a typed postcode mustn't be dropped (rules 3 and 4). So if 1500 NL is registered, `IJburglaan 1500, NL-1087 BS Amsterdam` works, but `IJburglaan 1500, NL-1087 Amsterdam` and `Amsterdam, IJburglaan 1500, NL` find nothing. The alternative is to find the door, at the risk of giving number 1500 to someone who typed that postcode.
+2. **Is `Noord, Holland` a province, or the end of an address and then the country?** Punctuation doesn't tell them apart, so it's a province wherever both make sense (rule 2). `Velsen-Noord, Holland` works, unless Velsen is registered too, but `12-ZUID, Holland` finds nothing. A lone letter goes the other way, so `12 N-Holland` is 12N. The alternative is to go by the hyphen.
 
 ## Rules that always hold
 1. An address in its official spelling always resolves to itself.
@@ -12,6 +12,8 @@
 5. Every door that I'm offered is in the register, and a list that was cut short says so.
 6. No datagram stops the server, or makes it flood a stranger on the internet.
 7. Without a whole postcode, I'm only given a door as `found` if I named its street, its number and its town, and any half postcode that I typed is its own.
+8. My correct address isn't turned away because I added the Netherlands to it, except as the open questions say.
+9. No other country is taken for the Netherlands.
 
 ## Other rules
 - An official spelling wins over any other door that it could mean, but only as a whole line, letter for letter: `Kerkstraat 12-2, 1017 GC Amsterdam`. Beside a 12-II, any looser text lists both, even `1017GC 12-2`.
@@ -33,11 +35,17 @@
 - Names match through common abbreviations (`str.`, `ln`, `Burg.`, `2e` for `Tweede`). In a typed street, `pl` may stand for `plein`, `plaats` or `plantsoen`, and the usual rules decide among the doors of all those streets. `pln` is only `plein`, and so is `pl` in a town's name or in the register.
 - Text can be read both as a door of the postcode and as a longer street that the postcode doesn't cover, as `12 Tweede Kerkstraat` can beside Kerkstraat 12-2. That's a `street` disagreement if the longer street is in one of the postcode's towns, or has the door. Otherwise the postcode's door is found.
 - A door that's reached only by taking part of a longer street's name for its suffix is offered, and never found, if the postcode covers that street too. Without a whole postcode, the same goes if the town has it. So `16 Tweede Weteringdwarsstraat` only offers Weteringdwarsstraat 16-2, and `2e Weteringdwarsstraat` only offers 2E.
+- A door that takes just its number from a longer street's name is found. So in a postcode or town with both Jol and Jol 12, `Jol 12 3` finds Jol 12-3 if the longer street has no 3.
 - A suffix that's the whole name of a street isn't a longer street. So `1017GC 12 huis` finds 12-H in a town with a street called Huis, unless that has a 12.
-- Words that aren't understood count as part of the street, the town or the suffix, by where they stand. A registered street among them is still checked against the postcode, as in `12 Prinsengracht, second floor`. A country after the town is a disagreement about the town, or without a whole postcode a town that the register lacks, unless `also_called` has that form.
+- Words that aren't understood count as part of the street, the town or the suffix, by where they stand. A registered street among them is still checked against the postcode, as in `12 Prinsengracht, second floor`. Another country or a province after the town is a disagreement about the town, or without a whole postcode a town that the register lacks, unless `also_called` has that form.
 - A street that isn't registered can't always be told from a number and its suffix. So `12 Molenhof, 1017GC`, `12 Nieuwe Kerkstraat, 1017GC` and `2e Molenhof 99, 1017GC` come back as `not_found`, and not as disagreements. The other way round, a suffix that isn't understood can be taken for a street, as in `1017GC 99 kamer 12`.
 - Text with no postcode needs a registered street and a house number. The usual rules decide among that street's doors in the town, where doors with one street, number and town are one house, whatever their postcodes.
 - With no town either, the doors that fit in any town are a choice, even if there's just one. Unfinished suffixes fit too, so `Kerkstraat 10` lists 10 and 10A.
 - Four digits straight before a registered town may be half a postcode, unless they begin with 0. They're checked as if all the postcodes that begin so were one. They may also belong to the street, number or suffix, and doors that fit either way are rivals. If no door fits, they're half a postcode whenever that leaves a registered street and a house number, so `Kerkstraat, 1017 Amsterdam` asks for number 1017.
-- Four digits and two letters that aren't a registered postcode may be a house number and the start of its suffix, if the text has no other postcode. If no door fits that way, they're a postcode.
+- Four digits and two letters that aren't a registered postcode may be a house number and the start of its suffix, if the text has no other postcode. If no door fits that way, they're a postcode. Unless the letters are the country, they're never anything else, so `Plein 1944 nr 3, Den Haag` and `Dorpsstraat 1, 3731 De Bilt` are answered as if 1944 NR and 3731 DE were their postcodes.
 - When nothing fits text with no postcode, it's `no_postcode` without a registered street, `no_number` without a house number, and `unknown_street` if its town is registered and lacks the street. Otherwise it's `unknown_number` or `unknown_suffix`.
+- The text may end with `Nederland`, `Netherlands`, `The Netherlands`, `Holland` or `NL`, once, and may have `NL` straight before its postcode, whole or half. It gets the reply that it would get without them, except that it's never an official spelling. They count toward the limits on bytes and words. Anywhere else, they're words that aren't understood.
+- The country is a name, so `N.L.` is `NL`. The dash in `NL -1017 GC` isn't a minus sign.
+- The country's words may also be in a street, a town, a suffix or a postcode, and doors that fit either way are rivals. So `1017GC 12 NL` lists both 12 and 12-NL. `1017GC 12 Holland` is a `street` disagreement if a street called Holland has a 12 in another postcode.
+- If no door fits either way, those words are the country, unless they end a longer registered name, like Hoek van Holland, or a postcode. A last `NL` after any four digits counts as a postcode's, unless the digits end a registered name or only another postcode is registered.
+- `NL` isn't the country before four digits that a door only fits as its number, or as part of its street or suffix. So `IJburglaan NL 1500, Amsterdam` finds nothing.
