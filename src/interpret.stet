@@ -1,7 +1,9 @@
-// Decides which of a text's readings count, by how much of a postcode it has.
+// Decides which of a text's readings count, by how much of a postcode it has, and whether it has
+// the country.
+import ./country
 import ./reading { Reading, Unreadable, postcodes_in }
 import ./register { Register }
-import ./resolve { any_door_fits, fits_no_door }
+import ./resolve { any_door_fits, describes_door, fits_no_door }
 import ./words { split }
 
 // This bounds the work for one datagram, and is far more than an address needs.
@@ -59,19 +61,35 @@ fn is_postcode_a_house(register: Register, words: [Text]) -> Bool {
   any_door_fits(register, readings)
 }
 
-pub fn readings_of(register: Register, text: Str) -> List<Reading> fails Unreadable {
+fn readings_of_words(register: Register, words: [Text]) -> List<Reading> fails Unreadable {
   // Text that has a registered postcode is never read as if it had none.
-  claim if succeeds and any (_, postcode) in postcodes_in(split(text)) {
+  claim if succeeds and any (_, postcode) in postcodes_in(words) {
     any door in register.doors { door.postcode == postcode }
   } {
-    result == register.names.readings_with_postcode(split(text))
+    result == register.names.readings_with_postcode(words)
   }
 
-  words = split(text)
-  if words.size > max_words { fail :too_long }
   if is_postcode_a_house(register, words) { return without_whole_postcode(register, words) }
 
   register.names.readings_with_postcode(words) catch :no_postcode {
     without_whole_postcode(register, words)
   }
+}
+
+// Returns all of a wording's readings if one of them describes a door, and otherwise none.
+fn readings_with_door(register: Register, words: [Text]) -> List<Reading> {
+  readings = readings_of_words(register, words) catch _ { return [] }
+  if readings.any(reading => describes_door(register, reading)) { readings } else { [] }
+}
+
+pub fn readings_of(register: Register, text: Str) -> List<Reading> fails Unreadable {
+  words = split(text)
+  if words.size > max_words { fail :too_long }
+  if not country.is_mentioned(words) { return readings_of_words(register, words) }
+
+  // The wordings that describe a door are rivals. If none does, the likeliest says what's wrong.
+  wordings = country.wordings(register, words)
+  others = wordings[1..].flat_map(wording => readings_with_door(register, wording))
+  if others.is_empty() { return readings_of_words(register, wordings[0]) }
+  readings_with_door(register, wordings[0]) + others
 }

@@ -10,3 +10,8 @@ test "text may have 40 words, however much of a postcode it has" {
   expect not readings_of(spread_register(), start + " 1".repeat(37)).is_empty()
   expect readings_of(spread_register(), start + " 1".repeat(38)) fails :too_long
 }
+
+test "the country's words count toward the 40" {
+  expect not readings_of(spread_register(), "1017GA{" 1".repeat(36)} The Netherlands").is_empty()
+  expect readings_of(spread_register(), "1017GA{" 1".repeat(37)} The Netherlands") fails :too_long
+}

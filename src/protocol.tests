@@ -337,6 +337,62 @@ test "a typed postcode is never dropped to get a match" {
   expect spread_gist("Plein 1944 NR 3, Den Haag") == "unknown_postcode: "
 }
 
+fn sample_gist(address: Str, more_rows: Str = "") -> Text {
+  gist(address, sample_register(more_rows))
+}
+
+test "an address may end with the country" {
+  text = each(
+    "Kerkstraat 12-2, 1017 GC Amsterdam, Nederland",
+    "kerkstr 12 second floor, 1017gc amsterdam, the netherlands",
+    "1017GC 12 II (NL)",
+    "1017GC 12 II N.L.",
+  )
+  expect ask(text)
+    == `{"status":"found","id":"0363200000000005","spelling":"Kerkstraat 12-2, 1017 GC Amsterdam"}`
+}
+
+test "it needs no postcode or town for that" {
+  expect sample_gist("Oudegracht 12 bis, Utrecht, Netherlands") == "Oudegracht 12-BS"
+  expect sample_gist("Laan van Nieuw Oost-Indië 12 first floor, The Hague, The Netherlands")
+    == "Laan van Nieuw Oost-Indië 12A"
+  expect sample_gist("Kerkstraat 12 rood, Nederland") == "choose Kerkstraat 12-RD"
+}
+
+test "the country settles no choice, even after an official spelling" {
+  expect sample_gist("Kerkstraat 12, 1017 GC Amsterdam, NL")
+    == "choose Kerkstraat 12-H, Kerkstraat 12-1, Kerkstraat 12-2, Kerkstraat 12-3A, Kerkstraat 12-3V"
+  expect sample_gist("Kerkstraat 16-2, 1017 GC Amsterdam, Nederland")
+    == "choose Kerkstraat 16-II, Kerkstraat 16-2"
+}
+
+test "nor does it hide what's wrong" {
+  house = "Kerkstraat 12-2, Kerkstraat 12-H, Kerkstraat 12-1, Kerkstraat 12-3A, Kerkstraat 12-3V"
+  expect sample_gist("Prinsengracht 12-2, 1017 GC Amsterdam, Nederland")
+    == "street: {house} / Prinsengracht 12-2"
+  expect sample_gist("Kerkstraat 12-2, 1017 GC Haarlem, Nederland")
+    == "town: {house} / Kerkstraat 12-RD, Kerkstraat 12-ZW"
+  expect sample_gist("Kerkstraat 99, 1017 GC Amsterdam, Nederland") == "unknown_number: "
+  expect sample_gist("Kerkstraat, Amsterdam, Nederland") == "no_number"
+  expect sample_gist("Nederland") == "no_postcode"
+}
+
+test "another country, a province or the country twice is a disagreement about the town" {
+  ending = each(
+    "België",
+    "BE",
+    "Noord-Holland",
+    "New Holland",
+    "Caribisch Nederland",
+    "Netherlands Antilles",
+    "The Holland",
+    "Nederland, NL",
+    "NL, België",
+    "België, NL",
+  )
+  expect sample_gist("Kerkstraat 12-2, 1017 GC Amsterdam, {ending}").starts_with("town: ")
+}
+
 test "a suffix that isn't registered is answered with the doors that are" {
   expect ask("1017GA 11B")
     == `{"status":"not_found","reason":"unknown_suffix","nearby":{"total":1,"doors":[`

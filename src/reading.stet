@@ -102,6 +102,12 @@ pub fn KnownNames.has_street_of(self, place: Place) -> Bool {
   not place.street.is_empty() and (@streets.has(place.street) or not place.other_streets.is_empty())
 }
 
+// Whether the words are the name of a registered street or town.
+pub fn KnownNames.has_name(self, words: [Text]) -> Bool {
+  place = @place(words)
+  @has_street_of(place) or @towns.has(place.street)
+}
+
 // Counts how many bytes of the place are in names that the register has.
 pub fn KnownNames.recognized_size(self, place: Place) -> Int {
   street = if @has_street_of(place) { place.street.size } else { 0 }

@@ -164,6 +164,23 @@ pub fn any_door_fits(register: Register, readings: [Reading]) -> Bool {
   readings.any(reading => not doors_on_street(register, reading).is_empty())
 }
 
+// Whether the reading fits a door, in any postcode if it has a street.
+pub fn describes_door(register: Register, reading: Reading) -> Bool {
+  positions = if reading.place.street.is_empty() {
+    register.in_postcode(reading.postcode)
+      .filter(position => reading.is_at_house_of(register.doors[position]))
+  } else {
+    register.at_house(reading.place, reading.number)
+  }
+
+  var matcher = fit.Matcher(reading.suffix)
+  for position in positions {
+    if matcher.fit(register.doors[position]) is not :unrelated { return true }
+  }
+
+  false
+}
+
 // Doors in two postcodes only count as one house for text that has no whole postcode.
 spec fn may_share_house(readings: [Reading], a: Door, b: Door) -> Bool {
   a.postcode == b.postcode or every reading in readings { reading.postcode is not :whole(_) }

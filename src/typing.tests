@@ -133,6 +133,7 @@ test "an extra word is never ignored, wherever it stands" {
     expect found(register, words.join(" ")) == sample.door
     for at in 0..=words.size {
       for extra in ["zolder", "nederland", "haarlem", "prinsengracht", "q", "99", "0", "½", "?"] {
+        if extra == "nederland" and at == words.size { continue }  // That's the country's place.
         text = "{words[..at].join(" ")} {extra} {words[at..].join(" ")}"
         expect resolve(register, text) is :unmatched(_) | :unreadable(_)
       }
