@@ -47,5 +47,5 @@
 - The text may end with `Nederland`, `Netherlands`, `The Netherlands`, `Holland` or `NL`, once, and may have `NL` straight before its postcode, whole or half. It gets the reply that it would get without them, except that it's never an official spelling. They count toward the limits on bytes and words. Anywhere else, they're words that aren't understood.
 - The country is a name, so `N.L.` is `NL`. The dash in `NL -1017 GC` isn't a minus sign.
 - The country's words may also be in a street, a town, a suffix or a postcode, and doors that fit either way are rivals. So `1017GC 12 NL` lists both 12 and 12-NL. `1017GC 12 Holland` is a `street` disagreement if a street called Holland has a 12 in another postcode.
-- If no door fits either way, even in another postcode, those words are the country, unless they end a longer registered name, like Hoek van Holland, or a postcode. A last `NL` after any four digits counts as a postcode's, unless the digits end a registered name or only another postcode is registered.
+- If no door fits either way, those words are the country, unless they end a longer registered name, like Hoek van Holland, or a postcode. A last `NL` after any four digits counts as a postcode's, unless the digits end a registered name or only another postcode is registered.
 - `NL` isn't the country before four digits that a door only fits as its number, or as part of its street or suffix. So `IJburglaan NL 1500, Amsterdam` finds nothing.

@@ -1,9 +1,12 @@
 // Finds the Netherlands in an address. Its names can be other things too, as in Hoek van Holland,
 // 12-NL and 1017 NL. So this gives each wording of the text, with the country's words and without
 // them, and leaves it to the register's doors to rule some out.
-import ./door { Postcode }
+import ./door { Postcode, postcode_digits }
+import ./interpret { readings_of_words }
 import ./reading { postcodes_in }
 import ./register { Register }
+import ./resolve { fits_door }
+import ./words { is_minus }
 
 // A name comes before any that it ends with.
 const country_names: [Str] = ["thenetherlands", "netherlands", "nederland", "holland", "nl"]
@@ -70,27 +73,82 @@ fn ends_with_unknown_postcode(register: Register, words: [Text], start: Size) ->
     and not ends_with_name(register, words[..start], start)
 }
 
-// Returns the positions where the address itself could end, the likeliest first.
-fn address_ends(register: Register, words: [Text]) -> List<Size> {
+// Returns the words with and without a country at their end, the likeliest first.
+fn wordings_of_end(register: Register, words: [Text]) -> List<List<Text>> {
   starts = country_names.filter_map(name => start_of(words, name))
-  start = starts.first() else return [words.size]
-  if is_province(register, words, start) { return [words.size] }
+  start = starts.first() else return [copy words]
+  if is_province(register, words, start) { return [copy words] }
 
+  shorter: List<List<Text>> = starts.map(end => copy words[..end])
   if is_spoken_for(register, words, start) or ends_with_unknown_postcode(register, words, start) {
-    [words.size] + starts
+    [copy words] + shorter
   } else {
-    starts + [words.size]
+    shorter + [copy words]
+  }
+}
+
+// An NL at `start..past`, and the four digits that follow it.
+data Prefix { start: Size, past: Size, digits: u16 }
+
+fn prefixes_in(words: [Text]) -> List<Prefix> {
+  var prefixes = List<Prefix>()
+  for past in 1..words.size {
+    digits = postcode_digits(words[past]) else continue
+    letters_end = if is_minus(words[past - 1]) { past - 1 } else { past }  // as in "NL -1017"
+    start = start_of(words[..letters_end], "nl") else continue
+    prefixes.push(Prefix { start, past, digits })
+  }
+
+  prefixes
+}
+
+// Whether the digits at `at` begin a postcode, whole or half. If the text has a registered one, no
+// other counts.
+fn begins_postcode(register: Register, words: [Text], at: Size) -> Bool {
+  pair = words[at..].first_items(2)
+  if has_registered_postcode(register, words) { return has_registered_postcode(register, pair) }
+  if last_postcode(pair) is not none { return true }
+
+  for past in at + 2..=words.size {
+    if register.names.has_town(words[at + 1..past]) { return true }
+  }
+
+  false
+}
+
+// Whether the words fit a door, but only if the digits aren't its postcode, as in
+// "IJburglaan 1500 Amsterdam".
+fn has_other_use_for(register: Register, words: [Text], digits: u16) -> Bool {
+  readings = readings_of_words(register, words) catch _ { return false }
+  fitting = readings.filter(reading => fits_door(register, reading))
+  not fitting.is_empty() and fitting.all(reading => reading.postcode.digits() != digits)
+}
+
+fn all_wordings(register: Register, words: [Text]) -> List<List<Text>> {
+  with_prefix = wordings_of_end(register, words)
+  prefixes = prefixes_in(words)
+  prefix = prefixes.first_where(prefix => begins_postcode(register, words, prefix.past))
+    else return with_prefix
+
+  without_prefix = wordings_of_end(register, words[..prefix.start] + words[prefix.past..])
+    .filter(wording => begins_postcode(register, wording, prefix.start))
+  if has_other_use_for(register, without_prefix[0], prefix.digits) { return with_prefix }
+
+  if is_spoken_for(register, words[..prefix.past], prefix.start) {
+    with_prefix + without_prefix
+  } else {
+    without_prefix + with_prefix
   }
 }
 
 // Whether the words have anything in them that could be the country.
 pub fn is_mentioned(words: [Text]) -> Bool {
-  country_names.any(name => start_of(words, name) is not none)
+  country_names.any(name => start_of(words, name) is not none) or not prefixes_in(words).is_empty()
 }
 
 // Returns the wordings, the likeliest first. The words as they were typed are always among them.
 pub fn wordings(register: Register, words: [Text]) -> List<List<Text>> {
-  var all: List<List<Text>> = address_ends(register, words).map(end => copy words[..end])
+  var all = all_wordings(register, words)
 
   // Taking its letters for the country mustn't leave the text without its postcode.
   if has_registered_postcode(register, words) {

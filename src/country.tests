@@ -64,9 +64,6 @@ test "a town that's called Nederland turns nobody away, and is never a guess" {
   expect outcome("Kerkstraat 99, 1017GC Amsterdam, Nederland") == "unknown_number: "
   expect outcome("Kerkstraat 10, {each("8362AA", "8362", "Nederland,")} Nederland") == "village"
   expect outcome("Kerkstraat 10, Nederland") == "choose 10 hoek velsen village"
-
-  // The village has this door, and the postcode doesn't.
-  expect outcome("Kerkstraat 10, 1017NL Nederland") == "town: village"
 }
 
 test "a street that's called Holland disagrees with the postcode if it has the door" {
@@ -82,21 +79,38 @@ test "a door with the country's words for its suffix is a rival" {
   expect outcome("1017GC 14 NL") == "14-NL"
   expect outcome("1017GC 12 NL, {each("NL", "Nederland")}") == "12-NL"
   expect outcome("1017GC 12 Nederland") == "12"
+
+  expect outcome("Kerkstraat 12, NL-1017 {each("GC", "")} Amsterdam") == "choose 12 12-NL"
+  expect outcome("Kerkstraat 12-NL, 1017 GC Amsterdam") == "12-NL"
+  expect outcome("Kerkstraat 12-NL, 1017 GC Amsterdam, NL") == "choose 12 12-NL"
+  expect outcome("Kerkstraat 12-NL, NL-1017 GC Amsterdam, NL") == "12-NL"
+  expect outcome("Kerkstraat 14-NL, 1017 GC Amsterdam, NL") == "14-NL"
 }
 
 test "a postcode keeps its NL" {
   country = each("", ", NL", ", Nederland")
-  expect outcome("Kerkstraat 20, 1017 NL{country}") == "in-NL"
-  expect outcome("Kerkstraat 18, 1017 NL{country}") == "number: 18"
+  expect outcome("Kerkstraat 20, {each("", "NL-")}1017 NL{country}") == "in-NL"
+  expect outcome("Kerkstraat 1017 NL 1500 Amsterdam{country}") == "number: 1500"
+  expect outcome("Kerkstraat 10, 1017 NL{country}") == "number: 10 hoek velsen village"
   expect outcome("Kerkstraat 18, 9999 NL{country}") == "unknown_postcode: 18"
   expect outcome("Amsterdam, Kerkstraat, 1017 NL{country}") == "no_number"
 }
 
 test "the country doesn't make a postcode of other digits" {
   expect outcome("{each("1017GC", "Amsterdam, Kerkstraat")} 1500, NL") == "1500"
-  expect outcome("1017GC 1017, NL") == "1017"
+  expect outcome("Kerkstraat 1500, NL-1017 {each("GC", "")} Amsterdam") == "1500"
+  expect outcome("Kerkstraat 1502, NL-1017 {each("GC", "")} Amsterdam") == "unknown_number: "
+  expect outcome(each("1017GC 1017, NL", "Kerkstraat 1017, NL-1017 GC")) == "1017"
   expect outcome("Amsterdam, 3 Plein 1944, NL") == "plein"
   expect outcome("Amsterdam, 99 Plein 1944, NL") == "unknown_number: "
+}
+
+test "NL isn't the country before other digits" {
+  expect outcome("Kerkstraat NL 1500, Amsterdam") == "no_postcode"
+  expect outcome("Kerkstraat NL 1500, 1017GC") == "street: "
+  expect outcome("NL 1500 Kerkstraat, Amsterdam") == "no_postcode"
+  expect outcome("3 Plein NL 1944, Amsterdam") == "no_postcode"
+  expect outcome("Amsterdam, Kerkstraat NL 1500, NL") == "no_number"
 }
 
 test "a province isn't the country, even if its first word could be part of the address" {

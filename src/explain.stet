@@ -94,6 +94,13 @@ fn has_wrong_street(register: Register, reading: Reading) -> Bool {
     )
 }
 
+// Whether the reading fits a door on a street that its postcode doesn't cover.
+pub fn fits_door_elsewhere(register: Register, reading: Reading) -> Bool {
+  has_wrong_street(register, reading)
+    and with_number(register, register.at_house(reading.place, reading.number), reading)
+      .any(candidate => candidate.fit is not :unrelated)
+}
+
 pub spec fn lists_distinct_doors(explanation: Explanation, register: Register) -> Bool {
   match explanation {
     :disagreement(found) => are_distinct_doors(found.by_postcode, register)

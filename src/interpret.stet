@@ -1,9 +1,10 @@
 // Decides which of a text's readings count, by how much of a postcode it has, and whether it has
 // the country.
 import ./country
+import ./explain { fits_door_elsewhere }
 import ./reading { Reading, Unreadable, postcodes_in }
 import ./register { Register }
-import ./resolve { any_door_fits, describes_door, fits_no_door }
+import ./resolve { any_door_fits, fits_door, fits_no_door }
 import ./words { split }
 
 // This bounds the work for one datagram, and is far more than an address needs.
@@ -61,7 +62,7 @@ fn is_postcode_a_house(register: Register, words: [Text]) -> Bool {
   any_door_fits(register, readings)
 }
 
-fn readings_of_words(register: Register, words: [Text]) -> List<Reading> fails Unreadable {
+pub fn readings_of_words(register: Register, words: [Text]) -> List<Reading> fails Unreadable {
   // Text that has a registered postcode is never read as if it had none.
   claim if succeeds and any (_, postcode) in postcodes_in(words) {
     any door in register.doors { door.postcode == postcode }
@@ -76,10 +77,13 @@ fn readings_of_words(register: Register, words: [Text]) -> List<Reading> fails U
   }
 }
 
-// Returns all of a wording's readings if one of them describes a door, and otherwise none.
+// Returns all of a wording's readings if one of them fits a door, and otherwise none. The door may
+// be on a street that disagrees with the postcode, since the reply then has to say so.
 fn readings_with_door(register: Register, words: [Text]) -> List<Reading> {
   readings = readings_of_words(register, words) catch _ { return [] }
-  if readings.any(reading => describes_door(register, reading)) { readings } else { [] }
+  has_door =
+    readings.any(reading => fits_door(register, reading) or fits_door_elsewhere(register, reading))
+  if has_door { readings } else { [] }
 }
 
 pub fn readings_of(register: Register, text: Str) -> List<Reading> fails Unreadable {
@@ -87,7 +91,7 @@ pub fn readings_of(register: Register, text: Str) -> List<Reading> fails Unreada
   if words.size > max_words { fail :too_long }
   if not country.is_mentioned(words) { return readings_of_words(register, words) }
 
-  // The wordings that describe a door are rivals. If none does, the likeliest says what's wrong.
+  // The wordings that fit a door are rivals. If none does, the likeliest says what's wrong.
   wordings = country.wordings(register, words)
   others = wordings[1..].flat_map(wording => readings_with_door(register, wording))
   if others.is_empty() { return readings_of_words(register, wordings[0]) }

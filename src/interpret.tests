@@ -12,6 +12,7 @@ test "text may have 40 words, however much of a postcode it has" {
 }
 
 test "the country's words count toward the 40" {
-  expect not readings_of(spread_register(), "1017GA{" 1".repeat(36)} The Netherlands").is_empty()
-  expect readings_of(spread_register(), "1017GA{" 1".repeat(37)} The Netherlands") fails :too_long
+  (before, after) = each(("", "The Netherlands"), ("NL", "Holland"))
+  expect not readings_of(spread_register(), "{before} 1017GA{" 1".repeat(36)} {after}").is_empty()
+  expect readings_of(spread_register(), "{before} 1017GA{" 1".repeat(37)} {after}") fails :too_long
 }

@@ -352,7 +352,23 @@ test "an address may end with the country" {
     == `{"status":"found","id":"0363200000000005","spelling":"Kerkstraat 12-2, 1017 GC Amsterdam"}`
 }
 
-test "it needs no postcode or town for that" {
+test "NL may come straight before the postcode, whole or half" {
+  text = each(
+    "Kerkstraat 12 II, NL-1017 GC Amsterdam",
+    "NL 1017GC 12-2",
+    "Kerkstraat 12-2, NL-1017 Amsterdam, Holland",
+    "Kerkstraat 12-2, NL -1017 GC",
+  )
+  expect ask(text) == ask("Kerkstraat 12-2, 1017 GC Amsterdam")
+  expect sample_gist("Kerkstraat 12-2, NL-9999 ZZ Amsterdam").starts_with("unknown_postcode: ")
+}
+
+test "nothing else may" {
+  prefix = each("BE", "B", "Nederland", "Holland", "NL-NL", "NL-BE", "BE-NL", "NLD")
+  expect sample_gist("Kerkstraat 12-2, {prefix}-1017 GC Amsterdam").starts_with("unknown_suffix: ")
+}
+
+test "the country needs no postcode or town" {
   expect sample_gist("Oudegracht 12 bis, Utrecht, Netherlands") == "Oudegracht 12-BS"
   expect sample_gist("Laan van Nieuw Oost-Indië 12 first floor, The Hague, The Netherlands")
     == "Laan van Nieuw Oost-Indië 12A"

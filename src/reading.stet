@@ -26,6 +26,14 @@ pub fn TypedPostcode.covers(self, door: Door) -> Bool {
   }
 }
 
+pub fn TypedPostcode.digits(self) -> u16? {
+  match self {
+    :whole(postcode) => postcode.digits
+    :half(digits) => digits
+    :missing => none
+  }
+}
+
 pub fn TypedPostcode.spelling(self) -> Text {
   match self {
     :whole(postcode) => postcode.spelling()
@@ -102,10 +110,11 @@ pub fn KnownNames.has_street_of(self, place: Place) -> Bool {
   not place.street.is_empty() and (@streets.has(place.street) or not place.other_streets.is_empty())
 }
 
+pub fn KnownNames.has_town(self, words: [Text]) -> Bool { @towns.has(names.key(words)) }
+
 // Whether the words are the name of a registered street or town.
 pub fn KnownNames.has_name(self, words: [Text]) -> Bool {
-  place = @place(words)
-  @has_street_of(place) or @towns.has(place.street)
+  @has_street_of(@place(words)) or @has_town(words)
 }
 
 // Counts how many bytes of the place are in names that the register has.

@@ -164,18 +164,13 @@ pub fn any_door_fits(register: Register, readings: [Reading]) -> Bool {
   readings.any(reading => not doors_on_street(register, reading).is_empty())
 }
 
-// Whether the reading fits a door, in any postcode if it has a street.
-pub fn describes_door(register: Register, reading: Reading) -> Bool {
-  positions = if reading.place.street.is_empty() {
-    register.in_postcode(reading.postcode)
-      .filter(position => reading.is_at_house_of(register.doors[position]))
-  } else {
-    register.at_house(reading.place, reading.number)
-  }
+pub fn fits_door(register: Register, reading: Reading) -> Bool {
+  if reading.postcode is not :whole(_) { return not doors_on_street(register, reading).is_empty() }
 
   var matcher = fit.Matcher(reading.suffix)
-  for position in positions {
-    if matcher.fit(register.doors[position]) is not :unrelated { return true }
+  for position in register.in_postcode(reading.postcode) {
+    door = register.doors[position]
+    if reading.is_at_house_of(door) and matcher.fit(door) is not :unrelated { return true }
   }
 
   false

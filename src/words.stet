@@ -95,6 +95,9 @@ pub fn is_number(word: Str) -> Bool {
   not word.is_empty() and word.bytes.all(byte => byte.is_digit())
 }
 
+// Whether the word is a dash that was kept as a minus sign.
+pub fn is_minus(word: Str) -> Bool { word.chars.all(char => is_dash(char)) }
+
 // Whether this word makes an ordinal of the number before it, as in "2e" and "2nd".
 pub fn is_ordinal_ending(word: Str) -> Bool {
   word is "e" | "de" | "ste" | "st" | "nd" | "rd" | "th"
