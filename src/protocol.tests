@@ -1,4 +1,4 @@
-import ./layouts { Address, layouts }
+import ./layouts { Address, Layout, layouts }
 import ./names
 import ./register_file
 import ./samples { lookalike_register, register_of, sample_register, spread_register }
@@ -407,6 +407,73 @@ test "another country, a province or the country twice is a disagreement about t
     "België, NL",
   )
   expect sample_gist("Kerkstraat 12-2, 1017 GC Amsterdam, {ending}").starts_with("town: ")
+}
+
+table Ending      | text: Str {
+  nothing         | ""
+  nederland       | ", Nederland"
+  netherlands     | " NETHERLANDS."
+  the_netherlands | "\nthe  Netherlands"
+  holland         | " - holland"
+  code            | " (NL)"
+}
+
+table Prefix | text: Str {
+  nothing    | ""
+  dash       | "NL-"
+  space      | "nl "
+  touching   | "NL"
+  long_dash  | "N.L. – "
+}
+
+// The star is where the prefix goes.
+fn expect_same_reply(register: Register, text: Str, prefix: Prefix, ending: Ending) {
+  with_country = text.replace("*", prefix.text) + ending.text
+  plain = text.replace("*", "")
+  expect (with_country, ask(with_country, register)) == (with_country, ask(plain, register))
+}
+
+// Returns every street with every house, so most of these addresses are wrong in some way.
+fn addresses_in(postcode: Str, town: Str) -> List<Address> {
+  streets: [Str] = [
+    "Kerkstraat",
+    "Tweede Weteringdwarsstraat",
+    "IJburglaan",
+    "Plein 1944",
+    "Molenweg",
+  ]
+  houses: [Str] = ["10", "12", "12 II", "12 rood", "14-2", "16", "3 B", "20", "99", "1500 II", ""]
+  streets.flat_map(street => houses.map(house => Address { street, house, postcode, town }))
+}
+
+test "the country changes no reply to text with a whole postcode" (
+  layout: Layout,
+  prefix: Prefix,
+  ending: Ending,
+) {
+  register = spread_register()
+  localities: [(Str, Str)] = [
+    ("*1017 GA", "Amsterdam"),
+    ("*1017sv", "Zwolle"),
+    ("*1087BS", "A'dam"),
+    ("*2511 BT", "Den Haag"),
+    ("*9999 ZZ", "Haarlem"),
+  ]
+
+  for (postcode, town) in localities {
+    for address in addresses_in(postcode, town) {
+      expect_same_reply(register, address.laid_out(layouts[layout]), prefix, ending)
+    }
+  }
+}
+
+test "nor to text with half of one, or none" (layout: Layout, prefix: Prefix, ending: Ending) {
+  register = spread_register()
+  for town in ["", "Amsterdam", "Zwolle", "*1017 Amsterdam", "*2511 Den Haag", "*9999 Haarlem"] {
+    for address in addresses_in("", town) {
+      expect_same_reply(register, address.laid_out(layouts[layout]), prefix, ending)
+    }
+  }
 }
 
 test "a suffix that isn't registered is answered with the doors that are" {
