@@ -1,7 +1,7 @@
 // Finds the Netherlands in an address. Its names can be other things too, as in Hoek van Holland,
 // 12-NL and 1017 NL. So this gives each wording of the text, with the country's words and without
 // them, and leaves it to the register's doors to rule some out.
-import ./door { Postcode, postcode_digits }
+import ./door { Door, Postcode, postcode_digits }
 import ./interpret { readings_of_words }
 import ./reading { postcodes_in }
 import ./register { Register }
@@ -11,10 +11,66 @@ import ./words { is_minus }
 // A name comes before any that it ends with.
 const country_names: [Str] = ["thenetherlands", "netherlands", "nederland", "holland", "nl"]
 
+spec fn letters_of(words: [Text]) -> [u8] {
+  first = words.first() else return []
+  first.bytes + letters_of(words[1..])
+}
+
+spec fn is_netherlands(words: [Text]) -> Bool {
+  letters = letters_of(words)
+  letters == "nederland".bytes
+    or letters == "netherlands".bytes
+    or letters == "thenetherlands".bytes
+    or letters == "holland".bytes
+    or letters == "nl".bytes
+}
+
+// The wording has all the words, except perhaps for one name of the Netherlands at their end.
+spec fn keeps_all_but_ending(wording: [Text], words: [Text]) -> Bool {
+  wording.is_prefix_of(words)
+    and (wording.size == words.size or is_netherlands(words[wording.size..]))
+}
+
+// The words at `start..past` are NL, perhaps with a dash, and four digits follow them.
+spec fn is_prefix_at(words: [Text], start: Int, past: Int) -> Bool {
+  0 <= start < past < words.size
+    and postcode_digits(words[past]) is not none
+    and (letters_of(words[start..past]) == "nl".bytes
+      or (letters_of(words[start..past - 1]) == "nl".bytes and is_minus(words[past - 1])))
+}
+
+pub spec fn keeps_all_but_country(wording: [Text], words: [Text]) -> Bool {
+  keeps_all_but_ending(wording, words) or any past in 0..words.size {
+    any start in 0..past {
+      is_prefix_at(words, start, past)
+        and keeps_all_but_ending(wording, words[..start] + words[past..])
+    }
+  }
+}
+
+// The last word is a name of the Netherlands, and can't be the end of a province's.
+spec fn plainly_ends_with_country(words: [Text]) -> Bool {
+  match words {
+    [.., "noord" | "zuid" | "north" | "south", "holland"] => false
+    [.., "nederland" | "netherlands" | "holland" | "nl"] => true
+    else => false
+  }
+}
+
 // Returns where the name starts if the words end with it, however it's spaced.
 fn start_of(words: [Text], name: Str) -> Size? {
+  claim if result is some(start) {
+    start < words.size and letters_of(words[start..]) == name.bytes
+  }
+
+  claim if result is not none { name.ends_with(words[words.size - 1]) }
+  claim if words.last() == name { result == words.size - 1 }
+
   var rest = name
   for at, word in reverse words {
+    invariant rest.bytes + letters_of(words[at..]) == name.bytes
+    invariant at == words.size or (words.last() != name and name.ends_with(words[words.size - 1]))
+
     rest = try rest.strip_suffix(word)
     if rest.is_empty() { return at }
   }
@@ -26,7 +82,15 @@ fn is_registered(register: Register, postcode: Postcode) -> Bool {
   not register.lacks_postcode(:whole(postcode))
 }
 
+pub spec fn names_postcode_of(doors: [Door], words: [Text]) -> Bool {
+  any (_, postcode) in postcodes_in(words) {
+    any door in doors { door.postcode == postcode }
+  }
+}
+
 fn has_registered_postcode(register: Register, words: [Text]) -> Bool {
+  claim result == names_postcode_of(register.doors, words)
+
   postcodes_in(words).any(((_, postcode)) => is_registered(register, postcode))
 }
 
@@ -44,11 +108,12 @@ fn ends_with_name(register: Register, words: [Text], start: Size) -> Bool {
   false
 }
 
-// Whether the words from `start` on are the Holland of a province. That isn't so in "Velsen-Noord,
-// Holland", where the word before is needed to make a registered name.
-fn is_province(register: Register, words: [Text], start: Size) -> Bool {
-  if start == 0 or start_of(words, "holland") is none { return false }
-  if words[start - 1] is not "noord" | "zuid" | "north" | "south" { return false }
+// "Velsen-Noord, Holland" has no province, since its Noord is needed to make a registered name.
+fn ends_with_province(register: Register, words: [Text]) -> Bool {
+  claim not (result and plainly_ends_with_country(words))
+
+  start = start_of(words, "holland") else return false
+  if start == 0 or words[start - 1] is not "noord" | "zuid" | "north" | "south" { return false }
 
   for from in 0..start - 1 {
     if register.names.has_name(words[from..start])
@@ -75,9 +140,15 @@ fn ends_with_unknown_postcode(register: Register, words: [Text], start: Size) ->
 
 // Returns the words with and without a country at their end, the likeliest first.
 fn wordings_of_end(register: Register, words: [Text]) -> List<List<Text>> {
+  claim every wording in result { keeps_all_but_ending(wording, words) }
+  claim any wording in result { wording[..] == words }
+  claim if plainly_ends_with_country(words) {
+    any wording in result { wording[..] == words[..words.size - 1] }
+  }
+
   starts = country_names.filter_map(name => start_of(words, name))
   start = starts.first() else return [copy words]
-  if is_province(register, words, start) { return [copy words] }
+  if ends_with_province(register, words) { return [copy words] }
 
   shorter: List<List<Text>> = starts.map(end => copy words[..end])
   if is_spoken_for(register, words, start) or ends_with_unknown_postcode(register, words, start) {
@@ -91,6 +162,8 @@ fn wordings_of_end(register: Register, words: [Text]) -> List<List<Text>> {
 data Prefix { start: Size, past: Size, digits: u16 }
 
 fn prefixes_in(words: [Text]) -> List<Prefix> {
+  claim every prefix in result { is_prefix_at(words, prefix.start, prefix.past) }
+
   var prefixes = List<Prefix>()
   for past in 1..words.size {
     digits = postcode_digits(words[past]) else continue
@@ -125,6 +198,12 @@ fn has_other_use_for(register: Register, words: [Text], digits: u16) -> Bool {
 }
 
 fn all_wordings(register: Register, words: [Text]) -> List<List<Text>> {
+  claim every wording in result { keeps_all_but_country(wording, words) }
+  claim any wording in result { wording[..] == words }
+  claim if plainly_ends_with_country(words) {
+    any wording in result { wording[..] == words[..words.size - 1] }
+  }
+
   with_prefix = wordings_of_end(register, words)
   prefixes = prefixes_in(words)
   prefix = prefixes.first_where(prefix => begins_postcode(register, words, prefix.past))
@@ -148,6 +227,23 @@ pub fn is_mentioned(words: [Text]) -> Bool {
 
 // Returns the wordings, the likeliest first. The words as they were typed are always among them.
 pub fn wordings(register: Register, words: [Text]) -> List<List<Text>> {
+  claim any wording in result { wording[..] == words }
+
+  // The address is always tried without that last word, unless it would lose its postcode.
+  claim if plainly_ends_with_country(words) {
+    address = words[..words.size - 1]
+    (any wording in result { wording[..] == address })
+      or (names_postcode_of(register.doors, words)
+        and not names_postcode_of(register.doors, address))
+  }
+
+  // No other word is dropped, and so no other country is taken for the Netherlands.
+  claim every wording in result { keeps_all_but_country(wording, words) }
+
+  claim if names_postcode_of(register.doors, words) {
+    every wording in result { names_postcode_of(register.doors, wording) }
+  }
+
   var all = all_wordings(register, words)
 
   // Taking its letters for the country mustn't leave the text without its postcode.

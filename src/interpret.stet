@@ -4,7 +4,7 @@ import ./country
 import ./explain { fits_door_elsewhere }
 import ./reading { Reading, Unreadable, postcodes_in }
 import ./register { Register }
-import ./resolve { any_door_fits, fits_door, fits_no_door }
+import ./resolve { any_door_fits, fits_door, fits_no_door, rules_out_every_door }
 import ./words { split }
 
 // This bounds the work for one datagram, and is far more than an address needs.
@@ -80,6 +80,16 @@ pub fn readings_of_words(register: Register, words: [Text]) -> List<Reading> fai
 // Returns all of a wording's readings if one of them fits a door, and otherwise none. The door may
 // be on a street that disagrees with the postcode, since the reply then has to say so.
 fn readings_with_door(register: Register, words: [Text]) -> List<Reading> {
+  claim every reading in result {
+    readings_of_words(register, words) returns _ and readings_of_words(register, words).has(reading)
+  }
+
+  claim if readings_of_words(register, words) returns readings {
+    every reading in readings {
+      result.has(reading) or rules_out_every_door(register.doors, reading)
+    }
+  }
+
   readings = readings_of_words(register, words) catch _ { return [] }
   has_door =
     readings.any(reading => fits_door(register, reading) or fits_door_elsewhere(register, reading))
@@ -87,6 +97,36 @@ fn readings_with_door(register: Register, words: [Text]) -> List<Reading> {
 }
 
 pub fn readings_of(register: Register, text: Str) -> List<Reading> fails Unreadable {
+  claim if succeeds and not country.is_mentioned(split(text)) {
+    result == readings_of_words(register, split(text))
+  }
+
+  // Each reading has all the words but the country's, and keeps a registered postcode.
+  claim if succeeds {
+    every reading in result {
+      any wording in country.wordings(register, split(text)) + [split(text)] {
+        country.keeps_all_but_country(wording, split(text))
+          and readings_of_words(register, wording) returns _
+          and readings_of_words(register, wording).has(reading)
+      }
+    }
+  }
+
+  claim if succeeds and country.names_postcode_of(register.doors, split(text)) {
+    every reading in result { reading.postcode is :whole(_) }
+  }
+
+  // No rival is lost: a reading of any wording is only left out if it fits no door.
+  claim if split(text).size <= 40 and country.is_mentioned(split(text)) {
+    every wording in country.wordings(register, split(text)) {
+      if readings_of_words(register, wording) returns readings {
+        every reading in readings {
+          rules_out_every_door(register.doors, reading) or (succeeds and result.has(reading))
+        }
+      }
+    }
+  }
+
   words = split(text)
   if words.size > max_words { fail :too_long }
   if not country.is_mentioned(words) { return readings_of_words(register, words) }
@@ -94,6 +134,11 @@ pub fn readings_of(register: Register, text: Str) -> List<Reading> fails Unreada
   // The wordings that fit a door are rivals. If none does, the likeliest says what's wrong.
   wordings = country.wordings(register, words)
   others = wordings[1..].flat_map(wording => readings_with_door(register, wording))
+  prove every at in 1..wordings.size {
+    readings_with_door(register, wordings[at]) returns _
+      and every reading in readings_with_door(register, wordings[at]) { others.has(reading) }
+  }
+
   if others.is_empty() { return readings_of_words(register, wordings[0]) }
   readings_with_door(register, wordings[0]) + others
 }

@@ -276,6 +276,10 @@ pub fn postcodes_in(words: [Text]) -> List<(Size, Postcode)> {
 }
 
 pub fn KnownNames.readings_with_postcode(self, words: [Text]) -> List<Reading> fails Unreadable {
+  claim if succeeds {
+    every reading in result { reading.postcode is :whole(_) }
+  }
+
   postcodes = postcodes_in(words)
   if postcodes.size > max_postcodes { fail :too_long }
   if postcodes.is_empty() { fail :no_postcode }

@@ -164,7 +164,15 @@ pub fn any_door_fits(register: Register, readings: [Reading]) -> Bool {
   readings.any(reading => not doors_on_street(register, reading).is_empty())
 }
 
+pub spec fn rules_out_every_door(doors: [Door], reading: Reading) -> Bool {
+  every door in doors {
+    if fit.is_consistent(reading, door) { fit.rules_out(reading.suffix, door) }
+  }
+}
+
 pub fn fits_door(register: Register, reading: Reading) -> Bool {
+  claim result or rules_out_every_door(register.doors, reading)
+
   if reading.postcode is not :whole(_) { return not doors_on_street(register, reading).is_empty() }
 
   var matcher = fit.Matcher(reading.suffix)
