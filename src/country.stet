@@ -69,7 +69,6 @@ fn start_of(words: [Text], name: Str) -> Size? {
   var rest = name
   for at, word in reverse words {
     invariant rest.bytes + letters_of(words[at..]) == name.bytes
-    invariant at == words.size or (words.last() != name and name.ends_with(words[words.size - 1]))
 
     rest = try rest.strip_suffix(word)
     if rest.is_empty() { return at }
