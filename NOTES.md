@@ -44,7 +44,7 @@
 - Four digits straight before a registered town may be half a postcode, unless they begin with 0. They're checked as if all the postcodes that begin so were one. They may also belong to the street, number or suffix, and doors that fit either way are rivals. If no door fits, they're half a postcode whenever that leaves a registered street and a house number, so `Kerkstraat, 1017 Amsterdam` asks for number 1017.
 - Four digits and two letters that aren't a registered postcode may be a house number and the start of its suffix, if the text has no other postcode. If no door fits that way, they're a postcode. Unless the letters are the country, they're never anything else, so `Plein 1944 nr 3, Den Haag` and `Dorpsstraat 1, 3731 De Bilt` are answered as if 1944 NR and 3731 DE were their postcodes.
 - When nothing fits text with no postcode, it's `no_postcode` without a registered street, `no_number` without a house number, and `unknown_street` if its town is registered and lacks the street. Otherwise it's `unknown_number` or `unknown_suffix`.
-- The text may end with `Nederland`, `Netherlands`, `The Netherlands`, `Holland` or `NL`, once, and may have `NL` straight before its postcode, whole or half. It gets the reply that it would get without them, except that it's never an official spelling. They count toward the limits on bytes and words. Anywhere else, they're words that aren't understood.
+- The country counts once at the end of the text, and once as `NL` straight before the postcode, whole or half. Anywhere else, its words aren't understood.
 - The country is a name, so `N.L.` is `NL`. The dash in `NL -1017 GC` isn't a minus sign.
 - The country's words may also be in a street, a town, a suffix or a postcode, and doors that fit either way are rivals. So `1017GC 12 NL` lists both 12 and 12-NL. `1017GC 12 Holland` is a `street` disagreement if a street called Holland has a 12 in another postcode.
 - If no door fits either way, those words are the country, unless they end a longer registered name, like Hoek van Holland, or a postcode. A last `NL` after any four digits counts as a postcode's, unless the digits end a registered name or only another postcode is registered.

@@ -107,12 +107,13 @@ def check_lookups_without_postcode(client):
         at, number = rng.randrange(len(TOWNS)), rng.randint(1, KERKSTRAAT_HOUSES)
         floor = rng.choice(list(FLOORS))
         house = f"Kerkstraat {number}{rng.choice(FLOORS[floor])}"
-        for text in [f"{house}, {TOWNS[at]}", f"{house}, {5000 + at} {TOWNS[at]}"]:
+        half = f"{5000 + at} {TOWNS[at]}"
+        for text in [f"{house}, {TOWNS[at]}", f"{house}, {half}", f"{house}, NL-{half}, Nederland"]:
             reply = ask(client, text)
             assert reply.get("id") == f"{TOWNS[at]}.{number}.{floor}", (text, reply)
         reply = ask(client, house)
         assert reply["total"] == len(TOWNS) and len(reply["doors"]) == 10, (house, reply)
-    print(f"{(time.monotonic() - start) * 1000 / (3 * count):.1f} ms a lookup without a postcode")
+    print(f"{(time.monotonic() - start) * 1000 / (4 * count):.1f} ms a lookup without a postcode")
 
 
 def check_largest_requests(client):
@@ -133,6 +134,12 @@ def check_largest_requests(client):
         ("Kerkstraat 9998 II " + "1000 Stad " * 18, "not_found"),
         ("1 " + "pl " * 39, "unreadable"),
         (f"{LONGEST_NAME} 99999A-1000, 9999 {LONGEST_NAME}", "found"),
+        ("NL-9999ZZ 1 ii h" + " 1 h" * 16 + " The Netherlands", "not_found"),
+        ("1 Kerkstraat NL " + "1000 Stad " * 17 + "The Netherlands", "disagreement"),
+        ("1 Kerkstraat " + "NL 1000 Stad " * 12 + "The Netherlands", "disagreement"),
+        (f"{LONGEST_NAME} 99999A-1000, NL-9999 ZY {LONGEST_NAME}, The Netherlands", "found"),
+        ("9999ZZ 1-1999, NL".ljust(512), "found"),
+        ("9999ZZ 1-1999,".ljust(511) + "NL", "bad_request"),
         ("1 " * 256, "unreadable"),
     ]:
         start = time.monotonic()
@@ -146,7 +153,7 @@ def check_largest_requests(client):
 def check_junk(client):
     rng = random.Random(2)
     parts = ["1000AA", "1", "2", "0", "9" * 20, "Laan", "Stad", "II", "e", "etage", "app", "hoog"]
-    parts += ["Kerkstraat", "1000", "5000"]
+    parts += ["Kerkstraat", "1000", "5000", " NL", " Holland", " Noord", " The Netherlands"]
     parts += [" ", " ", "-", "'", "²", "ß", "İ", "\u0308", "\0", "家", "😀"]
     for _ in range(5000):
         client.send(rng.randbytes(rng.randrange(40)))
