@@ -56,3 +56,64 @@ In these, a correct address is turned away:
 - If 1500 NL is registered, `IJburglaan 1500, NL-1087 Amsterdam` is a `street` disagreement with that postcode, and `Amsterdam, IJburglaan 1500, NL` is `no_number` (NOTES.md, question 1).
 - `1017GC 18-ZUID, Holland` is `unknown_suffix` (question 2).
 - `1017GC 12-2, Holland` is a `street` disagreement if a street called Holland, in any town, has a door that fits.
+
+## 2027-01-08, second review, of c9a3086
+
+The code is as it was for the review above, whose bugs are still open. That one mostly drew correct addresses, so I mostly tried wrong ones. I ran the built server over loopback, and tried:
+- 116,000 requests on 403 doors, in 30 layouts. Besides the correct address, they had another street's postcode, another town, no number, or an unknown number, suffix or postcode. The register had streets that are named after a town or have a number in their name. No correct address was turned away or given another door.
+- About 170 addresses written by hand, with labels, floors, ligatures, superscripts and unusual spaces and marks.
+- Registers with missing, extra and repeated columns, other separators, and short and long rows, and towns files with words for a basement.
+- A register that's read from a pipe, through a link or overwritten while in use, IPv6, two servers on one port, a restart under eight busy callers, and a house of 6,000 doors (slowest request 69 ms). I found nothing wrong in these.
+
+I didn't send from a public address either.
+
+### Bugs, worst first
+
+Each uses the sample's register and towns, with any additions that it names.
+
+**4. A street that has a town's name isn't checked against the postcode, and a door on another street is found.** Many villages have a street of their own name. Add `"Oosterblokker": {}` to the towns, and these rows:
+
+    a,Oosterblokker,12,,,1696BA,Oosterblokker
+    b,Kerkweg,12,,,1696AB,Oosterblokker
+    c,Oosterblokker,20,,,1696BB,Oosterblokker
+
+| Address | Right answer | The program |
+|-|-|-|
+| `Oosterblokker 12, 1696 AB` | a `street` disagreement, with Oosterblokker 12 in `by_street` | finds Kerkweg 12 |
+| `Oosterblokker 20, 1696 BA` | a `number` disagreement, with Oosterblokker 20 in `by_street` | `unknown_number`, with nothing nearby |
+| `Oosterblokker 12, 1017 GC` | a `street` disagreement, with Oosterblokker 12 in `by_street` | a `town` disagreement, with nothing in `by_street` |
+
+The first is a registered street and number in the usual order, with the postcode's letters swapped. It gets someone else's door with no warning, though SPEC.md says that such a disagreement is reported, and that text that could mean two dwellings isn't settled by a guess. With the town after the postcode, the first two get the right answers.
+
+The town may be anywhere in the register. With The Hague's street Noordeinde and the village of Noordeinde both registered, a number that the street lacks is a `town` disagreement with its own postcode, as in `Noordeinde 14, 2514GL`. It should be `unknown_number`.
+
+**5. A house letter and a street are taken for a town's other name, and a door on another street is found.** Add `d,Dam,10,A,,1012JS,Amsterdam`. The sample's Amsterdam is also called `A'dam`. `10A Dam, 1017 GC` should be a `street` disagreement with Dam 10A in `by_street`, as `Dam 10A, 1017 GC` is, and for the same reasons as in 4. The program finds Kerkstraat 10, which has neither the street nor the letter.
+
+**6. A town's word for the basement loses its minus sign, so the first floor finds the basement.** Add `"-1e etage": ["-O"]` to Amsterdam's `words`, and these rows:
+
+    e,Kerkstraat,18,,O,1017GC,Amsterdam
+    f,Kerkstraat,12,,O,1017GC,Amsterdam
+
+| Address | Right answer | The program |
+|-|-|-|
+| `1017GC 18 1e etage` | `unknown_suffix`, as without that word | finds the basement, 18-O |
+| `1017GC 12 1e etage` | finds 12-1, as without that word | a choice of 12-O and 12-1, with the basement first |
+| `1017GC 18 -1e etage` | finds 18-O | `unknown_suffix` |
+
+The towns file says that `-1e etage` is the basement, and nothing says that `1e etage` is. The server starts without complaint, where refusing the file would be right too. With the word `"-1"`, `12-1` finds 12-O in a house that has no 12-1.
+
+**7. An apartment's label is read as a floor.** Add `g,Oudegracht,12,A,BS,3511AN,Utrecht`. `Oudegracht 12 app. A1, Utrecht` finds 12A-BS, on the first floor. It should be `unknown_suffix`, as `Oudegracht 12A app. 1, Utrecht` is, since NOTES.md says that a number after a label is only read as written. Where the apartment is registered as -A1 beside an A-BS, it's a choice of both, and should be found.
+
+**8. A street is said to disagree with its own postcode when the house number is left out.** On the sample, `2e Helmersstraat, 1054 CH Amsterdam` and `Plein '40-'45, 1064 SW Amsterdam` are `street` disagreements, and `postcode_covers` lists just the street that was typed. Both should be `no_number`, as they are without the postcode, and as `Tweede Helmersstraat, 1054 CH Amsterdam` is. The person is told to mend a street and a postcode that are right. `5 Meilaan` and `Laan 1914` fare the same.
+
+### Known gaps, for the owner to decide
+
+README.md or NOTES.md names or implies each of these, and the review above doesn't list them. I saw each one. In these, someone may be given another's door as `found`:
+- **Floors in English.** `Kerkstraat 12 second floor, Amsterdam` finds 12-2, though an American who writes that lives at 12-1.
+- **A town that's named like a floor.** With the village of Een registered, `Kerkstraat 12, Een, 1017 GC` finds Amsterdam's 12-1, where `Kerkstraat 12, 1017 GC Een` is a `town` disagreement. This is close to bug 1.
+- **Two letters read as a house letter and a Roman floor.** In Amsterdam, `14 B.V.` finds 14B-5, and `14 li` (for links) finds 14L-1, even beside a 14-L.
+
+In these, a correct address is turned away:
+- `1105 De Boelelaan, Amsterdam` is `no_number`. It's the rule behind De Bilt, but here it affects a street.
+- An invisible character that's pasted along, such as U+200E after `Kerkstraat 12-2, 1017 GC Amsterdam`, makes a `town` disagreement in which both towns look the same.
+- So does an accent typed for an apostrophe, as in `´s-Gravenhage` and `A´dam`. NOTES.md doesn't say whether that's ordinary punctuation.
