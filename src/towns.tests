@@ -1,5 +1,5 @@
 import ./resolve { resolve }
-import ./samples { register_of }
+import ./samples { register_of, towns_json }
 
 test "a town's entry gives its names and conventions" {
   towns = parse(
@@ -23,6 +23,24 @@ test "a mistake in the file is refused" {
 }
 
 expect parse_suffix("Ede", each("2", "AB", "-", "-ZWART", "-1-2")) fails BadTown { .. }
+
+// The sample's towns, with one more of Amsterdam's words for the basement.
+fn with_basement(word: Str) -> Text {
+  towns_json.replace(`"sous":`, `"` + word + `": ["-O"], "sous":`)
+}
+
+test "a word with a dash straight before a digit is refused, by its town and itself" {
+  word = each("-1e etage", "-1", "etage -1", "etage-1")
+  expect parse(with_basement(word)) fails BadTown {
+    town: "Amsterdam",
+    problem: "'{word}' has a dash straight before a digit",
+  }
+}
+
+test "a word may have any other dash, and a floor may be -1" {
+  conventions = parse(with_basement(each("sous-sol", "1-onder")))["Amsterdam"].conventions
+  expect conventions.floors.has(Floor { number: -1, suffix: Suffix { addition: "o" } })
+}
 
 type Neighbor = ede | epe | erp
 

@@ -59,6 +59,13 @@ def write_register():
             file.write(f"{door:064},{LONGEST_NAME},99999,A,{door},9999ZY,{LONGEST_NAME}\n")
 
 
+def check_word_with_minus_sign_is_refused():
+    with open("towns.json", "w") as file:
+        json.dump({"Stad": {"words": {"-1e etage": ["-O"]}}}, file)
+    run = subprocess.run(COMMAND, capture_output=True, text=True, timeout=30)
+    assert run.returncode == 2 and "Stad" in run.stderr and "-1e etage" in run.stderr, run
+
+
 def check_bad_register_is_refused():
     with open("register.csv", "w") as file:
         file.write(HEADER + "1,Dam,1,,,1012JS,Stad\n2,Dam,1,,,1012JS,Stad\n")
@@ -162,6 +169,7 @@ def check_junk(client):
 
 
 def main():
+    check_word_with_minus_sign_is_refused()
     write_towns()
     check_bad_register_is_refused()
     check_register_without_a_door_is_refused()
