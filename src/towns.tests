@@ -42,6 +42,46 @@ test "a word may have any other dash, and a floor may be -1" {
   expect conventions.floors.has(Floor { number: -1, suffix: Suffix { addition: "o" } })
 }
 
+table Sign | text: Str {
+  hyphen   | "-"
+  breaking | "\u{2010}"
+  en_dash  | "–"
+  em_dash  | "—"
+  minus    | "−"
+}
+
+table Lead | text: Str {
+  nothing  | ""
+  space    | " "
+  bracket  | "("
+  noun     | "etage "
+  touching | "verd"
+  letter   | "A "
+  number   | "2"
+}
+
+table Level | text: Str {
+  bare      | "1"
+  padded    | "01"
+  ordinal   | "1e etage"
+  high      | "2 hoog"
+}
+
+test "no word for a floor below the ground lets the floor above find the basement" (
+  lead: Lead,
+  sign: Sign,
+  level: Level,
+) {
+  word = "{lead.text}{sign.text}{level.text}"
+  _ = parse(with_basement(word)) catch BadTown(refusal) {
+    expect refusal.town == "Amsterdam" and refusal.problem.contains(word)
+    return
+  }
+
+  register = register_of("basement,Dam,7,,O,1012JS,Amsterdam", with_basement(word))
+  expect resolve(register, "1012JS 7 {lead.text} {level.text}") is :unmatched(_)
+}
+
 type Neighbor = ede | epe | erp
 
 // What a town may give a meaning to, with its place in the file.
