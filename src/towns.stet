@@ -4,7 +4,7 @@ import ./conventions { Conventions, Floor, Phrase }
 import ./door { Addition, Letter, Name }
 import ./names
 import ./suffix { Suffix }
-import ./words { split }
+import ./words { has_dash_before_digit, split }
 
 pub data Town {
   name: Name,
@@ -48,6 +48,11 @@ fn Entry.conventions(self, town: Str) -> Conventions {
   }
 
   for phrase, suffixes in @words {
+    // Splitting can drop a minus sign, and "1e etage" would then be the word "-1e etage".
+    if has_dash_before_digit(phrase) {
+      fail BadTown { town, problem: "'{phrase}' has a dash straight before a digit" }
+    }
+
     words = split(phrase)
     if words.is_empty() { fail BadTown { town, problem: "'{phrase}' has no words" } }
     for text in suffixes {

@@ -98,6 +98,16 @@ pub fn is_number(word: Str) -> Bool {
 // Whether the word is a dash that was kept as a minus sign.
 pub fn is_minus(word: Str) -> Bool { word.chars.all(char => is_dash(char)) }
 
+// Whether any dash could be a minus sign, including those that `split` drops.
+pub fn has_dash_before_digit(text: Str) -> Bool {
+  chars = text.char_list()
+  for next in 1..chars.size {
+    if is_dash(chars[next - 1]) and kind_of(chars[next]) is :digit { return true }
+  }
+
+  false
+}
+
 // Whether this word makes an ordinal of the number before it, as in "2e" and "2nd".
 pub fn is_ordinal_ending(word: Str) -> Bool {
   word is "e" | "de" | "ste" | "st" | "nd" | "rd" | "th"
