@@ -1,7 +1,9 @@
 import ./layouts { Address, Layout, layouts }
 import ./names
 import ./register_file
-import ./samples { lookalike_register, register_of, sample_register, spread_register }
+import ./samples {
+  lookalike_register, register_of, sample_register, spread_register, village_register,
+}
 import ./towns
 
 fn ask(address: Str, register: Register = sample_register()) -> Text {
@@ -407,6 +409,23 @@ test "another country, a province or the country twice is a disagreement about t
     "België, NL",
   )
   expect sample_gist("Kerkstraat 12-2, 1017 GC Amsterdam, {ending}").starts_with("town: ")
+}
+
+fn village_gist(address: Str, more_rows: Str = "") -> Text {
+  gist(address, village_register(more_rows))
+}
+
+test "a shortened province isn't a suffix and the country" {
+  expect village_gist(each("Haarlem, Kerkstraat 12, Z-Holland", "2011KW 12 Z-Holland"))
+    == "unknown_suffix: Kerkstraat 12-RD, Kerkstraat 12-ZW"
+  expect village_gist("1017GC 22 {each("N-Holland", "N. Holland")}")
+    == "unknown_suffix: Kerkstraat 22, Kerkstraat 22N"
+}
+
+test "a house letter is no province if it touches its number, or isn't before Holland" {
+  text =
+    each("1017GC 22N, Holland", "1017GC 22 N, Nederland", "Kerkstraat 22 N, Amsterdam, Holland")
+  expect village_gist(text) == "Kerkstraat 22N"
 }
 
 table Ending      | text: Str {

@@ -60,3 +60,38 @@ const spread_rows = """
 pub fn spread_register(more_rows: Str = "") -> Register {
   register_of("{spread_rows}\n{more_rows}")
 }
+
+const village_entries = """
+  "Oosterblokker": \{},
+  "Noordeinde": \{},
+  "Valthermond": \{"floors": \{"2": ["-2"]}},
+  "2e Valthermond": \{},
+  """
+
+// These names, or parts of them, can be read as something else.
+const village_rows = """
+  a,Oosterblokker,12,,,1696BA,Oosterblokker
+  b,Oosterblokker,20,,,1696BB,Oosterblokker
+  c,Kerkweg,12,,,1696AB,Oosterblokker
+  d,Kerkweg,14,,,1696AB,Oosterblokker
+  e,Noordeinde,10,,,2514GL,'s-Gravenhage
+  f,Dorpsweg,1,,,1485EV,Noordeinde
+  g,Dam,10,A,,1012JS,Amsterdam
+  h,Zuiderdiep,12,,2,7876AA,Valthermond
+  i,Zuiderdiep,2,E,,7876AA,Valthermond
+  j,Zuiderdiep,14,,,7877AA,2e Valthermond
+  k,Kerkstraat,22,,,1017GC,Amsterdam
+  l,Kerkstraat,22,N,,1017GC,Amsterdam
+  m,'t Hoogt,4,,,3512GW,Utrecht
+  n,Lincolnweg,1,,,1033SN,Amsterdam
+  o,Tiendeweg,1,,,2011BB,Haarlem
+  p,Burgwal,1,,,2011BA,Haarlem
+  """
+
+// The sample, with those villages and rows added.
+pub fn village_register(more_rows: Str = "") -> Register {
+  register_file.parse(
+    "{register_csv}{village_rows}\n{more_rows}",
+    towns.parse("\{{village_entries}{towns_json.trim_prefix("\{")}"),
+  )
+}
