@@ -1,5 +1,6 @@
 // Tries the country on registers whose streets, towns, suffixes and postcodes look like it.
 import ./explain { explain }
+import ./layouts { Address, layouts }
 import ./resolve { Candidate, resolve }
 import ./samples { register_of }
 
@@ -123,4 +124,49 @@ test "a province isn't the country, even if its first word could be part of the 
 test "a town's own Noord isn't a province" {
   expect outcome("Kerkstraat 10, {each("1951AA", "")} Velsen-Noord, Holland") == "velsen"
   expect outcome("Kerkstraat 99, 1951AA Velsen-Noord, Holland") == "unknown_number: "
+}
+
+// A house with a door for each suffix that the start of a province could be taken for.
+fn tempting_register() -> Register {
+  cells: [Str] = [",", "N,", "Z,", ",ZUID", ",2", ",2N", ",2Z", "A,", "A,N", "A,Z"]
+  register_of(cells.map(suffix => "\"{suffix}\",Dam,7,{suffix},2011AA,Haarlem\n").join(""))
+}
+
+table Gap  | text: Str {
+  space    | " "
+  comma    | ", "
+  dash     | "-"
+  dot      | "."
+  bracket  | " ("
+  line     | "\n"
+  no_break | "\u{a0}"
+}
+
+test "no way to write the province gives a door, in any layout" (
+  before: Gap,
+  inside: Gap,
+  has_prefix: Bool,
+) {
+  register = tempting_register()
+  for house in ["7", "7-2", "7A"] {
+    postcode = if has_prefix { "NL-2011 AA" } else { "2011AA" }
+    address = Address { street: "Dam", house, postcode, town: "Haarlem" }
+    for layout in layouts + [[:town, :street, :house], [:street, :house]] {
+      for side in ["N", "n", "Z", "z", "Noord", "Zuid", "North", "South"] {
+        text = "{address.laid_out(layout)}{before.text}{side}{inside.text}Holland"
+        expect (text, resolve(register, text)) is (_, :unmatched(_))
+      }
+    }
+  }
+}
+
+test "a letter that touches its number keeps its doors before Holland" (gap: Gap) {
+  register = tempting_register()
+  for start in ["2011AA", "NL-2011 AA", "Haarlem, Dam"] {
+    for house in ["7N", "7z", "7-2N", "7 2Z"] {
+      plain = resolve(register, "{start} {house}")
+      expect plain is :found(_) | :choose(_)
+      expect resolve(register, "{start} {house}{gap.text}Holland") == plain
+    }
+  }
 }
