@@ -1,8 +1,7 @@
 # Notes
 
 ## Open questions
-1. **Is `NL` the country if it makes a registered postcode of the house number before it?** Only if the text has another registered postcode, since a typed postcode mustn't be dropped (rules 3 and 4). So if 1500 NL is registered, `IJburglaan 1500, NL-1087 BS Amsterdam` works, but `IJburglaan 1500, NL-1087 Amsterdam` and `Amsterdam, IJburglaan 1500, NL` find nothing. The alternative is to find the door, at the risk of giving number 1500 to someone who typed that postcode.
-2. **Is `Noord, Holland` a province, or the end of an address and then the country?** Punctuation doesn't tell them apart, so it's a province wherever both make sense (rule 2). `Velsen-Noord, Holland` works, unless Velsen is registered too, but `12-ZUID, Holland` finds nothing. A lone letter goes the other way, so `12 N-Holland` is 12N. The alternative is to go by the hyphen.
+1. **Should a town's word be refused if it has a space between a dash and a digit, as `- 1e etage` has?** It isn't, since only a dash straight before a digit is refused. The dash is then ordinary punctuation, so that word is `1e etage`. The alternative is to refuse those too, along with harmless ones like `2 - 3 hoog`.
 
 ## Rules that always hold
 1. An address in its official spelling always resolves to itself.
@@ -12,7 +11,7 @@
 5. Every door that I'm offered is in the register, and a list that was cut short says so.
 6. No datagram stops the server, or makes it flood a stranger on the internet.
 7. Without a whole postcode, I'm only given a door as `found` if I named its street, its number and its town, and any half postcode that I typed is its own.
-8. My correct address isn't turned away because I added the Netherlands to it, except as the open questions say.
+8. My correct address isn't turned away because I added the Netherlands to it, except where it could be a postcode or a province, as the rules below say.
 9. No other country is taken for the Netherlands.
 
 ## Other rules
@@ -48,4 +47,6 @@
 - The country is a name, so `N.L.` is `NL`. The dash in `NL -1017 GC` isn't a minus sign.
 - The country's words may also be in a street, a town, a suffix or a postcode, and doors that fit either way are rivals. So `1017GC 12 NL` lists both 12 and 12-NL. `1017GC 12 Holland` is a `street` disagreement if a street called Holland has a 12 in another postcode.
 - If no door fits either way, those words are the country, unless they end a longer registered name, like Hoek van Holland, or a postcode. A last `NL` after any four digits counts as a postcode's, unless the digits end a registered name or only another postcode is registered.
+- An `NL` that makes a registered postcode of the house number before it is only the country if the text has another registered postcode. So if 1500 NL is registered, `IJburglaan 1500, NL-1087 BS Amsterdam` works, but `IJburglaan 1500, NL-1087 Amsterdam` and `Amsterdam, IJburglaan 1500, NL` find nothing.
+- `Noord`, `Zuid`, `North`, `South` or a lone `N` or `Z` makes a province of a last `Holland`, whatever the punctuation, unless it's needed to end a longer registered name. So `12-ZUID, Holland` and `22 N-Holland` find nothing, and `Velsen-Noord, Holland` works unless Velsen is registered too. A letter that touches a digit isn't lone, so `22N, Holland` is 22N.
 - `NL` isn't the country before four digits that a door only fits as its number, or as part of its street or suffix. So `IJburglaan NL 1500, Amsterdam` finds nothing.

@@ -6,7 +6,7 @@ import ./interpret { readings_of_words }
 import ./reading { postcodes_in }
 import ./register { Register }
 import ./resolve { fits_door }
-import ./words { is_minus }
+import ./words { is_minus, is_number }
 
 // A name comes before any that it ends with.
 const country_names: [Str] = ["thenetherlands", "netherlands", "nederland", "holland", "nl"]
@@ -49,9 +49,11 @@ pub spec fn keeps_all_but_country(wording: [Text], words: [Text]) -> Bool {
 }
 
 // The last word is a name of the Netherlands, and can't be the end of a province's.
-spec fn plainly_ends_with_country(words: [Text]) -> Bool {
+spec fn plainly_ends_with_country(words: [Text], has_letter: Bool) -> Bool {
   match words {
     [.., "noord" | "zuid" | "north" | "south", "holland"] => false
+    [.., before, "n" | "z", "holland"] => has_letter and is_number(before)
+    ["n" | "z", "holland"] => false
     [.., "nederland" | "netherlands" | "holland" | "nl"] => true
     else => false
   }
@@ -107,12 +109,21 @@ fn ends_with_name(register: Register, words: [Text], start: Size) -> Bool {
   false
 }
 
+// Whether the last word could begin a province's name. A letter that touches a digit can't.
+fn ends_with_north_or_south(words: [Text], has_letter: Bool) -> Bool {
+  match words {
+    [.., before, "n" | "z"] if has_letter and is_number(before) => false
+    [.., "noord" | "zuid" | "north" | "south" | "n" | "z"] => true
+    else => false
+  }
+}
+
 // "Velsen-Noord, Holland" has no province, since its Noord is needed to make a registered name.
-fn ends_with_province(register: Register, words: [Text]) -> Bool {
-  claim not (result and plainly_ends_with_country(words))
+fn ends_with_province(register: Register, words: [Text], has_letter: Bool) -> Bool {
+  claim not (result and plainly_ends_with_country(words, has_letter))
 
   start = start_of(words, "holland") else return false
-  if start == 0 or words[start - 1] is not "noord" | "zuid" | "north" | "south" { return false }
+  if not ends_with_north_or_south(words[..start], has_letter) { return false }
 
   for from in 0..start - 1 {
     if register.names.has_name(words[from..start])
@@ -138,16 +149,16 @@ fn ends_with_unknown_postcode(register: Register, words: [Text], start: Size) ->
 }
 
 // Returns the words with and without a country at their end, the likeliest first.
-fn wordings_of_end(register: Register, words: [Text]) -> List<List<Text>> {
+fn wordings_of_end(register: Register, words: [Text], has_letter: Bool) -> List<List<Text>> {
   claim every wording in result { keeps_all_but_ending(wording, words) }
   claim any wording in result { wording[..] == words }
-  claim if plainly_ends_with_country(words) {
+  claim if plainly_ends_with_country(words, has_letter) {
     any wording in result { wording[..] == words[..words.size - 1] }
   }
 
   starts = country_names.filter_map(name => start_of(words, name))
   start = starts.first() else return [copy words]
-  if ends_with_province(register, words) { return [copy words] }
+  if ends_with_province(register, words, has_letter) { return [copy words] }
 
   shorter: List<List<Text>> = starts.map(end => copy words[..end])
   if is_spoken_for(register, words, start) or ends_with_unknown_postcode(register, words, start) {
@@ -196,20 +207,23 @@ fn has_other_use_for(register: Register, words: [Text], digits: u16) -> Bool {
   not fitting.is_empty() and fitting.all(reading => reading.postcode.digits() != digits)
 }
 
-fn all_wordings(register: Register, words: [Text]) -> List<List<Text>> {
+fn all_wordings(register: Register, words: [Text], has_letter: Bool) -> List<List<Text>> {
   claim every wording in result { keeps_all_but_country(wording, words) }
   claim any wording in result { wording[..] == words }
-  claim if plainly_ends_with_country(words) {
+  claim if plainly_ends_with_country(words, has_letter) {
     any wording in result { wording[..] == words[..words.size - 1] }
   }
 
-  with_prefix = wordings_of_end(register, words)
+  with_prefix = wordings_of_end(register, words, has_letter)
   prefixes = prefixes_in(words)
   prefix = prefixes.first_where(prefix => begins_postcode(register, words, prefix.past))
     else return with_prefix
 
-  without_prefix = wordings_of_end(register, words[..prefix.start] + words[prefix.past..])
-    .filter(wording => begins_postcode(register, wording, prefix.start))
+  without_prefix = wordings_of_end(
+    register,
+    words[..prefix.start] + words[prefix.past..],
+    has_letter,
+  ).filter(wording => begins_postcode(register, wording, prefix.start))
   if has_other_use_for(register, without_prefix[0], prefix.digits) { return with_prefix }
 
   if is_spoken_for(register, words[..prefix.past], prefix.start) {
@@ -225,11 +239,12 @@ pub fn is_mentioned(words: [Text]) -> Bool {
 }
 
 // Returns the wordings, the likeliest first. The words as they were typed are always among them.
-pub fn wordings(register: Register, words: [Text]) -> List<List<Text>> {
+// `has_letter` says whether a letter touched the last number, as in "22N, Holland".
+pub fn wordings(register: Register, words: [Text], has_letter: Bool) -> List<List<Text>> {
   claim any wording in result { wording[..] == words }
 
   // The address is always tried without that last word, unless it would lose its postcode.
-  claim if plainly_ends_with_country(words) {
+  claim if plainly_ends_with_country(words, has_letter) {
     address = words[..words.size - 1]
     (any wording in result { wording[..] == address })
       or (names_postcode_of(register.doors, words)
@@ -243,7 +258,7 @@ pub fn wordings(register: Register, words: [Text]) -> List<List<Text>> {
     every wording in result { names_postcode_of(register.doors, wording) }
   }
 
-  var all = all_wordings(register, words)
+  var all = all_wordings(register, words, has_letter)
 
   // Taking its letters for the country mustn't leave the text without its postcode.
   if has_registered_postcode(register, words) {

@@ -5,7 +5,7 @@ import ./explain { fits_door_elsewhere }
 import ./reading { Reading, Unreadable, postcodes_in }
 import ./register { Register }
 import ./resolve { any_door_fits, fits_door, fits_no_door, rules_out_every_door }
-import ./words { split }
+import ./words { has_letter_on_last_number, split }
 
 // This bounds the work for one datagram, and is far more than an address needs.
 const max_words = 40
@@ -104,7 +104,8 @@ pub fn readings_of(register: Register, text: Str) -> List<Reading> fails Unreada
   // Each reading has all the words but the country's, and keeps a registered postcode.
   claim if succeeds {
     every reading in result {
-      any wording in country.wordings(register, split(text)) + [split(text)] {
+      any wording in country.wordings(register, split(text), has_letter_on_last_number(text))
+          + [split(text)] {
         country.keeps_all_but_country(wording, split(text))
           and readings_of_words(register, wording) returns _
           and readings_of_words(register, wording).has(reading)
@@ -118,7 +119,7 @@ pub fn readings_of(register: Register, text: Str) -> List<Reading> fails Unreada
 
   // No rival is lost: a reading of any wording is only left out if it fits no door.
   claim if split(text).size <= 40 and country.is_mentioned(split(text)) {
-    every wording in country.wordings(register, split(text)) {
+    every wording in country.wordings(register, split(text), has_letter_on_last_number(text)) {
       if readings_of_words(register, wording) returns readings {
         every reading in readings {
           rules_out_every_door(register.doors, reading) or (succeeds and result.has(reading))
@@ -132,7 +133,7 @@ pub fn readings_of(register: Register, text: Str) -> List<Reading> fails Unreada
   if not country.is_mentioned(words) { return readings_of_words(register, words) }
 
   // The wordings that fit a door are rivals. If none does, the likeliest says what's wrong.
-  wordings = country.wordings(register, words)
+  wordings = country.wordings(register, words, has_letter_on_last_number(text))
   others = wordings[1..].flat_map(wording => readings_with_door(register, wording))
   prove every at in 1..wordings.size {
     readings_with_door(register, wordings[at]) returns _

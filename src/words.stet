@@ -108,6 +108,13 @@ pub fn has_dash_before_digit(text: Str) -> Bool {
   false
 }
 
+// Tells "22N" from "22 N", which have the same words.
+pub fn has_letter_on_last_number(text: Str) -> Bool {
+  chars = text.char_list()
+  last = chars.find_last_where(char => kind_of(char) is :digit) else return false
+  not split(first_run(chars[last + 1..], :letter).0).is_empty()
+}
+
 // Whether this word makes an ordinal of the number before it, as in "2e" and "2nd".
 pub fn is_ordinal_ending(word: Str) -> Bool {
   word is "e" | "de" | "ste" | "st" | "nd" | "rd" | "th"
