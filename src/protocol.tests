@@ -428,6 +428,21 @@ test "a house letter is no province if it touches its number, or isn't before Ho
   expect village_gist(text) == "Kerkstraat 22N"
 }
 
+test "a space in a name doesn't turn its address away" {
+  expect village_gist("Laan van Nieuw Oost-Indië 12, 2593 BT s' Gravenhage")
+    == "Laan van Nieuw Oost-Indië 12"
+  expect village_gist("t' Hoogt 4, 3512 GW Utrecht") == "'t Hoogt 4"
+  expect village_gist("Lincoln weg 1, 1033 SN Amsterdam") == "Lincolnweg 1"
+  expect village_gist("Tiende weg 1, 2011BB Haarlem") == "Tiendeweg 1"
+  expect village_gist("Burg wal 1, Haarlem") == "Burgwal 1"
+}
+
+test "an apostrophe after a suffix still matches nothing" {
+  expect village_gist(
+    each("1017GC 10A '", "1017GC 10A' Kerkstraat", "10 A ' Kerkstraat, Amsterdam")
+  ) == "unknown_suffix: Kerkstraat 10, Kerkstraat 10A"
+}
+
 table Ending      | text: Str {
   nothing         | ""
   nederland       | ", Nederland"
