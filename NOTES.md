@@ -2,6 +2,7 @@
 
 ## Open questions
 1. **Should a town's word be refused if it has a space between a dash and a digit, as `- 1e etage` has?** It isn't, since only a dash straight before a digit is refused. The dash is then ordinary punctuation, so that word is `1e etage`. The alternative is to refuse those too, along with harmless ones like `2 - 3 hoog`.
+2. **Should `1017 Am sterdam` be half a postcode and a town?** It isn't, despite rule 10. Four digits and two letters are a postcode, as the owner accepted for `3731 De Bilt`, which has the same form. The alternative is to find both doors if that postcode isn't registered, at the risk of dropping a typed postcode (rule 4).
 
 ## Rules that always hold
 1. An address in its official spelling always resolves to itself.
@@ -13,6 +14,8 @@
 7. Without a whole postcode, I'm only given a door as `found` if I named its street, its number and its town, and any half postcode that I typed is its own.
 8. My correct address isn't turned away because I added the Netherlands to it, except where it could be a postcode or a province, as the rules below say.
 9. No other country is taken for the Netherlands.
+10. A space between the letters of my street or town doesn't turn my correct address away, except as question 2 says.
+11. A shortened province, or a town's word for the basement, never gets me a neighbor's door, except as question 1 says.
 
 ## Other rules
 - An official spelling wins over any other door that it could mean, but only as a whole line, letter for letter: `Kerkstraat 12-2, 1017 GC Amsterdam`. Beside a 12-II, any looser text lists both, even `1017GC 12-2`.
@@ -23,7 +26,7 @@
 - A house letter and the ground floor don't combine where that floor has no suffix. So Utrecht's `12A begane grond` is `not_found`, with 12A nearby.
 - Floors count the Dutch way, in English too: the first floor is above the ground floor.
 - Case, accents, spacing and ordinary punctuation don't matter, nor do a suffix's leading zeros. So only the official spelling tells 12A, 12a and 12-A apart.
-- Words that are run together, as in `1017GCAmsterdam` and `beganegrond`, aren't understood. Nor are a postcode's letters typed apart, double quotes or invisible characters.
+- Outside a name, words that are run together, as in `1017GCAmsterdam` and `beganegrond`, aren't understood. Nor are a postcode's letters typed apart, double quotes or invisible characters.
 - A mark that could change the door matches nothing, as in `12½`, `12²`, `12''`, `12A '`, `12 (-1)`, `verd. -1` and `-1e etage`. A dash is taken for a minus sign only if it touches the number after it and not the word before it, and it follows a word or other punctuation, or leads to an ordinal or a word like `etage`. So `12 -1`, `12 -3A` and `etage-1` have plain dashes.
 - Two numbers in a suffix never run together: `12-1-2` isn't 12-12 or 12-III. Nor is `12 I voor` 12-IV.
 - A house letter can be typed against a Roman numeral, `bg`, a town's word or the addition itself, as in `12AII` and `12Abis`. No other word is cut in two, so `12 geen` isn't 12G-1.
@@ -32,6 +35,8 @@
 - A bare number is read both as written and as a floor. After a label, as in `app. 2`, it's only read as written.
 - Naming a floor could mean any door on it, so `12 tweede etage` lists both 12-2 and 12-2A, where `12-2` finds the first. The same goes for 12-II and 12-IIA, or 12-H and 12-HA, and for a town's word for a floor, such as `boven`. But a suffix that the town lists as a floor of its own, like -IV or -BSA, is never a door on a shorter one.
 - Names match through common abbreviations (`str.`, `ln`, `Burg.`, `2e` for `Tweede`). In a typed street, `pl` may stand for `plein`, `plaats` or `plantsoen`, and the usual rules decide among the doors of all those streets. `pln` is only `plein`, and so is `pl` in a town's name or in the register.
+- Spaces and apostrophes between the letters of a street's or town's name don't matter, so `Burg wal` and `t' Hoogt` work. If the words could name two streets or towns, as `Burg wal` could Burgwal and Burgemeester Wal, the usual rules decide among the doors of both.
+- An abbreviation may have a gap in it, but is only one if it ends at a gap. `Burg.`, `St.`, `Tweede` and the like must begin at one too. So `Burgwal` isn't Burgemeester Wal, and `10e weg` isn't Tiendeweg.
 - Text can be read both as a door of the postcode and as a longer street that the postcode doesn't cover, as `12 Tweede Kerkstraat` can beside Kerkstraat 12-2. That's a `street` disagreement if the longer street is in one of the postcode's towns, or has the door. Otherwise the postcode's door is found.
 - A door that's reached only by taking part of a longer street's name for its suffix is offered, and never found, if the postcode covers that street too. Without a whole postcode, the same goes if the town has it. So `16 Tweede Weteringdwarsstraat` only offers Weteringdwarsstraat 16-2, and `2e Weteringdwarsstraat` only offers 2E.
 - A door that takes just its number from a longer street's name is found. So in a postcode or town with both Jol and Jol 12, `Jol 12 3` finds Jol 12-3 if the longer street has no 3.

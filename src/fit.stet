@@ -103,9 +103,15 @@ pub spec fn is_on_street(door: Door, place: Place) -> Bool {
   door.street.key == place.street or place.other_streets.has(door.street.key)
 }
 
+// The door is in a town that the typed one stands for.
+pub spec fn is_in_typed_town(door: Door, place: Place) -> Bool {
+  door.street.town.keys.has(place.town)
+    or any key in place.other_towns { door.street.town.keys.has(key) }
+}
+
 // No town was typed, or the door's was.
 pub spec fn is_in_town(door: Door, place: Place) -> Bool {
-  place.town == "" or door.street.town.keys.has(place.town)
+  place.town == "" or is_in_typed_town(door, place)
 }
 
 pub spec fn is_in_postcode(door: Door, typed: TypedPostcode) -> Bool {

@@ -1,5 +1,7 @@
 // Compares the names of streets and towns, whatever their spacing and common abbreviations.
-import ./words { dutch_ordinals, is_number, is_ordinal_ending, split }
+import ./words {
+  dutch_ordinals, is_apostrophe_between_letters, is_number, is_ordinal_ending, split,
+}
 
 // Each ending comes with its abbreviation.
 const street_endings: [(Str, Str)] = [
@@ -25,60 +27,155 @@ table written_out(word: Str) -> Str? {
   else   => none
 }
 
-fn add_standard_form(edit name_key: Text, word: Str) {
-  if written_out(word) is some(full) { return name_key.add(full) }
-  if dutch_ordinals.find(word) is some(index) { return name_key.add("{index + 1}e") }
+// Returns what a key has in place of the word, if that's anything else.
+fn standard_form(word: Str, follows_number: Bool) -> Text? {
+  if follows_number and is_ordinal_ending(word) { return "e" }
+  if written_out(word) is some(full) { return full }
+  if dutch_ordinals.find(word) is some(index) { return "{index + 1}e" }
   for (ending, abbreviation) in street_endings {
-    stem = word.strip_suffix(abbreviation) else continue
-    name_key.add(stem)
-    return name_key.add(ending)
+    if word.strip_suffix(abbreviation) is some(stem) { return stem + ending }
   }
 
-  name_key.add(word)
+  none
 }
 
-// Two names count as the same if their keys are equal. A misspelling has a different key.
-pub fn key(words: [Text]) -> Text {
-  var joined = "", follows_number = false
-  for word in words {
-    if follows_number and is_number(word) { joined.push(' ') }
-    add_standard_form(
-      edit joined,
-      if follows_number and is_ordinal_ending(word) { "e" } else { word },
-    )
+// The only space that counts is one between two numbers.
+fn joined(words: [Text], in_standard_form: Bool) -> Text {
+  var text = "", follows_number = false
+  for at, word in words {
+    if is_apostrophe_between_letters(words, at) { continue }
+    if follows_number and is_number(word) { text.push(' ') }
+    if in_standard_form and standard_form(word, follows_number) is some(form) {
+      text.add(form)
+    } else {
+      text.add(word)
+    }
+
     follows_number = is_number(word)
   }
 
-  joined
+  text
 }
+
+// Two names count as the same if their keys are equal. A misspelling has a different key.
+pub fn key(words: [Text]) -> Text { joined(words, in_standard_form: true) }
 
 pub fn key_of(name: Str) -> Text { key(split(name)) }
 
-// What "pl" may stand for in a typed street. A key always has the first.
-const pl_endings: [Str] = ["plein", "plaats", "plantsoen"]
+// What "pl" may stand for in a typed street, besides "plein".
+const other_pl_endings: [Str] = ["plaats", "plantsoen"]
 
-// All the streets that the same words could stand for have the same family.
-pub fn family(street_key: Str) -> Text {
-  var common: Text = street_key
-  for ending in pl_endings { common = common.replace(ending, "pl") }
-  common
+// No abbreviation has more letters than an ordinal such as "zevende".
+const max_abbreviation_size = 7
+
+pub type Kind = street | town
+
+// Stands for the start of one or more registered names. The empty text is 0.
+type Node = Size
+
+// The registered names of one kind. A typed name's own key isn't enough to find them, since what
+// looks like an abbreviation may be a piece of a word, as in "Burg wal". Trying every combination
+// would double the work for each such word, so this is a trie, which drops a wrong one at once.
+pub type Index {
+  kind: Kind,
+  names: Set<Text> = Set(),
+  pub readonly keys: Set<Text> = Set(),
+  next: Map<(Node, u8), Node> = Map(),
+  keys_at: Map<Node, List<Text>> = Map(),
 }
 
-pub fn is_ambiguous(word: Str) -> Bool { word.ends_with("pl") }
+pub fn Index.new(kind: Kind) -> Index { Index { kind } }
 
-// Whether the words have this key, with some choice of ending for each "pl".
-pub fn could_stand_for(words: [Text], street_key: Str) -> Bool {
-  var written = "", from = 0
-  for at, word in words {
-    if not is_ambiguous(word) { continue }
-    written.add(key(words[from..at + 1]).trim_suffix(pl_endings[0]))
-    chosen = pl_endings.first_where(ending => street_key.starts_with(written + ending))
-    written.add(chosen else return false)
-    from = at + 1
+// The name can then be found by its key, and by its letters as they stand.
+pub fn Index.add(edit self, name: Str) {
+  if @names.has(name) { return }
+  @names.add(name)
+
+  words = split(name)
+  name_key = key(words)
+  @keys.add(name_key)
+  for spelling in [name_key, joined(words, in_standard_form: false)] {
+    var node: Node = 0
+    for byte in spelling.bytes { node = @next.get_or_insert((node, byte), @next.size + 1) }
+    @keys_at.get_or_insert(node, []).push_unique(name_key)
+  }
+}
+
+// Returns none if no name goes on with this text.
+fn Index.follow(self, start: Node, text: Str) -> Node? {
+  var node = start
+  for byte in text.bytes { node = try @next.get((node, byte)) }
+  node
+}
+
+// The first `size` words can spell the start of a name, up to `node`.
+data Progress { size: Size, node: Node }
+
+// Adds each way to go on: with the next word as it stands, or with an abbreviation written out.
+fn Index.advance(self, words: [Text], from: Progress, edit reached: List<Progress>) {
+  at = from.size
+  word = words[at]
+  follows_number = at > 0 and is_number(words[at - 1])
+  if is_apostrophe_between_letters(words, at) {
+    reached.push_unique(Progress { size: at + 1, node: from.node })
+    return
   }
 
-  written + key(words[from..]) == street_key
+  start = if follows_number and is_number(word) {
+    @follow(from.node, " ") else return
+  } else {
+    from.node
+  }
+
+  if @follow(start, word) is some(node) { reached.push_unique(Progress { size: at + 1, node }) }
+
+  // The abbreviation may have gaps of its own, as in "Kerks tr".
+  var letters = ""
+  for last in at..words.size {
+    if is_apostrophe_between_letters(words, last) { continue }
+    if is_number(words[last])
+        or letters.size + words[last].size > word.size + max_abbreviation_size {
+      break
+    }
+
+    letters.add(words[last])
+    for form in @forms_of(letters, follows_number) {
+      reached.push_unique(Progress { size: last + 1, node: @follow(start, form) else continue })
+    }
+  }
 }
+
+// Returns all that a typed word may be short for.
+fn Index.forms_of(self, word: Str, follows_number: Bool) -> List<Text> {
+  form = standard_form(word, follows_number) else return []
+  if @kind is :street and word.strip_suffix("pl") is some(stem) {
+    return [form] + other_pl_endings.map(ending => stem + ending)
+  }
+
+  [form]
+}
+
+// Returns the keys of all the registered names that the words could stand for.
+pub fn Index.keys_for(self, words: [Text]) -> List<Text> {
+  var keys = List<Text>()
+  if words.is_empty() { return keys }
+
+  var reached = List<Progress>(), done = 0
+  @advance(words, Progress { size: 0, node: 0 }, edit reached)
+  while done < reached.size {
+    progress = reached[done]
+    done += 1
+    if progress.size < words.size {
+      @advance(words, progress, edit reached)
+    } else {
+      for name_key in @keys_at.get(progress.node) else [] { keys.push_unique(name_key) }
+    }
+  }
+
+  keys
+}
+
+pub fn Index.has(self, words: [Text]) -> Bool { not @keys_for(words).is_empty() }
 
 // Tells a street that isn't in the register from a suffix that isn't understood.
 pub fn ends_like_street(name_key: Str) -> Bool {

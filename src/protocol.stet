@@ -136,7 +136,7 @@ fn look_up(register: Register, address: Str) -> Body {
         has_names = reading.place.street != ""
           and fit.is_on_street(door, reading.place)
           and reading.place.town != ""
-          and door.street.town.keys.has(reading.place.town)
+          and fit.is_in_typed_town(door, reading.place)
         reading.number == door.number and match reading.postcode {
           :whole(postcode) => postcode == door.postcode
           :half(digits) => has_names and digits == door.postcode.digits

@@ -3,6 +3,7 @@
 // postcode. So this gives every reading, and leaves it to the register to rule them out.
 import ./door { Door, HouseNumber, Postcode, Street, postcode_digits }
 import ./names
+import ./towns { Town }
 import ./words { is_number, is_ordinal_ending }
 
 // This bounds the work for one datagram, and is far more than an address needs.
@@ -13,6 +14,7 @@ pub data Place {
   street: Text = "",
   other_streets: Set<Text> = Set(),  // registered ones that it also stands for, as "Kerkpl." can
   town: Text = "",
+  other_towns: List<Text> = [],  // likewise, as "Burg h" stands for Burgh
 }
 
 // Half a postcode is its digits, and counts as if all the postcodes that begin so were one.
@@ -54,12 +56,16 @@ pub fn Place.names_street(self, street: Street) -> Bool {
   @street == street.key or @other_streets.has(street.key)
 }
 
+pub fn Place.names_town(self, town: Town) -> Bool {
+  town.keys.has(@town) or @other_towns.any(key => town.keys.has(key))
+}
+
 pub fn Place.agrees_on_street(self, street: Street) -> Bool {
   @street.is_empty() or @names_street(street)
 }
 
 pub fn Place.agrees_with(self, street: Street) -> Bool {
-  @agrees_on_street(street) and (@town.is_empty() or street.town.keys.has(@town))
+  @agrees_on_street(street) and (@town.is_empty() or @names_town(street.town))
 }
 
 // Whether the reading and the door agree on everything but perhaps the suffix.
@@ -79,48 +85,49 @@ pub fn Reading.includes_street_of(self, other: Reading) -> Bool {
 
 pub type Unreadable = no_postcode | no_number | too_long
 
-// The keys of all the register's streets and towns.
+// The names of all the register's streets and towns.
 pub type KnownNames {
-  streets: Set<Text> = Set(),
-  streets_by_family: Map<Text, List<Text>> = Map(),
-  towns: Set<Text> = Set(),
+  streets: names.Index = names.Index(:street),
+  towns: names.Index = names.Index(:town),
 }
 
 pub fn KnownNames.new() -> KnownNames { KnownNames {} }
 
 pub fn KnownNames.add(edit self, street: Street) {
-  if @streets.add(street.key) {
-    @streets_by_family.get_or_insert(names.family(street.key), []).push(street.key)
-  }
-
-  @towns.extend(street.town.keys)
+  @streets.add(street.name)
+  @towns.add(street.town.name)
+  for name in street.town.also_called { @towns.add(name) }
 }
 
-fn KnownNames.place(self, street_words: [Text], take town: Text = "") -> Place {
-  street = names.key(street_words)
-  if not street_words.any(word => names.is_ambiguous(word)) { return Place { street, town } }
+fn KnownNames.place(self, street_words: [Text], town_words: [Text] = []) -> Place {
+  (street, town) = (names.key(street_words), names.key(town_words))
+  other_streets = Set.of(@streets.keys_for(street_words).filter(key => key != street))
+  other_towns = @towns.keys_for(town_words).filter(key => key != town)
+  Place { street, other_streets, town, other_towns }
+}
 
-  // Writing out every combination of endings would triple the work for each "pl" in the text.
-  family = @streets_by_family.get(names.family(street)) else return Place { street, town }
-  others = family.filter(key => key != street and names.could_stand_for(street_words, key))
-  Place { street, other_streets: Set.of(others), town }
+fn Place.in_town_of(self, other: Place) -> Place {
+  Place { ..self, town: other.town, other_towns: other.other_towns }
 }
 
 pub fn KnownNames.has_street_of(self, place: Place) -> Bool {
-  not place.street.is_empty() and (@streets.has(place.street) or not place.other_streets.is_empty())
+  not place.street.is_empty()
+    and (@streets.keys.has(place.street) or not place.other_streets.is_empty())
 }
 
-pub fn KnownNames.has_town(self, words: [Text]) -> Bool { @towns.has(names.key(words)) }
+fn KnownNames.has_town_of(self, place: Place) -> Bool {
+  @towns.keys.has(place.town) or not place.other_towns.is_empty()
+}
+
+pub fn KnownNames.has_town(self, words: [Text]) -> Bool { @towns.has(words) }
 
 // Whether the words are the name of a registered street or town.
-pub fn KnownNames.has_name(self, words: [Text]) -> Bool {
-  @has_street_of(@place(words)) or @has_town(words)
-}
+pub fn KnownNames.has_name(self, words: [Text]) -> Bool { @streets.has(words) or @towns.has(words) }
 
 // Counts how many bytes of the place are in names that the register has.
 pub fn KnownNames.recognized_size(self, place: Place) -> Int {
   street = if @has_street_of(place) { place.street.size } else { 0 }
-  town = if @towns.has(place.town) { place.town.size } else { 0 }
+  town = if @has_town_of(place) { place.town.size } else { 0 }
   street + town
 }
 
@@ -132,9 +139,9 @@ fn KnownNames.has_names_of(self, place: Place) -> Bool {
 fn KnownNames.places_in_run(self, words: [Text]) -> List<Place> {
   var places: List<Place> = [@place(words)]
   for cut in 0..words.size {
-    (left, right) = (names.key(words[..cut]), names.key(words[cut..]))
-    if @towns.has(right) { places.push(@place(words[..cut], town: right)) }
-    if @towns.has(left) { places.push(@place(words[cut..], town: left)) }
+    (left, right) = (words[..cut], words[cut..])
+    if @towns.has(right) { places.push(@place(left, right)) }
+    if @towns.has(left) { places.push(@place(right, left)) }
   }
 
   places
@@ -146,8 +153,8 @@ fn KnownNames.places(self, runs: [[Text]]) -> List<Place> {
     [] => [Place {}]
     [run] => @places_in_run(run)
     [first, second] => {
-      place = @place(first, town: names.key(second))
-      if @towns.has(place.street) { [place, @place(second, town: place.street)] } else { [place] }
+      place = @place(first, second)
+      if @towns.has(first) { [place, @place(second, first)] } else { [place] }
     }
     else => []
   }
@@ -157,7 +164,7 @@ fn KnownNames.places(self, runs: [[Text]]) -> List<Place> {
 fn KnownNames.could_be_names(self, words: [Text]) -> Bool {
   // A street that isn't registered may be followed by its town.
   if names.ends_like_street(names.key(words[..1])) {
-    if words.size == 1 or @towns.has(names.key(words[1..])) { return true }
+    if words.size == 1 or @towns.has(words[1..]) { return true }
   }
 
   @places_in_run(words).any(place => @has_names_of(place))
@@ -188,10 +195,9 @@ fn KnownNames.longer_streets(
   for from in 0..end {
     // A name that's wholly in the suffix, as Huis can be, isn't a longer street.
     for to in (if from < start { start } else { end }) + 1..=words.size {
+      if not @streets.has(words[from..to]) { continue }
       longer = @place(words[from..to])
-      if @has_street_of(longer)
-          and longer.street != place.street
-          and longer.street.contains(place.street) {
+      if longer.street != place.street and longer.street.contains(place.street) {
         streets.push(longer)
       }
     }
@@ -248,8 +254,7 @@ fn KnownNames.street_inside(self, suffix: [Text]) -> Place? {
     if is_ordinal_ending(suffix[0]) and is_number(suffix[to]) { break }
 
     for from in 0..to {
-      place = @place(suffix[from..to])
-      if @has_street_of(place) { places.push(place) }
+      if @streets.has(suffix[from..to]) { places.push(@place(suffix[from..to])) }
     }
   }
 
@@ -262,7 +267,7 @@ fn KnownNames.street_inside(self, suffix: [Text]) -> Place? {
 pub fn KnownNames.with_street_from_suffix(self, reading: Reading) -> Reading? {
   if not reading.place.street.is_empty() { return none }
   place = try @street_inside(reading.suffix)
-  Reading { ..reading, place: Place { ..place, town: reading.place.town } }
+  Reading { ..reading, place: place.in_town_of(reading.place) }
 }
 
 // Returns each pair of words that looks like a postcode, with the position of the first.
@@ -294,7 +299,7 @@ pub fn KnownNames.readings_with_postcode(self, words: [Text]) -> List<Reading> f
 // A town that the register lacks is left to the readings that have it in their street or suffix.
 pub fn KnownNames.readings_without_postcode(self, words: [Text]) -> List<Reading> {
   var readings = @readings_around(words, words.size, words.size, :missing)
-  readings.retain(reading => reading.place.town.is_empty() or @towns.has(reading.place.town))
+  readings.retain(reading => reading.place.town.is_empty() or @has_town_of(reading.place))
   readings
 }
 
@@ -304,11 +309,11 @@ pub fn KnownNames.readings_with_half_postcode(self, words: [Text]) -> List<Readi
   for at, word in words {
     digits = postcode_digits(word) else continue
     for past in at + 2..=words.size {
-      town = names.key(words[at + 1..past])
-      if not @towns.has(town) { continue }
+      if not @towns.has(words[at + 1..past]) { continue }
+      town = @place([], words[at + 1..past])
       for reading in @readings_around(words, at, past, :half(digits)) {
         if not reading.place.town.is_empty() { continue }  // An address has one town.
-        readings.push(Reading { ..reading, place: Place { ..reading.place, town } })
+        readings.push(Reading { ..reading, place: reading.place.in_town_of(town) })
       }
     }
   }
@@ -322,12 +327,12 @@ pub fn KnownNames.is_street_without_number(self, words: [Text]) -> Bool {
     if from > 0 and house_number(words[from - 1]) is not none { break }
 
     // Other words before a name may make another street of it, as in "Nieuwe Kerkstraat".
-    before = names.key(words[..from].filter(word => not is_number(word)))
+    before = words[..from].filter(word => not is_number(word))
     if not before.is_empty() and not @towns.has(before) { continue }
 
     for to in from + 1..=words.size {
       if words[to..].any(word => house_number(word) is not none) { continue }
-      if @has_street_of(@place(words[from..to])) { return true }
+      if @streets.has(words[from..to]) { return true }
     }
   }
 

@@ -2,12 +2,11 @@ import ./layouts { Address, Layout, layouts }
 import ./samples { register_of }
 import ./words { split }
 
-const known = KnownNames {
-  streets: Set.of(["kerkstraat", "dam"]),
-  towns: Set.of(["amsterdam", "denhaag"]),
-}
-
 fn shown(text: Str) -> List<Text> {
+  var known = KnownNames()
+  for name in ["Kerkstraat", "Dam"] { known.streets.add(name) }
+  for name in ["Amsterdam", "Den Haag"] { known.towns.add(name) }
+
   known.readings_with_postcode(split(text)).map(reading => {
     Reading { postcode, place, number, suffix, .. } = reading
     "{place.street}|{number}|{suffix.join(" ")}|{postcode.spelling()}|{place.town}"

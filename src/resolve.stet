@@ -219,7 +219,7 @@ pub spec fn is_firm(doors: [Door], reading: Reading) -> Bool {
       every door in doors {
         if fit.is_on_street(door, longer) {
           not fit.is_in_postcode(door, reading.postcode)
-            and (reading.postcode is :whole(_) or not door.street.town.keys.has(reading.place.town))
+            and (reading.postcode is :whole(_) or not fit.is_in_typed_town(door, reading.place))
         }
       }
     }
@@ -235,7 +235,7 @@ fn can_find(register: Register, reading: Reading) -> Bool {
     for position in register.on_street(longer) {
       door = register.doors[position]
       if reading.postcode.covers(door) { return false }
-      if goes_by_town and door.street.town.keys.has(reading.place.town) { return false }
+      if goes_by_town and reading.place.names_town(door.street.town) { return false }
     }
   }
 

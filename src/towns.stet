@@ -8,6 +8,7 @@ import ./words { has_dash_before_digit, split }
 
 pub data Town {
   name: Name,
+  also_called: List<Name>,
   keys: List<Text>,  // of each name that it goes by
   conventions: Conventions,
 }
@@ -69,7 +70,12 @@ pub fn parse(text: [u8]) -> Towns {
     name = Name.of(town) else fail BadTown { town, problem: "the name is empty or too long" }
     var keys = entry.also_called.map(other => names.key_of(other))
     keys.push(names.key_of(name))
-    towns[town] = Frozen.of(Town { name, keys, conventions: entry.conventions(town) })
+    towns[town] = Frozen.of(Town {
+      name,
+      also_called: entry.also_called,
+      keys,
+      conventions: entry.conventions(town),
+    })
   }
 
   towns

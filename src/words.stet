@@ -98,6 +98,17 @@ pub fn is_number(word: Str) -> Bool {
 // Whether the word is a dash that was kept as a minus sign.
 pub fn is_minus(word: Str) -> Bool { word.chars.all(char => is_dash(char)) }
 
+// Whether the word at `at` is an apostrophe that was kept, but has letters on both sides. That may
+// follow a suffix, as in "12A' Dam", or be inside a name, as in "t' Hoogt".
+pub fn is_apostrophe_between_letters(words: [Text], at: Size) -> Bool {
+  0 < at < words.size - 1
+    and is_apostrophes(words[at])
+    and not is_number(words[at - 1])
+    and not is_number(words[at + 1])
+}
+
+pub fn is_apostrophes(word: Str) -> Bool { word.chars.all(char => is_apostrophe(char)) }
+
 // Whether any dash could be a minus sign, including those that `split` drops.
 pub fn has_dash_before_digit(text: Str) -> Bool {
   chars = text.char_list()
