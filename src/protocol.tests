@@ -443,6 +443,19 @@ test "an apostrophe after a suffix still matches nothing" {
   ) == "unknown_suffix: Kerkstraat 10, Kerkstraat 10A"
 }
 
+test "a door that takes its number or suffix from a longer town's name is only offered" {
+  expect village_gist("Zuiderdiep 12, 2e Valthermond{each("", ", 7876 AA")}")
+    == "choose Zuiderdiep 12-2"
+  expect village_gist(each("Zuiderdiep, 2e Valthermond", "Zuiderdiep 2E, Valthermond"))
+    == "choose Zuiderdiep 2E"
+}
+
+test "it's found if the text doesn't have that name, and so is the longer town's door" {
+  expect village_gist("Zuiderdiep {each("12-2", "12 2e etage")}, Valthermond") == "Zuiderdiep 12-2"
+  expect village_gist("zuiderdiep 2e, 7876aa valthermond") == "Zuiderdiep 2E"
+  expect village_gist("Zuiderdiep 14, 2e Valthermond") == "Zuiderdiep 14"
+}
+
 table Ending      | text: Str {
   nothing         | ""
   nederland       | ", Nederland"
