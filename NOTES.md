@@ -39,6 +39,8 @@
 - An abbreviation may have a gap in it, but is only one if it ends at a gap. `Burg.`, `St.`, `Tweede` and the like must begin at one too. So `Burgwal` isn't Burgemeester Wal, and `10e weg` isn't Tiendeweg.
 - Text can be read both as a door of the postcode and as a longer street that the postcode doesn't cover, as `12 Tweede Kerkstraat` can beside Kerkstraat 12-2. That's a `street` disagreement if the longer street is in one of the postcode's towns, or has the door. Otherwise the postcode's door is found.
 - A door that's reached only by taking part of a longer street's name for its suffix is offered, and never found, if the postcode covers that street too. Without a whole postcode, the same goes if the town has it. So `16 Tweede Weteringdwarsstraat` only offers Weteringdwarsstraat 16-2, and `2e Weteringdwarsstraat` only offers 2E.
+- A door that's reached only by taking part of a longer registered town's name for its number or suffix is offered, and never found, with or without a postcode. So `Zuiderdiep 12, 2e Valthermond` only offers Valthermond's 12-2, and `Zuiderdiep 2E, Valthermond` only offers 2E.
+- If the rest of that name is the door's street, the door is still found if its own town was typed, or is the longer town. So `10A Dam, 1012 JS` finds Dam 10A in A'dam.
 - A door that takes just its number from a longer street's name is found. So in a postcode or town with both Jol and Jol 12, `Jol 12 3` finds Jol 12-3 if the longer street has no 3.
 - A suffix that's the whole name of a street isn't a longer street. So `1017GC 12 huis` finds 12-H in a town with a street called Huis, unless that has a 12.
 - Words that aren't understood count as part of the street, the town or the suffix, by where they stand. A registered street among them is still checked against the postcode, as in `12 Prinsengracht, second floor`. Another country or a province after the town is a disagreement about the town, or without a whole postcode a town that the register lacks, unless `also_called` has that form.

@@ -50,6 +50,7 @@ pub data Reading {
   number: HouseNumber,
   suffix: List<Text>,
   longer_streets: List<Place>,  // registered ones whose names it splits into a street and a suffix
+  longer_towns: List<Place>,    // likewise, into a town and a number or suffix
 }
 
 pub fn Place.names_street(self, street: Street) -> Bool {
@@ -206,11 +207,36 @@ fn KnownNames.longer_streets(
   streets
 }
 
+// Returns the registered towns whose names run into the number and suffix at `start..end`, and
+// contain that of the place's town or, if it has none, its street.
+fn KnownNames.longer_towns(
+  self,
+  words: [Text],
+  place: Place,
+  start: Size,
+  end: Size,
+) -> List<Place> {
+  var towns = List<Place>()
+  shorter = if place.town.is_empty() { place.street } else { place.town }
+  if shorter.is_empty() or not @has_names_of(place) { return towns }
+
+  for from in 0..end {
+    for to in max(from, start) + 1..=words.size {
+      if not @towns.has(words[from..to]) { continue }
+      longer = @place([], words[from..to])
+      if longer.town != shorter and longer.town.contains(shorter) { towns.push(longer) }
+    }
+  }
+
+  towns
+}
+
 fn house_number(word: Str) -> HouseNumber? { HouseNumber.of(try word.parse_digits(10)) }
 
 fn is_number_label(word: Str) -> Bool { word is "nr" | "nummer" | "huisnr" | "huisnummer" }
 
-// Returns the readings of the words outside `at..past`, which is where the postcode is.
+// Returns the readings of the words outside `at..past`, which is where the postcode is. Half a
+// postcode has its town there too.
 fn KnownNames.readings_around(
   self,
   words: [Text],
@@ -233,10 +259,17 @@ fn KnownNames.readings_around(
           [words[..at], words[past..label], words[end..]]
         }
 
-        for place in @places(runs) {
+        var places = @places(runs)
+        if postcode is :half(_) {
+          places.retain(place => place.town.is_empty())  // An address has one town.
+          places = places.map(place => place.in_town_of(@place([], words[at + 1..past])))
+        }
+
+        for place in take places {
           suffix = words[start + 1..end]
           longer_streets = @longer_streets(words[from..to], place, start + 1 - from, end - from)
-          readings.push(Reading { postcode, place, number, suffix, longer_streets })
+          longer_towns = @longer_towns(words, place, start, end)
+          readings.push(Reading { postcode, place, number, suffix, longer_streets, longer_towns })
         }
       }
     }
@@ -309,11 +342,8 @@ pub fn KnownNames.readings_with_half_postcode(self, words: [Text]) -> List<Readi
   for at, word in words {
     digits = postcode_digits(word) else continue
     for past in at + 2..=words.size {
-      if not @towns.has(words[at + 1..past]) { continue }
-      town = @place([], words[at + 1..past])
-      for reading in @readings_around(words, at, past, :half(digits)) {
-        if not reading.place.town.is_empty() { continue }  // An address has one town.
-        readings.push(Reading { ..reading, place: reading.place.in_town_of(town) })
+      if @towns.has(words[at + 1..past]) {
+        readings.append(@readings_around(words, at, past, :half(digits)))
       }
     }
   }

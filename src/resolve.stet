@@ -210,11 +210,22 @@ fn sole_door(doors: [Door], readings: [Reading], candidates: [Candidate]) -> Pos
   exact.position
 }
 
+// The reading takes no part of a longer town's name for its number or suffix, unless the rest is
+// its street and the door is in that town anyway, as with "10A Dam" in A'dam.
+spec fn splits_no_town(doors: [Door], reading: Reading) -> Bool {
+  every longer in reading.longer_towns {
+    reading.place.town == "" and every door in doors {
+      if fit.is_consistent(reading, door) { fit.is_in_typed_town(door, longer) }
+    }
+  }
+}
+
 // A firm reading can find a door, where any other only offers it. It has a whole postcode or a
 // town, since the person may live in a town that the register lacks. And its suffix has no part of
 // the name of a longer street that's in its postcode or, without a whole one, in its town.
 pub spec fn is_firm(doors: [Door], reading: Reading) -> Bool {
   (reading.postcode is :whole(_) or reading.place.town != "")
+    and splits_no_town(doors, reading)
     and every longer in reading.longer_streets {
       every door in doors {
         if fit.is_on_street(door, longer) {
@@ -230,6 +241,14 @@ fn can_find(register: Register, reading: Reading) -> Bool {
 
   goes_by_town = reading.postcode is not :whole(_)
   if goes_by_town and reading.place.town.is_empty() { return false }
+
+  for longer in reading.longer_towns {
+    if not reading.place.town.is_empty() { return false }
+    for position in register.in_postcode(reading.postcode) {
+      door = register.doors[position]
+      if reading.is_at_house_of(door) and not longer.names_town(door.street.town) { return false }
+    }
+  }
 
   for longer in reading.longer_streets {
     for position in register.on_street(longer) {
