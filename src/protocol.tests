@@ -456,6 +456,30 @@ test "it's found if the text doesn't have that name, and so is the longer town's
   expect village_gist("Zuiderdiep 14, 2e Valthermond") == "Zuiderdiep 14"
 }
 
+test "a street with a town's name is checked against the postcode" {
+  text = each("Oosterblokker 12, 1696 AB", "1696 AB Oosterblokker 12", "12 Oosterblokker, 1696 AB")
+  expect village_gist(text) == "street: Kerkweg 12 / Oosterblokker 12"
+  expect village_gist("Oosterblokker 14, 1696 AB") == "street: Kerkweg 14 / "
+  expect village_gist("Oosterblokker 12, 1017 GC")
+    == "street: Kerkstraat 12-H, Kerkstraat 12-1, Kerkstraat 12-2, Kerkstraat 12-3A, "
+      + "Kerkstraat 12-3V / Oosterblokker 12"
+  expect village_gist("Oosterblokker 20, 1696 BA") == "number:  / Oosterblokker 20"
+  expect village_gist("Noordeinde 14, 2514GL") == "unknown_number: "
+}
+
+test "so is one that's part of a town's name, if it has the door" {
+  expect village_gist("10A Dam, 1017 GC") == "street: Kerkstraat 10A, Kerkstraat 10 / Dam 10A"
+  expect village_gist("1017GC 22 A'dam") == "Kerkstraat 22"
+}
+
+test "such a name still finds its own street's door, or the town's" {
+  expect village_gist("Oosterblokker 12, 1696 BA") == "Oosterblokker 12"
+  expect village_gist(each("12, 1696 AB Oosterblokker", "Oosterblokker, Kerkweg 12, 1696 AB"))
+    == "Kerkweg 12"
+  expect village_gist("Noordeinde 1, 1485 EV") == "Dorpsweg 1"
+  expect village_gist(each("10, 1017 GC A'dam", "Kerkstraat 10 A'dam, 1017 GC")) == "Kerkstraat 10"
+}
+
 table Ending      | text: Str {
   nothing         | ""
   nederland       | ", Nederland"
