@@ -86,3 +86,115 @@ test "a street may make the name of the door's own town, or have a gap after ano
   expect outcome(register, "10A Dam, {each("1012JS", "Amsterdam", "1012 Amsterdam")}") == "dam"
   expect outcome(register, "10A Dam straat, {each("2011AA", "Haarlem")}") == "damstraat"
 }
+
+// A street that has all or part of a town's name.
+table Shared  | street: Str  | town: Str    | is_whole: Bool {
+  whole       | "Blokker"    | "Blokker"    | true
+  like_street | "Kinderdijk" | "Kinderdijk" | true
+  part        | "Dam"        | "A Dam"      | false
+}
+
+// A home is on the street that shares the town's name or else on Kerkweg, and in that town or Ede.
+data Home { is_on_street: Bool, is_in_town: Bool, is_in_postcode: Bool, has_number: Bool }
+
+fn Home.id(self) -> Text {
+  "{@is_on_street}-{@is_in_town}-{@is_in_postcode}-{@has_number}"
+}
+
+fn Home.row(self, shared: Shared) -> Text {
+  street = if @is_on_street { shared.street } else { "Kerkweg" }
+  number = if @has_number { 7 } else { 8 }
+  letter = if @is_on_street and not shared.is_whole { "A" } else { "" }
+  postcode = if @is_in_postcode { "1696AB" } else { "1696BA" }
+  "{@id()},{street},{number},{letter},,{postcode},{if @is_in_town { shared.town } else { "Ede" }}\n"
+}
+
+fn listed(homes: [Home]) -> Text { homes.map(home => home.id()).sorted().join(" ") }
+
+// A model of the answer to number 7, the town's name and 1696AB. It's none where the name is taken
+// for the town and no door fits, which the town's own tests cover.
+fn outcome_by_model(homes: [Home], shared: Shared, ends_with_town: Bool) -> Text? {
+  covered = homes.filter(home => home.is_in_postcode)
+  by_postcode = covered.filter(home => home.has_number)
+  by_street = homes.filter(home => home.is_on_street and home.has_number)
+  is_near = homes.any(
+    home => home.is_on_street and covered.any(other => other.is_in_town == home.is_in_town)
+  )
+  is_checked = not ends_with_town and (not by_street.is_empty() or (shared.is_whole and is_near))
+
+  on_street =
+    by_postcode.filter(home => home.is_on_street and (shared.is_whole or not ends_with_town))
+  if on_street.is_empty() and is_checked {
+    both_sides = "{listed(by_postcode)} / {listed(by_street)}"
+    if not covered.any(home => home.is_on_street) { return "street: {both_sides}" }
+
+    is_further_along = by_street.any(
+      home => covered.any(other => other.is_on_street and other.is_in_town == home.is_in_town)
+    )
+    if by_postcode.is_empty() and not is_further_along { return "unknown_number: " }
+    return "number: {both_sides}"
+  }
+
+  fitting = by_postcode.filter(home => home.is_in_town or on_street.has(home))
+  match fitting {
+    [] => none
+    // A door 7A is only offered for "7", or if its A may be part of another town's name.
+    [only]
+      if shared.is_whole or not only.is_on_street or (only.is_in_town and not ends_with_town) =>
+        only.id()
+    else => "choose {listed(fitting)}"
+  }
+}
+
+test "a name that's a town's and a street's gets the model's answer, in every layout" (
+  homes: Set<Home>,
+  shared: Shared,
+) {
+  if not homes.any(home => home.is_in_postcode) { return }
+
+  register = register_of(
+    "far,Verweg,1,,,9999ZZ,{shared.town}\n" + homes.map(home => home.row(shared)).join(""),
+    "\{\"Ede\": \{}, \"{shared.town}\": \{}}",
+  )
+
+  for (postcode, country) in [("1696AB", ""), ("NL-1696 AB", ""), ("1696AB", ", Nederland")] {
+    address = Address { street: "", house: "7", postcode, town: shared.town }
+    for layout in orders([:house, :postcode, :town]) {
+      text = address.laid_out(layout)
+
+      // The A of "A Dam" can only be a suffix straight after the number.
+      ends_with_town = layout == [:house, :postcode, :town]
+      is_only_town = ends_with_town or not (shared.is_whole or text.contains("7 A Dam"))
+      actual = outcome(register, text + country)
+      if outcome_by_model(homes.keys(), shared, is_only_town) is some(expected) {
+        expect (text, actual) == (text, expected)
+      } else {
+        expect (text, actual.contains(":")) == (text, true)
+        if ends_with_town or not shared.is_whole {
+          expect (text, actual.starts_with("street")) == (text, false)
+        }
+      }
+    }
+  }
+}
+
+test "an apostrophe in the town's name doesn't hide the street's door" {
+  register = register_of("dam,Dam,10,A,,1012JS,Amsterdam\nkerk,Kerkstraat,10,,,1017GC,Amsterdam")
+  expect outcome(register, "{each("10A' Dam", "10 A ' dam", "10 A'dam")}, 1017GC")
+    == "street: kerk / dam"
+}
+
+test "a street inside a town's name is only checked if it has the door, even beside another town" {
+  register = register_of(
+    "kerk,Kerkstraat,7,,,1043AA,Amsterdam\ndijk,Sloterdijk,7,,,1043ZZ,Amsterdam",
+    `{"Amsterdam": {"also_called": ["Amsterdam-Sloterdijk"]}}`,
+  )
+  expect outcome(register, "Amsterdam Sloterdijk 7, 1043AA") == "street: kerk / dijk"
+  expect outcome(register, "Amsterdam Sloterdijk 8, 1043AA") == "unknown_number: "
+  expect outcome(register, "7, 1043AA Amsterdam Sloterdijk") == "kerk"
+}
+
+test "a street beside the town is no part of it, whatever their letters" {
+  register = register_of("dam,Dam,10,,,1012JS,Amsterdam\nkerk,Kerkstraat,10,,,1017GC,Amsterdam")
+  expect outcome(register, "Amsterdam 99 Dam, 1017GC") == "street:  / "
+}
