@@ -3,6 +3,7 @@
 ## Open questions
 1. **Should a town's word be refused if it has a space between a dash and a digit, as `- 1e etage` has?** It isn't, since only a dash straight before a digit is refused. The dash is then ordinary punctuation, so that word is `1e etage`. The alternative is to refuse those too, along with harmless ones like `2 - 3 hoog`.
 2. **Should `1017 Am sterdam` be half a postcode and a town?** It isn't, despite rule 10. Four digits and two letters are a postcode, as the owner accepted for `3731 De Bilt`, which has the same form. The alternative is to find both doors if that postcode isn't registered, at the risk of dropping a typed postcode (rule 4).
+3. **Does rule 12 reach a whole town's name that's also a suffix, or a longer street in another town?** I took it that it doesn't, since all other text was to keep its answer. So with the village of Een registered, `Kerkstraat 12, Een, 1017 GC` finds Amsterdam's 12-1, and the rules below for `12 Tweede Kerkstraat`, `Jol 12 3` and `12 huis` stand. The alternative is only to offer those doors.
 
 ## Rules that always hold
 1. An address in its official spelling always resolves to itself.
@@ -16,6 +17,7 @@
 9. No other country is taken for the Netherlands.
 10. A space between the letters of my street or town doesn't turn my correct address away, except as question 2 says.
 11. A shortened province, or a town's word for the basement, never gets me a neighbor's door, except as question 1 says.
+12. I'm not given a door on another street or in another town because the name that I typed can also be read as something else, except where the rules below take a street's name for a town's, and as question 3 says.
 
 ## Other rules
 - An official spelling wins over any other door that it could mean, but only as a whole line, letter for letter: `Kerkstraat 12-2, 1017 GC Amsterdam`. Beside a 12-II, any looser text lists both, even `1017GC 12-2`.
@@ -37,6 +39,10 @@
 - Names match through common abbreviations (`str.`, `ln`, `Burg.`, `2e` for `Tweede`). In a typed street, `pl` may stand for `plein`, `plaats` or `plantsoen`, and the usual rules decide among the doors of all those streets. `pln` is only `plein`, and so is `pl` in a town's name or in the register.
 - Spaces and apostrophes between the letters of a street's or town's name don't matter, so `Burg wal` and `t' Hoogt` work. If the words could name two streets or towns, as `Burg wal` could Burgwal and Burgemeester Wal, the usual rules decide among the doors of both.
 - An abbreviation may have a gap in it, but is only one if it ends at a gap. `Burg.`, `St.`, `Tweede` and the like must begin at one too. So `Burgwal` isn't Burgemeester Wal, and `10e weg` isn't Tiendeweg.
+- With a whole postcode and no other street, a name that's both a town and a street is checked as the street, if that street is in one of the postcode's towns or has the door. So `Oosterblokker 12, 1696 AB` is a `street` disagreement, and doesn't find that postcode's Kerkweg 12.
+- A street that's only part of a town's name, as Dam is of `A'dam`, is checked only if it has the door. That goes for `10A' Dam` too.
+- A town's name that comes straight after the postcode and ends the address, apart from any country, is the town. It's never a `street` disagreement, but it can still find a door on the postcode's own street of that name.
+- Doors of the postcode that fit such a name as a town and as a street are rivals. If the street is checked and only the town's fit, they're in a disagreement's `by_postcode`, and never found.
 - Text can be read both as a door of the postcode and as a longer street that the postcode doesn't cover, as `12 Tweede Kerkstraat` can beside Kerkstraat 12-2. That's a `street` disagreement if the longer street is in one of the postcode's towns, or has the door. Otherwise the postcode's door is found.
 - A door that's reached only by taking part of a longer street's name for its suffix is offered, and never found, if the postcode covers that street too. Without a whole postcode, the same goes if the town has it. So `16 Tweede Weteringdwarsstraat` only offers Weteringdwarsstraat 16-2, and `2e Weteringdwarsstraat` only offers 2E.
 - A door that's reached only by taking part of a longer registered town's name for its number or suffix is offered, and never found, with or without a postcode. So `Zuiderdiep 12, 2e Valthermond` only offers Valthermond's 12-2, and `Zuiderdiep 2E, Valthermond` only offers 2E.

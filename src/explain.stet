@@ -84,7 +84,7 @@ pub spec fn street_disagrees(doors: [Door], reading: Reading) -> Bool {
     }
 }
 
-fn has_wrong_street(register: Register, reading: Reading) -> Bool {
+pub fn has_wrong_street(register: Register, reading: Reading) -> Bool {
   claim result == street_disagrees(register.doors, reading)
 
   positions = register.in_postcode(reading.postcode)
@@ -240,30 +240,18 @@ pub spec fn likeliest_street_disagrees(register: Register, readings: [Reading]) 
   any reading in readings { disagrees_and_leads(register, readings, reading) }
 }
 
-// The reading's street is registered in one of its postcode's towns, and another reading takes part
-// of its name for a street that the postcode covers.
-pub spec fn is_longer_street_in_town(doors: [Door], readings: [Reading], reading: Reading) -> Bool {
-  (any shorter in readings {
-    shorter.postcode == reading.postcode
-      and shorter.place.street != ""
-      and reading.place.street.contains(shorter.place.street)
-      and not street_disagrees(doors, shorter)
-  })
-    and any door in doors {
-      fit.is_on_street(door, reading.place) and any neighbor in doors {
-        fit.is_in_postcode(neighbor, reading.postcode)
-          and neighbor.street.town.name == door.street.town.name
-      }
+// The reading's street is registered in one of its postcode's towns.
+pub spec fn is_street_in_town(doors: [Door], reading: Reading) -> Bool {
+  any door in doors {
+    fit.is_on_street(door, reading.place) and any neighbor in doors {
+      fit.is_in_postcode(neighbor, reading.postcode)
+        and neighbor.street.town.name == door.street.town.name
     }
+  }
 }
 
-fn has_longer_street_in_town(register: Register, readings: [Reading], reading: Reading) -> Bool {
-  claim result == is_longer_street_in_town(register.doors, readings, reading)
-
-  is_longer = readings.any(
-    other => reading.includes_street_of(other) and not has_wrong_street(register, other)
-  )
-  if not is_longer { return false }
+pub fn has_street_in_town(register: Register, reading: Reading) -> Bool {
+  claim result == is_street_in_town(register.doors, reading)
 
   doors = register.doors
   towns =
@@ -273,6 +261,25 @@ fn has_longer_street_in_town(register: Register, readings: [Reading], reading: R
   }
 
   register.on_street(reading.place).any(position => towns.has(doors[position].street.town.name))
+}
+
+// It is, and another reading takes part of its name for a street that the postcode covers.
+pub spec fn is_longer_street_in_town(doors: [Door], readings: [Reading], reading: Reading) -> Bool {
+  (any shorter in readings {
+    shorter.postcode == reading.postcode
+      and shorter.place.street != ""
+      and reading.place.street.contains(shorter.place.street)
+      and not street_disagrees(doors, shorter)
+  }) and is_street_in_town(doors, reading)
+}
+
+fn has_longer_street_in_town(register: Register, readings: [Reading], reading: Reading) -> Bool {
+  claim result == is_longer_street_in_town(register.doors, readings, reading)
+
+  is_longer = readings.any(
+    other => reading.includes_street_of(other) and not has_wrong_street(register, other)
+  )
+  is_longer and has_street_in_town(register, reading)
 }
 
 // Whether the text is best read as a street that the postcode doesn't cover, which either has the

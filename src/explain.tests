@@ -77,7 +77,13 @@ test "a suffix isn't doubted just because a street without that door has its nam
 test "a reading that goes with the postcode beats one that has a shorter street" {
   expect why("1017ZZ 12 Tweede Kerkstraat", "a,Tweede Kerkstraat,12,,,1017ZZ,Amsterdam")
     == "it matched"
-  expect why("3511AN 12 Utrecht", "a,Utrecht,12,,,1017ZZ,Amsterdam") == "it matched"
+}
+
+test "a street with the town's name, in another town, counts only if it has the door" {
+  row = "a,Utrecht,12,,,1017ZZ,Amsterdam"
+  expect why("3511AN 12 Utrecht", row).starts_with("street: ")
+  expect why("12, 3511AN Utrecht", row) == "it matched"
+  expect why("3511AN 12 Utrecht", "a,Utrecht,13,,,1017ZZ,Amsterdam") == "it matched"
 }
 
 test "a town that isn't the postcode's is reported" {

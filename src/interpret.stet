@@ -1,7 +1,8 @@
-// Decides which of a text's readings count, by how much of a postcode it has, and whether it has
-// the country.
+// Decides which of a text's readings count, by how much of a postcode it has, whether it has the
+// country, and whether a name is a town's or a street's.
 import ./country
 import ./explain { fits_door_elsewhere }
+import ./namesakes
 import ./reading { Reading, Unreadable, postcodes_in }
 import ./register { Register }
 import ./resolve { any_door_fits, fits_door, fits_no_door, rules_out_every_door }
@@ -96,7 +97,7 @@ fn readings_with_door(register: Register, words: [Text]) -> List<Reading> {
   if has_door { readings } else { [] }
 }
 
-pub fn readings_of(register: Register, text: Str) -> List<Reading> fails Unreadable {
+fn readings_of_wordings(register: Register, text: Str) -> List<Reading> fails Unreadable {
   claim if succeeds and not country.is_mentioned(split(text)) {
     result == readings_of_words(register, split(text))
   }
@@ -142,4 +143,8 @@ pub fn readings_of(register: Register, text: Str) -> List<Reading> fails Unreada
 
   if others.is_empty() { return readings_of_words(register, wordings[0]) }
   readings_with_door(register, wordings[0]) + others
+}
+
+pub fn readings_of(register: Register, text: Str) -> List<Reading> fails Unreadable {
+  namesakes.decide(register, readings_of_wordings(register, text))
 }

@@ -51,6 +51,7 @@ pub data Reading {
   suffix: List<Text>,
   longer_streets: List<Place>,  // registered ones whose names it splits into a street and a suffix
   longer_towns: List<Place>,    // likewise, into a town and a number or suffix
+  ends_with_town: Bool,         // as its only name, straight after a whole postcode
 }
 
 pub fn Place.names_street(self, street: Street) -> Bool {
@@ -269,7 +270,16 @@ fn KnownNames.readings_around(
           suffix = words[start + 1..end]
           longer_streets = @longer_streets(words[from..to], place, start + 1 - from, end - from)
           longer_towns = @longer_towns(words, place, start, end)
-          readings.push(Reading { postcode, place, number, suffix, longer_streets, longer_towns })
+          ends_with_town = start < at and past < words.size and place.street.is_empty()
+          readings.push(Reading {
+            postcode,
+            place,
+            number,
+            suffix,
+            longer_streets,
+            longer_towns,
+            ends_with_town,
+          })
         }
       }
     }
