@@ -73,6 +73,8 @@ pub type Kind = street | town
 // Stands for the start of one or more registered names. The empty text is 0.
 type Node = Size
 
+data Branch { byte: u8, to: Node }
+
 // The registered names of one kind. A typed name's own key isn't enough to find them, since what
 // looks like an abbreviation may be a piece of a word, as in "Burg wal". Trying every combination
 // would double the work for each such word, so this is a trie, which drops a wrong one at once.
@@ -80,11 +82,22 @@ pub type Index {
   kind: Kind,
   names: Set<Text> = Set(),
   pub readonly keys: Set<Text> = Set(),
-  next: Map<(Node, u8), Node> = Map(),
+  branches: List<List<Branch>> = [[]],  // from each node
   keys_at: Map<Node, List<Text>> = Map(),
 }
 
 pub fn Index.new(kind: Kind) -> Index { Index { kind } }
+
+fn Index.next(self, node: Node, byte: u8) -> Node? {
+  @branches[node].first_where(branch => branch.byte == byte)?.to
+}
+
+fn Index.add_branch(edit self, from: Node, byte: u8) -> Node {
+  to = @branches.size
+  @branches.push([])
+  @branches[from].push(Branch { byte, to })
+  to
+}
 
 // The name can then be found by its key, and by its letters as they stand.
 pub fn Index.add(edit self, name: Str) {
@@ -96,7 +109,7 @@ pub fn Index.add(edit self, name: Str) {
   @keys.add(name_key)
   for spelling in [name_key, joined(words, in_standard_form: false)] {
     var node: Node = 0
-    for byte in spelling.bytes { node = @next.get_or_insert((node, byte), @next.size + 1) }
+    for byte in spelling.bytes { node = @next(node, byte) else @add_branch(node, byte) }
     @keys_at.get_or_insert(node, []).push_unique(name_key)
   }
 }
@@ -104,7 +117,7 @@ pub fn Index.add(edit self, name: Str) {
 // Returns none if no name goes on with this text.
 fn Index.follow(self, start: Node, text: Str) -> Node? {
   var node = start
-  for byte in text.bytes { node = try @next.get((node, byte)) }
+  for byte in text.bytes { node = try @next(node, byte) }
   node
 }
 
@@ -113,33 +126,25 @@ data Progress { size: Size, node: Node }
 
 // Adds each way to go on: with the next word as it stands, or with an abbreviation written out.
 fn Index.advance(self, words: [Text], from: Progress, edit reached: List<Progress>) {
-  at = from.size
-  word = words[at]
+  at = if is_apostrophe_between_letters(words, from.size) { from.size + 1 } else { from.size }
+  word = words.get(at) else return
   follows_number = at > 0 and is_number(words[at - 1])
-  if is_apostrophe_between_letters(words, at) {
-    reached.push_unique(Progress { size: at + 1, node: from.node })
-    return
-  }
-
-  start = if follows_number and is_number(word) {
-    @follow(from.node, " ") else return
-  } else {
-    from.node
-  }
-
+  start = @follow(from.node, if follows_number and is_number(word) { " " } else { "" }) else return
   if @follow(start, word) is some(node) { reached.push_unique(Progress { size: at + 1, node }) }
 
-  // The abbreviation may have gaps of its own, as in "Kerks tr".
-  var letters = ""
-  for last in at..words.size {
-    if is_apostrophe_between_letters(words, last) { continue }
-    if is_number(words[last])
-        or letters.size + words[last].size > word.size + max_abbreviation_size {
-      break
-    }
+  if is_number(word) { return }
+  for form in @forms_of(word, follows_number) {
+    reached.push_unique(Progress { size: at + 1, node: @follow(start, form) else continue })
+  }
 
-    letters.add(words[last])
-    for form in @forms_of(letters, follows_number) {
+  // The abbreviation may have gaps of its own, as in "Kerks tr".
+  var rest = ""
+  for last in at + 1..words.size {
+    if is_apostrophe_between_letters(words, last) { continue }
+    if is_number(words[last]) or rest.size + words[last].size >= max_abbreviation_size { break }
+
+    rest.add(words[last])
+    for form in @forms_of(word + rest, follows_number) {
       reached.push_unique(Progress { size: last + 1, node: @follow(start, form) else continue })
     }
   }
@@ -155,27 +160,43 @@ fn Index.forms_of(self, word: Str, follows_number: Bool) -> List<Text> {
   [form]
 }
 
-// Returns the keys of all the registered names that the words could stand for.
-pub fn Index.keys_for(self, words: [Text]) -> List<Text> {
-  var keys = List<Text>()
-  if words.is_empty() { return keys }
-
+// Returns each way that the words begin with a whole name.
+fn Index.search(self, words: [Text]) -> List<Progress> {
   var reached = List<Progress>(), done = 0
   @advance(words, Progress { size: 0, node: 0 }, edit reached)
-  while done < reached.size {
-    progress = reached[done]
+  while reached.get(done) is some(progress) {
+    @advance(words, progress, edit reached)
     done += 1
-    if progress.size < words.size {
-      @advance(words, progress, edit reached)
-    } else {
-      for name_key in @keys_at.get(progress.node) else [] { keys.push_unique(name_key) }
+  }
+
+  reached.retain(progress => @keys_at.has(progress.node))
+  reached
+}
+
+// Whether the words could stand for a registered name.
+pub fn Index.has(self, words: [Text]) -> Bool {
+  @search(words).any(name => name.size == words.size)
+}
+
+// Returns the keys of all those that they could stand for, except for `own_key`.
+pub fn Index.other_keys(self, words: [Text], own_key: Str) -> List<Text> {
+  var keys = List<Text>()
+  for name in @search(words) {
+    if name.size < words.size { continue }
+    for other in @keys_at[name.node] {
+      if other != own_key { keys.push_unique(other) }
     }
   }
 
   keys
 }
 
-pub fn Index.has(self, words: [Text]) -> Bool { not @keys_for(words).is_empty() }
+// Returns how many words each registered name takes that the words begin with.
+pub fn Index.sizes_at_start(self, words: [Text]) -> List<Size> {
+  var sizes = List<Size>()
+  for name in @search(words) { sizes.push_unique(name.size) }
+  sizes
+}
 
 // Tells a street that isn't in the register from a suffix that isn't understood.
 pub fn ends_like_street(name_key: Str) -> Bool {

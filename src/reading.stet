@@ -103,9 +103,8 @@ pub fn KnownNames.add(edit self, street: Street) {
 
 fn KnownNames.place(self, street_words: [Text], town_words: [Text] = []) -> Place {
   (street, town) = (names.key(street_words), names.key(town_words))
-  other_streets = Set.of(@streets.keys_for(street_words).filter(key => key != street))
-  other_towns = @towns.keys_for(town_words).filter(key => key != town)
-  Place { street, other_streets, town, other_towns }
+  other_streets = Set.of(@streets.other_keys(street_words, street))
+  Place { street, other_streets, town, other_towns: @towns.other_keys(town_words, town) }
 }
 
 fn Place.in_town_of(self, other: Place) -> Place {
@@ -140,10 +139,11 @@ fn KnownNames.has_names_of(self, place: Place) -> Bool {
 // One run of words is a street, which may have a town at either end, or just a town.
 fn KnownNames.places_in_run(self, words: [Text]) -> List<Place> {
   var places: List<Place> = [@place(words)]
+  town_sizes = @towns.sizes_at_start(words)
   for cut in 0..words.size {
     (left, right) = (words[..cut], words[cut..])
     if @towns.has(right) { places.push(@place(left, right)) }
-    if @towns.has(left) { places.push(@place(right, left)) }
+    if town_sizes.has(cut) { places.push(@place(right, left)) }
   }
 
   places
@@ -195,10 +195,11 @@ fn KnownNames.longer_streets(
   if start == end or place.street.is_empty() or not @has_names_of(place) { return streets }
 
   for from in 0..end {
-    // A name that's wholly in the suffix, as Huis can be, isn't a longer street.
-    for to in (if from < start { start } else { end }) + 1..=words.size {
-      if not @streets.has(words[from..to]) { continue }
-      longer = @place(words[from..to])
+    for size in @streets.sizes_at_start(words[from..]) {
+      // A name that's wholly in the suffix, as Huis can be, isn't a longer street.
+      if from + size <= if from < start { start } else { end } { continue }
+
+      longer = @place(words[from..from + size])
       if longer.street != place.street and longer.street.contains(place.street) {
         streets.push(longer)
       }
@@ -222,9 +223,10 @@ fn KnownNames.longer_towns(
   if shorter.is_empty() or not @has_names_of(place) { return towns }
 
   for from in 0..end {
-    for to in max(from, start) + 1..=words.size {
-      if not @towns.has(words[from..to]) { continue }
-      longer = @place([], words[from..to])
+    for size in @towns.sizes_at_start(words[from..]) {
+      if from + size <= start { continue }
+
+      longer = @place([], words[from..from + size])
       if longer.town != shorter and longer.town.contains(shorter) { towns.push(longer) }
     }
   }
