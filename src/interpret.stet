@@ -97,30 +97,30 @@ fn readings_with_door(register: Register, words: [Text]) -> List<Reading> {
   if has_door { readings } else { [] }
 }
 
-fn readings_of_wordings(register: Register, text: Str) -> List<Reading> fails Unreadable {
-  claim if succeeds and not country.is_mentioned(split(text)) {
-    result == readings_of_words(register, split(text))
+fn readings_of_wordings(register: Register, words: [Text], has_letter: Bool) -> List<Reading>
+    fails Unreadable {
+  claim if succeeds and not country.is_mentioned(words) {
+    result == readings_of_words(register, words)
   }
 
   // Each reading has all the words but the country's, and keeps a registered postcode.
   claim if succeeds {
     every reading in result {
-      any wording in country.wordings(register, split(text), has_letter_on_last_number(text))
-          + [split(text)] {
-        country.keeps_all_but_country(wording, split(text))
+      any wording in country.wordings(register, words, has_letter) + [copy words] {
+        country.keeps_all_but_country(wording, words)
           and readings_of_words(register, wording) returns _
           and readings_of_words(register, wording).has(reading)
       }
     }
   }
 
-  claim if succeeds and country.names_postcode_of(register.doors, split(text)) {
+  claim if succeeds and country.names_postcode_of(register.doors, words) {
     every reading in result { reading.postcode is :whole(_) }
   }
 
   // No rival is lost: a reading of any wording is only left out if it fits no door.
-  claim if split(text).size <= 40 and country.is_mentioned(split(text)) {
-    every wording in country.wordings(register, split(text), has_letter_on_last_number(text)) {
+  claim if words.size <= 40 and country.is_mentioned(words) {
+    every wording in country.wordings(register, words, has_letter) {
       if readings_of_words(register, wording) returns readings {
         every reading in readings {
           rules_out_every_door(register.doors, reading) or (succeeds and result.has(reading))
@@ -129,12 +129,11 @@ fn readings_of_wordings(register: Register, text: Str) -> List<Reading> fails Un
     }
   }
 
-  words = split(text)
   if words.size > max_words { fail :too_long }
   if not country.is_mentioned(words) { return readings_of_words(register, words) }
 
   // The wordings that fit a door are rivals. If none does, the likeliest says what's wrong.
-  wordings = country.wordings(register, words, has_letter_on_last_number(text))
+  wordings = country.wordings(register, words, has_letter)
   others = wordings[1..].flat_map(wording => readings_with_door(register, wording))
   prove every at in 1..wordings.size {
     readings_with_door(register, wordings[at]) returns _
@@ -146,5 +145,6 @@ fn readings_of_wordings(register: Register, text: Str) -> List<Reading> fails Un
 }
 
 pub fn readings_of(register: Register, text: Str) -> List<Reading> fails Unreadable {
-  namesakes.decide(register, readings_of_wordings(register, text))
+  readings = readings_of_wordings(register, split(text), has_letter_on_last_number(text))
+  namesakes.decide(register, readings)
 }

@@ -247,6 +247,8 @@ fn KnownNames.readings_around(
   past: Size,
   postcode: TypedPostcode,
 ) -> List<Reading> {
+  claim every reading in result { reading.postcode == postcode }
+
   var readings = List<Reading>()
   for (from, to) in [(0, at), (past, words.size)] {
     first = from + (words[from..to].find_where(word => is_number(word)) else continue)
@@ -310,6 +312,8 @@ fn KnownNames.street_inside(self, suffix: [Text]) -> Place? {
 // checked against the postcode. This reading names it too. It keeps the whole suffix, so it fits no
 // door that the other doesn't.
 pub fn KnownNames.with_street_from_suffix(self, reading: Reading) -> Reading? {
+  claim if result is some(named) { named.postcode == reading.postcode }
+
   if not reading.place.street.is_empty() { return none }
   place = try @street_inside(reading.suffix)
   Reading { ..reading, place: place.in_town_of(reading.place) }

@@ -176,7 +176,15 @@ pub fn fits_door(register: Register, reading: Reading) -> Bool {
   if reading.postcode is not :whole(_) { return not doors_on_street(register, reading).is_empty() }
 
   var matcher = fit.Matcher(reading.suffix)
-  for position in register.in_postcode(reading.postcode) {
+  positions = register.in_postcode(reading.postcode)
+  for at, position in positions {
+    invariant matcher.words == reading.suffix
+    invariant every tried in positions[..at] {
+      if fit.is_consistent(reading, register.doors[tried]) {
+        fit.rules_out(reading.suffix, register.doors[tried])
+      }
+    }
+
     door = register.doors[position]
     if reading.is_at_house_of(door) and matcher.fit(door) is not :unrelated { return true }
   }
