@@ -53,6 +53,7 @@ def write_register():
                 for floor in FLOORS:
                     file.write(f"{town}.{number}.{floor},Kerkstraat,{number},,{floor},")
                     file.write(f"{5000 + at}A{chr(65 + number // 10)},{town}\n")
+        file.write(f"namesake,{TOWNS[0]},1,,,5000ZZ,{TOWNS[0]}\n")
         for door in range(TOWER_DOORS):
             file.write(f"tower{door},Toren,1,,{door},9999ZZ,Stad\n")
         for door in range(1000, 1020):
@@ -145,6 +146,11 @@ def check_largest_requests(client):
         ("1 Kerkstraat NL " + "1000 Stad " * 17 + "The Netherlands", "disagreement"),
         ("1 Kerkstraat " + "NL 1000 Stad " * 12 + "The Netherlands", "disagreement"),
         (f"{LONGEST_NAME} 99999A-1000, NL-9999 ZY {LONGEST_NAME}, The Netherlands", "found"),
+        ("K' e r k s t r 1-2, 5000 AA D' o r p a a", "found"),
+        ("9999ZZ 1 " + "s t r " * 12, "not_found"),  # An unknown street there is a suffix.
+        ("1 " + "v' " * 19, "unreadable"),
+        ("Dorpaa 1-2, 5000AA", "disagreement"),
+        ("NL-5000AA Dorpaa" + " 1" * 34 + " The Netherlands", "disagreement"),
         ("9999ZZ 1-1999, NL".ljust(512), "found"),
         ("9999ZZ 1-1999,".ljust(511) + "NL", "bad_request"),
         ("1 " * 256, "unreadable"),
