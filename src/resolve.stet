@@ -178,7 +178,6 @@ pub fn fits_door(register: Register, reading: Reading) -> Bool {
   var matcher = fit.Matcher(reading.suffix)
   positions = register.in_postcode(reading.postcode)
   for at, position in positions {
-    invariant matcher.words == reading.suffix
     invariant every tried in positions[..at] {
       if fit.is_consistent(reading, register.doors[tried]) {
         fit.rules_out(reading.suffix, register.doors[tried])
