@@ -38,7 +38,7 @@
 - Naming a floor could mean any door on it, so `12 tweede etage` lists both 12-2 and 12-2A, where `12-2` finds the first. The same goes for 12-II and 12-IIA, or 12-H and 12-HA, and for a town's word for a floor, such as `boven`. But a suffix that the town lists as a floor of its own, like -IV or -BSA, is never a door on a shorter one.
 - Names match through common abbreviations (`str.`, `ln`, `Burg.`, `2e` for `Tweede`). In a typed street, `pl` may stand for `plein`, `plaats` or `plantsoen`, and the usual rules decide among the doors of all those streets. `pln` is only `plein`, and so is `pl` in a town's name or in the register.
 - Spaces and apostrophes between the letters of a street's or town's name don't matter, so `Burg wal` and `t' Hoogt` work. If the words could name two streets or towns, as `Burg wal` could Burgwal and Burgemeester Wal, the usual rules decide among the doors of both.
-- An abbreviation may have a gap in it, but is only one if it ends at a gap. `Burg.`, `St.`, `Tweede` and the like must begin at one too. So `Burgwal` isn't Burgemeester Wal, and `10e weg` isn't Tiendeweg.
+- An abbreviation may have a gap in it, but is only one if it ends at a gap. `Burg.`, `St.`, `Tweede` and the like must begin at one too. So `Burgwal` isn't Burgemeester Wal, and `10e weg` isn't Tiendeweg. Where the register has a gap after such a word, it can be left out if the name's other words are as the register has them, so Tweede Lincoln Weg is `Tweede Lincolnweg`, but not `2e Lincolnweg`.
 - With a whole postcode and no other street, a name that's both a town and a street is checked as the street, if that street is in one of the postcode's towns or has the door. So `Oosterblokker 12, 1696 AB` is a `street` disagreement, and doesn't find that postcode's Kerkweg 12.
 - A street that's only part of a town's name, as Dam is of `A'dam`, is checked only if it has the door. That goes for `10A' Dam` too.
 - A town's name that comes straight after the postcode and ends the address, apart from any country, is the town. It's never a `street` disagreement, but it can still find a door on the postcode's own street of that name.
