@@ -84,13 +84,17 @@ spec fn shows(list: Shortlist, register: Register, candidates: [Candidate]) -> B
 fn listing(door: Door) -> Listing { Listing { id: door.id, spelling: door.spelling() } }
 
 // The best fits come first, so that they're the last to be cut.
+pub fn best_first(register: Register, candidates: [Candidate]) -> List<Candidate> {
+  candidates.sorted_by(
+    candidate => (Int(candidate.fit), register.doors[candidate.position].list_order())
+  )
+}
+
 fn shortlist(register: Register, candidates: [Candidate]) -> Shortlist {
   proved require are_distinct_doors(candidates, register)
   claim shows(result, register, candidates)
 
-  ranked = candidates.sorted_by(
-    candidate => (Int(candidate.fit), register.doors[candidate.position].list_order())
-  )
+  ranked = best_first(register, candidates)
   doors =
     ranked.first_items(max_listed).map(candidate => listing(register.doors[candidate.position]))
   Shortlist { total: candidates.size, doors }

@@ -1,29 +1,19 @@
 import ./layouts { Address, Layout, layouts }
 import ./names
+import ./outcomes { outcome }
 import ./register_file
 import ./samples {
-  lookalike_register, register_of, sample_register, spread_register, village_register,
+  lookalike_register, register_csv, register_of, sample_register, spread_register, towns_json,
+  village_register,
 }
 import ./towns
 
-fn ask(address: Str, register: Register = sample_register()) -> Text {
+// The sample, with its own identifiers.
+fn numbered_sample() -> Register { register_file.parse(register_csv, towns.parse(towns_json)) }
+
+fn ask(address: Str, register: Register = numbered_sample()) -> Text {
   reply_to(register, json.object().text("address", address).finish(), :private)
     else panic("a request gets a reply")
-}
-
-fn Listing.in_brief(self) -> Str { @spelling.cut(',').0 }
-fn Shortlist.in_brief(self) -> Text { @doors.map(door => "{door.in_brief()}").join(", ") }
-
-fn gist(address: Str, register: Register = lookalike_register()) -> Text {
-  match json.decode<Body>(ask(address, register)) {
-    :found(door) => door.in_brief()
-    :choose(list) => "choose {list.in_brief()}"
-    :disagreement(told) =>
-      "{told.about.name}: {told.by_postcode.in_brief()} / {told.by_street.in_brief()}"
-    :not_found(told) => "{told.reason.name}: {told.nearby.in_brief()}"
-    :unreadable(told) => told.reason.name
-    else => "nothing"
-  }
 }
 
 test "a door that's found comes with its identifier and official spelling" {
@@ -32,7 +22,7 @@ test "a door that's found comes with its identifier and official spelling" {
 }
 
 test "every official spelling resolves to itself, even with space around it" {
-  register = sample_register()
+  register = numbered_sample()
   for door in register.doors {
     reply = json.decode<Body>(ask(" {door.spelling()}\n", register))
     expect reply == :found(Listing { id: door.id, spelling: door.spelling() })
@@ -132,89 +122,101 @@ test "no extra words hide a registered street that disagrees, wherever they stan
 }
 
 test "pl. may stand for plaats as well as plein" {
-  expect gist("Kerkpl. 1, 1017GC") == "choose Kerkplein 1, Kerkplaats 1"
-  expect gist("Kerkpl. 3, 1017GC") == "choose Kerkplein 3, Kerkplaats 3A"
-  expect gist("Kerkpl. 2, 1017GC") == "Kerkplaats 2"
-  expect gist("Kerkpln 1, 1017GC") == "Kerkplein 1"
-  expect gist("Mariapl. 4, 3511LH") == "Mariaplaats 4"
-  expect gist("Mariaplein 4, 3511LH") == "street: Mariaplaats 4 / "
-  expect gist("Kerkpl. 1, 3511LH") == "street:  / Kerkplein 1, Kerkplaats 1"
-  expect gist("4 Mariapl., second floor, 1017GC") == "street:  / Mariaplaats 4"
+  expect outcome("Kerkpl. 1, 1017GC", lookalike_register()) == "choose Kerkplein 1, Kerkplaats 1"
+  expect outcome("Kerkpl. 3, 1017GC", lookalike_register()) == "choose Kerkplein 3, Kerkplaats 3A"
+  expect outcome("Kerkpl. 2, 1017GC", lookalike_register()) == "Kerkplaats 2"
+  expect outcome("Kerkpln 1, 1017GC", lookalike_register()) == "Kerkplein 1"
+  expect outcome("Mariapl. 4, 3511LH", lookalike_register()) == "Mariaplaats 4"
+  expect outcome("Mariaplein 4, 3511LH", lookalike_register()) == "street: Mariaplaats 4 / "
+  expect outcome("Kerkpl. 1, 3511LH", lookalike_register())
+    == "street:  / Kerkplein 1, Kerkplaats 1"
+  expect outcome("4 Mariapl., second floor, 1017GC", lookalike_register())
+    == "street:  / Mariaplaats 4"
 }
 
 test "a door that takes its letter from a floor's name is only offered" {
-  expect gist("1017GA 12 III") == "choose Kerkstraat 12I-2"
-  expect gist("1017GA 24 bg") == "choose Kerkstraat 24B-G"
-  expect gist("1017GA 14 III") == "choose Kerkstraat 14-3, Kerkstraat 14I-2"
-  expect gist("1017GA 20 III") == "choose Kerkstraat 20I-II"
+  expect outcome("1017GA 12 III", lookalike_register()) == "choose Kerkstraat 12I-2"
+  expect outcome("1017GA 24 bg", lookalike_register()) == "choose Kerkstraat 24B-G"
+  expect outcome("1017GA 14 III", lookalike_register())
+    == "choose Kerkstraat 14-3, Kerkstraat 14I-2"
+  expect outcome("1017GA 20 III", lookalike_register()) == "choose Kerkstraat 20I-II"
 
-  expect gist("1017GA 12I II") == "Kerkstraat 12I-2"
-  expect gist("1017GA 12AII") == "Kerkstraat 12A-2"
-  expect gist("Kerkstraat 20I-II, 1017 GA Amsterdam") == "Kerkstraat 20I-II"
+  expect outcome("1017GA 12I II", lookalike_register()) == "Kerkstraat 12I-2"
+  expect outcome("1017GA 12AII", lookalike_register()) == "Kerkstraat 12A-2"
+  expect outcome("Kerkstraat 20I-II, 1017 GA Amsterdam", lookalike_register())
+    == "Kerkstraat 20I-II"
 }
 
 test "the start of a street's name isn't a floor, even if that street lacks the door" {
-  expect gist("16 {each("Tweede", "2e")} Weteringdwarsstraat, 1017SV")
+  expect outcome("16 {each("Tweede", "2e")} Weteringdwarsstraat, 1017SV", lookalike_register())
     == "street: Weteringdwarsstraat 16-2 / "
 
-  expect gist("Weteringdwarsstraat 16 tweede, 1017SV") == "Weteringdwarsstraat 16-2"
-  expect gist("16-2 Weteringdwarsstraat, 1017SV") == "Weteringdwarsstraat 16-2"
-  expect gist("12 Tweede Weteringdwarsstraat, 1017SW") == "Tweede Weteringdwarsstraat 12"
-}
-
-fn spread_gist(address: Str, more_rows: Str = "") -> Text {
-  gist(address, spread_register(more_rows))
+  expect outcome("Weteringdwarsstraat 16 tweede, 1017SV", lookalike_register())
+    == "Weteringdwarsstraat 16-2"
+  expect outcome("16-2 Weteringdwarsstraat, 1017SV", lookalike_register())
+    == "Weteringdwarsstraat 16-2"
+  expect outcome("12 Tweede Weteringdwarsstraat, 1017SW", lookalike_register())
+    == "Tweede Weteringdwarsstraat 12"
 }
 
 test "a street, a number and a town find a door" {
-  expect ask(each("kerkstr 12 II, Amsterdam", "A'dam, 12-2 Kerkstraat"), spread_register())
-    == `{"status":"found","id":"3","spelling":"Kerkstraat 12-2, 1017 GA Amsterdam"}`
-  expect spread_gist("Kerkstraat 12 eerste etage, Haarlem") == "Kerkstraat 12-RD"
-  expect spread_gist("Plein 1944 3 second floor, Den Haag") == "Plein 1944 3B"
-  expect spread_gist("Kerkstraat 12, Amsterdam") == "choose Kerkstraat 12-1, Kerkstraat 12-2"
+  expect outcome(each("kerkstr 12 II, Amsterdam", "A'dam, 12-2 Kerkstraat"), spread_register())
+    == "Kerkstraat 12-2"
+  expect outcome("Kerkstraat 12 eerste etage, Haarlem", spread_register()) == "Kerkstraat 12-RD"
+  expect outcome("Plein 1944 3 second floor, Den Haag", spread_register()) == "Plein 1944 3B"
+  expect outcome("Kerkstraat 12, Amsterdam", spread_register())
+    == "choose Kerkstraat 12-1, Kerkstraat 12-2"
 }
 
 test "without a postcode, a house is one house across its postcodes" {
-  expect spread_gist("Kerkstraat 10, Amsterdam") == "Kerkstraat 10"
-  expect spread_gist("Kerkstraat 14-2, Amsterdam") == "choose Kerkstraat 14-II, Kerkstraat 14-2"
-  expect spread_gist("Kerkstraat 14-2, 1017GA") == "Kerkstraat 14-2"
+  expect outcome("Kerkstraat 10, Amsterdam", spread_register()) == "Kerkstraat 10"
+  expect outcome("Kerkstraat 14-2, Amsterdam", spread_register())
+    == "choose Kerkstraat 14-II, Kerkstraat 14-2"
+  expect outcome("Kerkstraat 14-2, 1017GA", spread_register()) == "Kerkstraat 14-2"
 }
 
 test "with no town, each town's doors are offered by its own conventions, and none is found" {
-  expect spread_gist("Kerkstraat 12 eerste etage") == "choose Kerkstraat 12-RD, Kerkstraat 12-1"
-  expect spread_gist("Kerkstraat 12 rood") == "choose Kerkstraat 12-RD"
-  expect spread_gist("Kerkstraat 10") == "choose Kerkstraat 10, Kerkstraat 10A"
+  expect outcome("Kerkstraat 12 eerste etage", spread_register())
+    == "choose Kerkstraat 12-RD, Kerkstraat 12-1"
+  expect outcome("Kerkstraat 12 rood", spread_register()) == "choose Kerkstraat 12-RD"
+  expect outcome("Kerkstraat 10", spread_register()) == "choose Kerkstraat 10, Kerkstraat 10A"
 }
 
 test "a door whose suffix is part of a longer street in its town is only offered" {
-  expect spread_gist("16 Tweede Weteringdwarsstraat, {each("Amsterdam", "1017SV")}")
+  expect outcome("16 Tweede Weteringdwarsstraat, {each("Amsterdam", "1017SV")}", spread_register())
     == "choose Weteringdwarsstraat 16-2"
-  expect spread_gist("Weteringdwarsstraat 16 tweede, Amsterdam") == "Weteringdwarsstraat 16-2"
-  expect spread_gist("12 Tweede Weteringdwarsstraat, Amsterdam") == "Tweede Weteringdwarsstraat 12"
+  expect outcome("Weteringdwarsstraat 16 tweede, Amsterdam", spread_register())
+    == "Weteringdwarsstraat 16-2"
+  expect outcome("12 Tweede Weteringdwarsstraat, Amsterdam", spread_register())
+    == "Tweede Weteringdwarsstraat 12"
 
   text = "12 Tweede Kerkstraat, Amsterdam"
-  expect spread_gist(text, "a,Tweede Kerkstraat,9,,,1099ZZ,Amsterdam") == "choose Kerkstraat 12-2"
-  expect spread_gist(text, "a,Tweede Kerkstraat,12,,,1099ZZ,Amsterdam")
+  expect outcome(text, spread_register(",Tweede Kerkstraat,9,,,1099ZZ,Amsterdam"))
+    == "choose Kerkstraat 12-2"
+  expect outcome(text, spread_register(",Tweede Kerkstraat,12,,,1099ZZ,Amsterdam"))
     == "choose Tweede Kerkstraat 12, Kerkstraat 12-2"
-  expect spread_gist(text, "a,Tweede Kerkstraat,12,,,2011ZZ,Haarlem") == "Kerkstraat 12-2"
+  expect outcome(text, spread_register(",Tweede Kerkstraat,12,,,2011ZZ,Haarlem"))
+    == "Kerkstraat 12-2"
 }
 
 test "without a postcode, the reply names the part that the register lacks" {
-  expect spread_gist("Kerkstraat 99{each(", Amsterdam", "")}") == "unknown_number: "
-  expect spread_gist("Kerkstraat 10, Haarlem") == "unknown_number: "
-  expect spread_gist(each("Kerkstraat 12 rood, Amsterdam", "12 Kerkstraat, 2nd floor, Amsterdam"))
-    == "unknown_suffix: Kerkstraat 12-1, Kerkstraat 12-2"
+  expect outcome("Kerkstraat 99{each(", Amsterdam", "")}", spread_register()) == "unknown_number: "
+  expect outcome("Kerkstraat 10, Haarlem", spread_register()) == "unknown_number: "
+  expect outcome(
+    each("Kerkstraat 12 rood, Amsterdam", "12 Kerkstraat, 2nd floor, Amsterdam"),
+    spread_register(),
+  ) == "unknown_suffix: Kerkstraat 12-1, Kerkstraat 12-2"
 
   everywhere = "Kerkstraat 12-RD, Kerkstraat 12-ZW, Kerkstraat 12-1, Kerkstraat 12-2"
-  expect spread_gist("Kerkstraat 12, Den Haag") == "unknown_street: {everywhere}"
-  expect spread_gist("Kerkstraat 99, Den Haag") == "unknown_street: "
-  expect spread_gist("Kerkstraat 12 zolder") == "unknown_suffix: {everywhere}"
+  expect outcome("Kerkstraat 12, Den Haag", spread_register()) == "unknown_street: {everywhere}"
+  expect outcome("Kerkstraat 99, Den Haag", spread_register()) == "unknown_street: "
+  expect outcome("Kerkstraat 12 zolder", spread_register()) == "unknown_suffix: {everywhere}"
 }
 
 test "a town that the register lacks is like any other unknown word" {
-  expect spread_gist("Kerkstraat 10, {each("Zwolle", "Langedijk", "Utrecht")}")
+  expect outcome("Kerkstraat 10, {each("Zwolle", "Langedijk", "Utrecht")}", spread_register())
     == "unknown_suffix: Kerkstraat 10, Kerkstraat 10A"
-  expect spread_gist("Zwolle, Kerkstraat 10") == "no_postcode"
+  expect outcome("Zwolle, Kerkstraat 10", spread_register()) == "no_postcode"
 }
 
 test "without a registered street, the form has to ask for a postcode" {
@@ -227,13 +229,13 @@ test "without a registered street, the form has to ask for a postcode" {
     "Nieuwe Kerkstraat 10, Amsterdam",
     "Nieuwe Kerkstraat, Amsterdam",
   )
-  expect spread_gist(text) == "no_postcode"
+  expect outcome(text, spread_register()) == "no_postcode"
 }
 
 test "no door is found on a street that wasn't named apart from the suffix" {
-  expect spread_gist("12 huis achter, Amsterdam", "a,Huis,12,,HA,1099ZZ,Amsterdam")
+  expect outcome("12 huis achter, Amsterdam", spread_register(",Huis,12,,HA,1099ZZ,Amsterdam"))
     == "unknown_suffix: Huis 12-HA"
-  expect spread_gist("12, Amsterdam", "a,-,12,,,1099ZZ,Amsterdam") == "no_postcode"
+  expect outcome("12, Amsterdam", spread_register(",-,12,,,1099ZZ,Amsterdam")) == "no_postcode"
 }
 
 test "with a registered street and no house number, it has to ask for the number" {
@@ -245,27 +247,31 @@ test "with a registered street and no house number, it has to ask for the number
     "Plein 1944",
     "2e Weteringdwarsstraat",
   )
-  expect spread_gist(each("{street}", "{street}, Amsterdam", "Den Haag, {street}")) == "no_number"
+  expect outcome(each("{street}", "{street}, Amsterdam", "Den Haag, {street}"), spread_register())
+    == "no_number"
 }
 
 test "half a postcode narrows the doors" {
-  expect spread_gist("Kerkstraat 14-2, 1018 Amsterdam") == "Kerkstraat 14-II"
-  expect spread_gist("Kerkstraat 10, 1017 Amsterdam") == "Kerkstraat 10"
-  expect spread_gist(each("2511 Den Haag, Plein 1944 3", "3 Plein 1944, 2511 's-Gravenhage"))
-    == "Plein 1944 3"
+  expect outcome("Kerkstraat 14-2, 1018 Amsterdam", spread_register()) == "Kerkstraat 14-II"
+  expect outcome("Kerkstraat 10, 1017 Amsterdam", spread_register()) == "Kerkstraat 10"
+  expect outcome(
+    each("2511 Den Haag, Plein 1944 3", "3 Plein 1944, 2511 's-Gravenhage"),
+    spread_register(),
+  ) == "Plein 1944 3"
 }
 
 test "four digits before the town may also be in the street, the number or the suffix" {
-  expect spread_gist("Kerkstraat 20, 1017 Amsterdam") == "choose Kerkstraat 20, Kerkstraat 20-1017"
-  expect spread_gist("IJburglaan 1500 Amsterdam") == "choose IJburglaan 1500-2"
-  expect spread_gist("Kerkstraat, 1017 Amsterdam") == "unknown_number: "
+  expect outcome("Kerkstraat 20, 1017 Amsterdam", spread_register())
+    == "choose Kerkstraat 20, Kerkstraat 20-1017"
+  expect outcome("IJburglaan 1500 Amsterdam", spread_register()) == "choose IJburglaan 1500-2"
+  expect outcome("Kerkstraat, 1017 Amsterdam", spread_register()) == "unknown_number: "
 
   text = "3 Plein 1944 Den Haag"
-  expect spread_gist(text, "a,Plein,3,,,1944AA,'s-Gravenhage")
+  expect outcome(text, spread_register(",Plein,3,,,1944AA,'s-Gravenhage"))
     == "choose Plein 3, Plein 1944 3, Plein 1944 3B"
 
   // As half a postcode, the digits would disagree with a registered door.
-  expect spread_gist(text, "a,Plein,3,,,2511CR,'s-Gravenhage\nb,Hof,3,,,1944AA,Haarlem")
+  expect outcome(text, spread_register(",Plein,3,,,2511CR,'s-Gravenhage\n,Hof,3,,,1944AA,Haarlem"))
     == "Plein 1944 3"
 }
 
@@ -275,24 +281,27 @@ test "half a postcode is checked as a whole one is" {
   expect told.postcode == "1087" and told.postcode_covers == ["IJburglaan, Amsterdam"]
 
   house = "Kerkstraat 12-2, Kerkstraat 12-1"
-  expect spread_gist("Kerkstraat 12-2, 1087 Amsterdam") == "street:  / {house}"
-  expect spread_gist("Kerkstraat 12-2, 1018 Amsterdam") == "number:  / {house}"
-  expect spread_gist("Kerkstraat 12-2, 2011 Amsterdam")
+  expect outcome("Kerkstraat 12-2, 1087 Amsterdam", spread_register()) == "street:  / {house}"
+  expect outcome("Kerkstraat 12-2, 1018 Amsterdam", spread_register()) == "number:  / {house}"
+  expect outcome("Kerkstraat 12-2, 2011 Amsterdam", spread_register())
     == "town: Kerkstraat 12-RD, Kerkstraat 12-ZW / {house}"
-  expect spread_gist("Kerkstraat 12-2, 9999 Amsterdam") == "unknown_postcode: {house}"
-  expect spread_gist("Kerkstraat 99, 1017 Amsterdam") == "unknown_number: "
-  expect spread_gist("Kerkstraat 10B, 1017 Amsterdam")
+  expect outcome("Kerkstraat 12-2, 9999 Amsterdam", spread_register())
+    == "unknown_postcode: {house}"
+  expect outcome("Kerkstraat 99, 1017 Amsterdam", spread_register()) == "unknown_number: "
+  expect outcome("Kerkstraat 10B, 1017 Amsterdam", spread_register())
     == "unknown_suffix: Kerkstraat 10, Kerkstraat 10A"
-  expect spread_gist("12 Kerkstraat, 2nd floor, 1087 Amsterdam").starts_with("street: ")
+  expect outcome("12 Kerkstraat, 2nd floor, 1087 Amsterdam", spread_register())
+    .starts_with("street: ")
 }
 
 test "so is a longer street" {
-  expect spread_gist("16 Tweede Weteringdwarsstraat, 1017 Amsterdam")
+  expect outcome("16 Tweede Weteringdwarsstraat, 1017 Amsterdam", spread_register())
     == "choose Weteringdwarsstraat 16-2"
 
-  rows = "a,Tweede Kerkstraat,9,,,1099ZZ,Amsterdam\nb,Kerkstraat 12,9,,,1099ZZ,Amsterdam"
-  expect spread_gist("14 Tweede Kerkstraat, 1017 Amsterdam", rows) == "street: Kerkstraat 14-2 / "
-  expect spread_gist("Kerkstraat 12 2, 1017 Amsterdam", rows) == "street:  / "
+  rows = ",Tweede Kerkstraat,9,,,1099ZZ,Amsterdam\n,Kerkstraat 12,9,,,1099ZZ,Amsterdam"
+  expect outcome("14 Tweede Kerkstraat, 1017 Amsterdam", spread_register(rows))
+    == "street: Kerkstraat 14-2 / "
+  expect outcome("Kerkstraat 12 2, 1017 Amsterdam", spread_register(rows)) == "street:  / "
 }
 
 test "other digits aren't half a postcode" {
@@ -304,8 +313,9 @@ test "other digits aren't half a postcode" {
     "0117 Amsterdam",
     "01017 Amsterdam",
   )
-  expect spread_gist("Kerkstraat 10, {rest}") == "unknown_suffix: Kerkstraat 10, Kerkstraat 10A"
-  expect spread_gist("{each("10", "Molenhof 10")}, 1017 Amsterdam") == "no_postcode"
+  expect outcome("Kerkstraat 10, {rest}", spread_register())
+    == "unknown_suffix: Kerkstraat 10, Kerkstraat 10A"
+  expect outcome("{each("10", "Molenhof 10")}, 1017 Amsterdam", spread_register()) == "no_postcode"
 }
 
 test "a number and its suffix may look like a postcode that isn't registered" {
@@ -314,33 +324,34 @@ test "a number and its suffix may look like a postcode that isn't registered" {
     "1500 II hoog IJburglaan, Amsterdam",
     "IJburglaan 1500II, 1087 Amsterdam",
   )
-  expect spread_gist(text) == "IJburglaan 1500-2"
-  expect spread_gist("IJburglaan 1500 II") == "choose IJburglaan 1500-2"
+  expect outcome(text, spread_register()) == "IJburglaan 1500-2"
+  expect outcome("IJburglaan 1500 II", spread_register()) == "choose IJburglaan 1500-2"
 }
 
 test "it's a postcode if it's registered, or if no door fits otherwise" {
-  expect spread_gist(
+  expect outcome(
     "Kerkstraat, 1017 GA Amsterdam",
-    each("", "a,Kerkstraat,1017,,GA,1018AB,Amsterdam"),
+    spread_register(each("", ",Kerkstraat,1017,,GA,1018AB,Amsterdam")),
   ) == "no_number"
-  expect spread_gist(each("IJburglaan 1500 IV, Amsterdam", "IJburglaan 1500 II, Haarlem"))
-    == "no_number"
+  expect outcome(
+    each("IJburglaan 1500 IV, Amsterdam", "IJburglaan 1500 II, Haarlem"),
+    spread_register(),
+  ) == "no_number"
 }
 
 test "a door that fits that way has the same rivals as any other" {
-  expect spread_gist("Plein 1944 nr 3B, Den Haag", "a,Plein,1944,,3B,2511CR,'s-Gravenhage")
-    == "choose Plein 1944-3B, Plein 1944 3B"
+  expect outcome(
+    "Plein 1944 nr 3B, Den Haag",
+    spread_register(",Plein,1944,,3B,2511CR,'s-Gravenhage"),
+  ) == "choose Plein 1944-3B, Plein 1944 3B"
 }
 
 test "a typed postcode is never dropped to get a match" {
-  expect spread_gist("Kerkstraat 12-2, {each("9999", "1017")} ZZ Amsterdam")
+  expect outcome("Kerkstraat 12-2, {each("9999", "1017")} ZZ Amsterdam", spread_register())
     == "unknown_postcode: Kerkstraat 12-2, Kerkstraat 12-1"
-  expect spread_gist("IJburglaan 1500 II, 9999 ZZ Amsterdam").starts_with("unknown_postcode: ")
-  expect spread_gist("Plein 1944 NR 3, Den Haag") == "unknown_postcode: "
-}
-
-fn sample_gist(address: Str, more_rows: Str = "") -> Text {
-  gist(address, sample_register(more_rows))
+  expect outcome("IJburglaan 1500 II, 9999 ZZ Amsterdam", spread_register())
+    .starts_with("unknown_postcode: ")
+  expect outcome("Plein 1944 NR 3, Den Haag", spread_register()) == "unknown_postcode: "
 }
 
 test "an address may end with the country" {
@@ -362,37 +373,37 @@ test "NL may come straight before the postcode, whole or half" {
     "Kerkstraat 12-2, NL -1017 GC",
   )
   expect ask(text) == ask("Kerkstraat 12-2, 1017 GC Amsterdam")
-  expect sample_gist("Kerkstraat 12-2, NL-9999 ZZ Amsterdam").starts_with("unknown_postcode: ")
+  expect outcome("Kerkstraat 12-2, NL-9999 ZZ Amsterdam").starts_with("unknown_postcode: ")
 }
 
 test "nothing else may" {
   prefix = each("BE", "B", "Nederland", "Holland", "NL-NL", "NL-BE", "BE-NL", "NLD")
-  expect sample_gist("Kerkstraat 12-2, {prefix}-1017 GC Amsterdam").starts_with("unknown_suffix: ")
+  expect outcome("Kerkstraat 12-2, {prefix}-1017 GC Amsterdam").starts_with("unknown_suffix: ")
 }
 
 test "the country needs no postcode or town" {
-  expect sample_gist("Oudegracht 12 bis, Utrecht, Netherlands") == "Oudegracht 12-BS"
-  expect sample_gist("Laan van Nieuw Oost-Indië 12 first floor, The Hague, The Netherlands")
+  expect outcome("Oudegracht 12 bis, Utrecht, Netherlands") == "Oudegracht 12-BS"
+  expect outcome("Laan van Nieuw Oost-Indië 12 first floor, The Hague, The Netherlands")
     == "Laan van Nieuw Oost-Indië 12A"
-  expect sample_gist("Kerkstraat 12 rood, Nederland") == "choose Kerkstraat 12-RD"
+  expect outcome("Kerkstraat 12 rood, Nederland") == "choose Kerkstraat 12-RD"
 }
 
 test "the country settles no choice, even after an official spelling" {
-  expect sample_gist("Kerkstraat 12, 1017 GC Amsterdam, NL")
+  expect outcome("Kerkstraat 12, 1017 GC Amsterdam, NL")
     == "choose Kerkstraat 12-H, Kerkstraat 12-1, Kerkstraat 12-2, Kerkstraat 12-3A, Kerkstraat 12-3V"
-  expect sample_gist("Kerkstraat 16-2, 1017 GC Amsterdam, Nederland")
+  expect outcome("Kerkstraat 16-2, 1017 GC Amsterdam, Nederland")
     == "choose Kerkstraat 16-II, Kerkstraat 16-2"
 }
 
 test "nor does it hide what's wrong" {
   house = "Kerkstraat 12-2, Kerkstraat 12-H, Kerkstraat 12-1, Kerkstraat 12-3A, Kerkstraat 12-3V"
-  expect sample_gist("Prinsengracht 12-2, 1017 GC Amsterdam, Nederland")
+  expect outcome("Prinsengracht 12-2, 1017 GC Amsterdam, Nederland")
     == "street: {house} / Prinsengracht 12-2"
-  expect sample_gist("Kerkstraat 12-2, 1017 GC Haarlem, Nederland")
+  expect outcome("Kerkstraat 12-2, 1017 GC Haarlem, Nederland")
     == "town: {house} / Kerkstraat 12-RD, Kerkstraat 12-ZW"
-  expect sample_gist("Kerkstraat 99, 1017 GC Amsterdam, Nederland") == "unknown_number: "
-  expect sample_gist("Kerkstraat, Amsterdam, Nederland") == "no_number"
-  expect sample_gist("Nederland") == "no_postcode"
+  expect outcome("Kerkstraat 99, 1017 GC Amsterdam, Nederland") == "unknown_number: "
+  expect outcome("Kerkstraat, Amsterdam, Nederland") == "no_number"
+  expect outcome("Nederland") == "no_postcode"
 }
 
 test "another country, a province or the country twice is a disagreement about the town" {
@@ -408,76 +419,82 @@ test "another country, a province or the country twice is a disagreement about t
     "NL, België",
     "België, NL",
   )
-  expect sample_gist("Kerkstraat 12-2, 1017 GC Amsterdam, {ending}").starts_with("town: ")
-}
-
-fn village_gist(address: Str, more_rows: Str = "") -> Text {
-  gist(address, village_register(more_rows))
+  expect outcome("Kerkstraat 12-2, 1017 GC Amsterdam, {ending}").starts_with("town: ")
 }
 
 test "a shortened province isn't a suffix and the country" {
-  expect village_gist(each("Haarlem, Kerkstraat 12, Z-Holland", "2011KW 12 Z-Holland"))
-    == "unknown_suffix: Kerkstraat 12-RD, Kerkstraat 12-ZW"
-  expect village_gist("1017GC 22 {each("N-Holland", "N. Holland")}")
+  expect outcome(
+    each("Haarlem, Kerkstraat 12, Z-Holland", "2011KW 12 Z-Holland"),
+    village_register(),
+  ) == "unknown_suffix: Kerkstraat 12-RD, Kerkstraat 12-ZW"
+  expect outcome("1017GC 22 {each("N-Holland", "N. Holland")}", village_register())
     == "unknown_suffix: Kerkstraat 22, Kerkstraat 22N"
 }
 
 test "a house letter is no province if it touches its number, or isn't before Holland" {
   text =
     each("1017GC 22N, Holland", "1017GC 22 N, Nederland", "Kerkstraat 22 N, Amsterdam, Holland")
-  expect village_gist(text) == "Kerkstraat 22N"
+  expect outcome(text, village_register()) == "Kerkstraat 22N"
 }
 
 test "a space in a name doesn't turn its address away" {
-  expect village_gist("Laan van Nieuw Oost-Indië 12, 2593 BT s' Gravenhage")
+  expect outcome("Laan van Nieuw Oost-Indië 12, 2593 BT s' Gravenhage", village_register())
     == "Laan van Nieuw Oost-Indië 12"
-  expect village_gist("t' Hoogt 4, 3512 GW Utrecht") == "'t Hoogt 4"
-  expect village_gist("Lincoln weg 1, 1033 SN Amsterdam") == "Lincolnweg 1"
-  expect village_gist("Tiende weg 1, 2011BB Haarlem") == "Tiendeweg 1"
-  expect village_gist("Burg wal 1, Haarlem") == "Burgwal 1"
+  expect outcome("t' Hoogt 4, 3512 GW Utrecht", village_register()) == "'t Hoogt 4"
+  expect outcome("Lincoln weg 1, 1033 SN Amsterdam", village_register()) == "Lincolnweg 1"
+  expect outcome("Tiende weg 1, 2011BB Haarlem", village_register()) == "Tiendeweg 1"
+  expect outcome("Burg wal 1, Haarlem", village_register()) == "Burgwal 1"
 }
 
 test "an apostrophe after a suffix still matches nothing" {
-  expect village_gist(
-    each("1017GC 10A '", "1017GC 10A' Kerkstraat", "10 A ' Kerkstraat, Amsterdam")
+  expect outcome(
+    each("1017GC 10A '", "1017GC 10A' Kerkstraat", "10 A ' Kerkstraat, Amsterdam"),
+    village_register(),
   ) == "unknown_suffix: Kerkstraat 10, Kerkstraat 10A"
 }
 
 test "a door that takes its number or suffix from a longer town's name is only offered" {
-  expect village_gist("Zuiderdiep 12, 2e Valthermond{each("", ", 7876 AA")}")
+  expect outcome("Zuiderdiep 12, 2e Valthermond{each("", ", 7876 AA")}", village_register())
     == "choose Zuiderdiep 12-2"
-  expect village_gist(each("Zuiderdiep, 2e Valthermond", "Zuiderdiep 2E, Valthermond"))
-    == "choose Zuiderdiep 2E"
+  expect outcome(
+    each("Zuiderdiep, 2e Valthermond", "Zuiderdiep 2E, Valthermond"),
+    village_register(),
+  ) == "choose Zuiderdiep 2E"
 }
 
 test "it's found if the text doesn't have that name, and so is the longer town's door" {
-  expect village_gist("Zuiderdiep {each("12-2", "12 2e etage")}, Valthermond") == "Zuiderdiep 12-2"
-  expect village_gist("zuiderdiep 2e, 7876aa valthermond") == "Zuiderdiep 2E"
-  expect village_gist("Zuiderdiep 14, 2e Valthermond") == "Zuiderdiep 14"
+  expect outcome("Zuiderdiep {each("12-2", "12 2e etage")}, Valthermond", village_register())
+    == "Zuiderdiep 12-2"
+  expect outcome("zuiderdiep 2e, 7876aa valthermond", village_register()) == "Zuiderdiep 2E"
+  expect outcome("Zuiderdiep 14, 2e Valthermond", village_register()) == "Zuiderdiep 14"
 }
 
 test "a street with a town's name is checked against the postcode" {
   text = each("Oosterblokker 12, 1696 AB", "1696 AB Oosterblokker 12", "12 Oosterblokker, 1696 AB")
-  expect village_gist(text) == "street: Kerkweg 12 / Oosterblokker 12"
-  expect village_gist("Oosterblokker 14, 1696 AB") == "street: Kerkweg 14 / "
-  expect village_gist("Oosterblokker 12, 1017 GC")
+  expect outcome(text, village_register()) == "street: Kerkweg 12 / Oosterblokker 12"
+  expect outcome("Oosterblokker 14, 1696 AB", village_register()) == "street: Kerkweg 14 / "
+  expect outcome("Oosterblokker 12, 1017 GC", village_register())
     == "street: Kerkstraat 12-H, Kerkstraat 12-1, Kerkstraat 12-2, Kerkstraat 12-3A, "
       + "Kerkstraat 12-3V / Oosterblokker 12"
-  expect village_gist("Oosterblokker 20, 1696 BA") == "number:  / Oosterblokker 20"
-  expect village_gist("Noordeinde 14, 2514GL") == "unknown_number: "
+  expect outcome("Oosterblokker 20, 1696 BA", village_register()) == "number:  / Oosterblokker 20"
+  expect outcome("Noordeinde 14, 2514GL", village_register()) == "unknown_number: "
 }
 
 test "so is one that's part of a town's name, if it has the door" {
-  expect village_gist("10A Dam, 1017 GC") == "street: Kerkstraat 10A, Kerkstraat 10 / Dam 10A"
-  expect village_gist("1017GC 22 A'dam") == "Kerkstraat 22"
+  expect outcome("10A Dam, 1017 GC", village_register())
+    == "street: Kerkstraat 10A, Kerkstraat 10 / Dam 10A"
+  expect outcome("1017GC 22 A'dam", village_register()) == "Kerkstraat 22"
 }
 
 test "such a name still finds its own street's door, or the town's" {
-  expect village_gist("Oosterblokker 12, 1696 BA") == "Oosterblokker 12"
-  expect village_gist(each("12, 1696 AB Oosterblokker", "Oosterblokker, Kerkweg 12, 1696 AB"))
-    == "Kerkweg 12"
-  expect village_gist("Noordeinde 1, 1485 EV") == "Dorpsweg 1"
-  expect village_gist(each("10, 1017 GC A'dam", "Kerkstraat 10 A'dam, 1017 GC")) == "Kerkstraat 10"
+  expect outcome("Oosterblokker 12, 1696 BA", village_register()) == "Oosterblokker 12"
+  expect outcome(
+    each("12, 1696 AB Oosterblokker", "Oosterblokker, Kerkweg 12, 1696 AB"),
+    village_register(),
+  ) == "Kerkweg 12"
+  expect outcome("Noordeinde 1, 1485 EV", village_register()) == "Dorpsweg 1"
+  expect outcome(each("10, 1017 GC A'dam", "Kerkstraat 10 A'dam, 1017 GC"), village_register())
+    == "Kerkstraat 10"
 }
 
 table Ending      | text: Str {
@@ -572,7 +589,7 @@ test "a suffix that's sent as a member of its own isn't dropped" {
   expect reply_to(register, `{"tag":"f","address":"1017GA 10","suffix":"A"}`, :private)
     == `{"status":"bad_request","tag":"f","message":"only address and tag are allowed"}`
   expect reply_to(register, `{"tag":"f","address":"1017GA 10"}`, :private)
-    == `{"status":"found","tag":"f","id":"1","spelling":"Kerkstraat 10, 1017 GA Amsterdam"}`
+    == `{"status":"found","tag":"f","id":"Kerkstraat 10","spelling":"Kerkstraat 10, 1017 GA Amsterdam"}`
   expect reply_to(register, `{"tag":"f","suffix":"A"}`, :private) is none
 }
 
@@ -595,7 +612,7 @@ test "any text gets a reply that isn't itself a request" (before: Text, after: T
 }
 
 test "a sender on the internet has to pad its request to get a long reply" {
-  register = sample_register()
+  register = numbered_sample()
   request = `{"address":"1017GC 12"}`
   advice = reply_to(register, request, :public) else panic("a request gets a reply")
   :pad(padding) = json.decode<Body>(advice) else panic("it should ask for padding")

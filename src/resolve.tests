@@ -1,15 +1,5 @@
+import ./outcomes { found, offered, outcome }
 import ./samples { sample_register }
-
-fn short_spelling(door: Door) -> Text { door.spelling().cut(',').0 }
-
-fn outcome(text: Str, register: Register = sample_register()) -> Text {
-  match resolve(register, text) {
-    :found(position) => short_spelling(register.doors[position])
-    :choose(candidates) => "choose "
-      + candidates.map(candidate => short_spelling(register.doors[candidate.position])).join(", ")
-    :unmatched(_) | :unreadable(_) => "nothing"
-  }
-}
 
 // Adds a house with these suffixes at Dam 7, in Amsterdam.
 fn with_house(suffixes: [Text]) -> Register {
@@ -17,7 +7,7 @@ fn with_house(suffixes: [Text]) -> Register {
     suffixes
       .map(suffix => {
         (letter, addition) = suffix.cut('-')
-        "7{suffix},Dam,7,{letter},{addition else ""},1012JS,Amsterdam\n"
+        ",Dam,7,{letter},{addition else ""},1012JS,Amsterdam\n"
       })
       .join("")
   )
@@ -43,16 +33,16 @@ test "a town's words mean nothing in another town" {
   expect outcome("3511AN 12 bis") == "Oudegracht 12-BS"
   expect outcome("3511AN 12 bis A") == "Oudegracht 12-BSA"
   expect outcome("3511AN 12 beneden") == "Oudegracht 12"
-  expect outcome("1012JS 7 {each("rood", "bis", "beneden")}", with_house(["", "-RD", "-BS"]))
-    == "nothing"
+  expect offered("1012JS 7 {each("rood", "bis", "beneden")}", with_house(["", "-RD", "-BS"]))
+    .is_empty()
 }
 
 test "text that could mean two doors lists both" {
   expect outcome("1017GC 14 I") == "choose Kerkstraat 14-1, Kerkstraat 14I"
-  expect outcome("1017GC 16-2") == "choose Kerkstraat 16-2, Kerkstraat 16-II"
+  expect outcome("1017GC 16-2") == "choose Kerkstraat 16-II, Kerkstraat 16-2"
   expect outcome("1017GC 12 III") == "choose Kerkstraat 12-3A, Kerkstraat 12-3V"
   expect outcome("3511AN 12 boven") == "choose Oudegracht 12-BS, Oudegracht 12-BSA"
-  expect outcome("1012JS 7a", with_house(["A", "a", "-A"])) == "choose Dam 7A, Dam 7a, Dam 7-A"
+  expect outcome("1012JS 7a", with_house(["A", "a", "-A"])) == "choose Dam 7-A, Dam 7A, Dam 7a"
   expect outcome("1012JS 7 2e", with_house(["-2", "-2E"])) == "choose Dam 7-2, Dam 7-2E"
 }
 
@@ -67,11 +57,11 @@ test "a floor that's registered in letters has its sides too" {
   expect outcome("1012JS 7 II", with_house(["-2", "-IIA"])) == "choose Dam 7-2, Dam 7-IIA"
   expect outcome("1012JS 7 II", with_house(["-II", "-IIA"])) == "Dam 7-II"
   expect outcome("1012JS 7 4 hoog", with_house(["-IV", "-I"])) == "Dam 7-IV"
-  expect outcome("3511AN 12 eerste verdieping A") == "nothing"
+  expect offered("3511AN 12 eerste verdieping A").is_empty()
 }
 
 test "a town's word for a floor could mean any door on it" {
-  register = sample_register("a,Kerkstraat,12,,RDA,2011KW,Haarlem")
+  register = sample_register(",Kerkstraat,12,,RDA,2011KW,Haarlem")
   expect outcome("2011KW 12 boven", register) == "choose Kerkstraat 12-RD, Kerkstraat 12-RDA"
   expect outcome("2011KW 12 rd", register) == "Kerkstraat 12-RD"
 }
@@ -94,53 +84,53 @@ test "an unfinished suffix isn't finished for you, even if one door is left" {
 }
 
 test "nothing that was typed is dropped to get a match" {
-  expect outcome("1017GC 10{each("B", " zolder", "-12", "²", "½", "''", " etage -1", " Utrecht")}")
-    == "nothing"
-  expect outcome("{each("Prinsengracht", "Kerkstaat", "Oude Kerkstraat")} 10, 1017GC") == "nothing"
+  expect offered("1017GC 10{each("B", " zolder", "-12", "²", "½", "''", " etage -1", " Utrecht")}")
+    .is_empty()
+  expect offered("{each("Prinsengracht", "Kerkstaat", "Oude Kerkstraat")} 10, 1017GC").is_empty()
 }
 
-expect outcome("1017GC 12 {each("etage -1", "-1e verdieping", "-1st floor")}") == "nothing"
+expect offered("1017GC 12 {each("etage -1", "-1e verdieping", "-1st floor")}").is_empty()
 
 test "a mark isn't dropped because there's punctuation before it" {
-  expect [outcome("1017GC 12 (-1)"), outcome("1017GC 10-''")] == ["nothing", "nothing"]
+  expect offered(each("1017GC 12 (-1)", "1017GC 10-''")).is_empty()
 }
 
 test "two numbers, or a floor and a side, aren't taken for a higher floor" {
   register = with_house(["-I", "-II", "-III", "-IV"])
-  expect outcome("1012JS 7{each("-1-1", "-1-2", " I 1", " 1 hoog voor", " I voor")}", register)
-    == "nothing"
+  expect offered("1012JS 7{each("-1-1", "-1-2", " I 1", " 1 hoog voor", " I voor")}", register)
+    .is_empty()
 }
 
 test "an ordinary word isn't cut into a house letter and a floor" {
   register = with_house(["", "G-1", "H-2", "K-2"])
-  expect outcome("1012JS 7 {each("geen", "het tweede", "knr 2")}", register) == "nothing"
+  expect offered("1012JS 7 {each("geen", "het tweede", "knr 2")}", register).is_empty()
 }
 
 test "a street's name can hold numbers" {
   expect outcome("2e Helmersstr 12 1054CH") == "Tweede Helmersstraat 12"
   expect outcome("plein 40-45 1 1064SW") == "Plein '40-'45 1"
 
-  register = sample_register("a,Jol 12,3,,,8243EA,Utrecht\nb,Jol,12,,3,8243EA,Utrecht\n")
+  register = sample_register(",Jol 12,3,,,8243EA,Utrecht\n,Jol,12,,3,8243EA,Utrecht\n")
   expect outcome("Jol 12 3 8243EA", register) == "choose Jol 12 3, Jol 12-3"
 }
 
 test "two streets in one postcode need the street's name" {
-  register = sample_register("a,Kerkhof,11,,,1017GA,Amsterdam")
+  register = sample_register(",Kerkhof,11,,,1017GA,Amsterdam")
   expect outcome("1017GA 11", register) == "choose Kerkstraat 11, Kerkhof 11"
   expect outcome("1017GA Kerkhof 11", register) == "Kerkhof 11"
 }
 
 test "a door across a town's border is a rival, and not a longer address" {
-  register = sample_register("a,Grens,1,,,1165AA,Amsterdam\nb,Grens,1,A,,1165AA,Haarlem")
+  register = sample_register(",Grens,1,,,1165AA,Amsterdam\n,Grens,1,A,,1165AA,Haarlem")
   expect outcome("Grens 1, 1165AA", register) == "choose Grens 1, Grens 1A"
   expect outcome("Grens 1, 1165AA Amsterdam", register) == "Grens 1"
 }
 
 test "text with two possible postcodes is tried with both" {
-  first = "a,Veld,1234,,AB,6538CD,Utrecht\n"
+  first = ",Veld,1234,,AB,6538CD,Utrecht\n"
   expect outcome("1234 AB 6538 CD", sample_register(first)) == "Veld 1234-AB"
-  expect outcome("1234 AB 6538 CD", sample_register(first + "b,Hof,6538,,CD,1234AB,Utrecht"))
-    == "choose Hof 6538-CD, Veld 1234-AB"
+  expect outcome("1234 AB 6538 CD", sample_register(first + ",Hof,6538,,CD,1234AB,Utrecht"))
+    == "choose Veld 1234-AB, Hof 6538-CD"
 }
 
 const confusable: [Str] = [
@@ -154,8 +144,9 @@ test "of any two doors, each has its official spelling, and loosening that never
       register = with_house([first, second])
       for suffix in [first, second] {
         expect outcome("Dam 7{suffix}, 1012 JS Amsterdam", register) == "Dam 7{suffix}"
-        loose = outcome("1012js 7 {suffix.lower_ascii().replace("-", " ")}", register)
-        expect loose == "Dam 7{suffix}" or loose == "choose Dam 7{first}, Dam 7{second}"
+        loose = "1012js 7 {suffix.lower_ascii().replace("-", " ")}"
+        expect found(loose, register) == "Dam 7{suffix}"
+          or offered(loose, register).sorted() == ["Dam 7{first}", "Dam 7{second}"].sorted()
       }
     }
   }
@@ -188,7 +179,7 @@ test "whoever describes their flat gets it or is offered it, and never a neighbo
 ) {
   register = with_house(Set.of(neighbors + [mine]).keys().map(flat => flat.suffix()))
   for floor in [mine.floor.digit, mine.floor.roman, mine.floor.spoken] {
-    answer = outcome("Dam 7{mine.entrance.letter} {floor} {mine.side.word}, 1012JS", register)
-    expect answer.trim_prefix("choose ").split_text(", ").has("Dam 7{mine.suffix()}")
+    text = "Dam 7{mine.entrance.letter} {floor} {mine.side.word}, 1012JS"
+    expect offered(text, register).has("Dam 7{mine.suffix()}")
   }
 }

@@ -167,12 +167,17 @@ test "a door whose suffix is part of a street that the postcode covers too is on
 
 test "that door is found if its suffix isn't typed as part of the longer name" {
   register = spread_register("2E,Weteringdwarsstraat,2,E,,1017SV,Amsterdam")
-  expect outcome(register, "16 Tweede Weteringdwarsstraat, 1017SV") == :choose(Set.of(["9"]))
-  expect outcome(register, "Weteringdwarsstraat 16 tweede, 1017SV") == :found("9")
-  expect outcome(register, "16 tweede etage Weteringdwarsstraat, 1017SV") == :found("9")
-  expect outcome(register, "16 tweede 1017SV Weteringdwarsstraat") == :found("9")
-  expect outcome(register, "16-2 Weteringdwarsstraat, 1017SV") == :found("9")
-  expect outcome(register, "12 Tweede Weteringdwarsstraat, 1017SV") == :found("10")
+  expect outcome(register, "16 Tweede Weteringdwarsstraat, 1017SV")
+    == :choose(Set.of(["Weteringdwarsstraat 16-2"]))
+  expect outcome(register, "Weteringdwarsstraat 16 tweede, 1017SV")
+    == :found("Weteringdwarsstraat 16-2")
+  expect outcome(register, "16 tweede etage Weteringdwarsstraat, 1017SV")
+    == :found("Weteringdwarsstraat 16-2")
+  expect outcome(register, "16 tweede 1017SV Weteringdwarsstraat")
+    == :found("Weteringdwarsstraat 16-2")
+  expect outcome(register, "16-2 Weteringdwarsstraat, 1017SV") == :found("Weteringdwarsstraat 16-2")
+  expect outcome(register, "12 Tweede Weteringdwarsstraat, 1017SV")
+    == :found("Tweede Weteringdwarsstraat 12")
 
   expect outcome(register, "2e Weteringdwarsstraat, 1017SV") == :choose(Set.of(["2E"]))
   expect outcome(register, "Weteringdwarsstraat 2e, 1017SV") == :found("2E")

@@ -1,13 +1,7 @@
 // Tests that how an address is typed doesn't matter, except for the marks that could change a door.
 import ./layouts { Address, Layout, Part, layouts }
-import ./register { Register }
-import ./resolve { resolve }
+import ./outcomes { found, offered }
 import ./samples { sample_register }
-
-fn found(register: Register, text: Str) -> Text? {
-  :found(position) = resolve(register, text) else return none
-  register.doors[position].spelling().cut(',').0
-}
 
 // There's a space wherever one could be typed.
 table Sample | street: Str                 | house: Str          | postcode: Str | town: Str      | door: Str {
@@ -65,7 +59,7 @@ test "case, accents, spacing and ordinary punctuation don't matter" (
     text.add(styled(word, style))
   }
 
-  expect found(sample_register(), text) == sample.door
+  expect found(text) == sample.door
 }
 
 test "a basement is never the floor above the ground, however it's spaced" {
@@ -74,13 +68,13 @@ test "a basement is never the floor above the ground, however it's spaced" {
   for minus in ["-", "–", "−"] {
     for number in ["1", "01"] {
       for noun in ["etage", "verd", "verdieping", "floor"] {
-        expect found(register, "1017GC 12 {noun}{gap}{minus}{number}") is none
+        expect found("1017GC 12 {noun}{gap}{minus}{number}", register) is none
         for ending in ["", "e", " e", "ste", "st"] {
-          expect found(register, "1017GC 12{gap}{minus}{number}{ending} {noun}") is none
+          expect found("1017GC 12{gap}{minus}{number}{ending} {noun}", register) is none
         }
       }
 
-      expect found(register, "1017GC 12{gap}{minus}{number}e") is none
+      expect found("1017GC 12{gap}{minus}{number}e", register) is none
     }
   }
 }
@@ -88,21 +82,20 @@ test "a basement is never the floor above the ground, however it's spaced" {
 test "a dash that's only badly spaced is still a dash" {
   register = sample_register()
   dash = each("-", " -", "- ", " - ", "  -")
-  expect found(register, "1017GC 12{dash}1") == "Kerkstraat 12-1"
-  expect found(register, "1017GC 12{dash}3A") == "Kerkstraat 12-3A"
-  expect found(register, "1017GC 12{dash}2 hoog") == "Kerkstraat 12-2"
-  expect found(register, "12-1{dash}1017GC") == "Kerkstraat 12-1"
+  expect found("1017GC 12{dash}1", register) == "Kerkstraat 12-1"
+  expect found("1017GC 12{dash}3A", register) == "Kerkstraat 12-3A"
+  expect found("1017GC 12{dash}2 hoog", register) == "Kerkstraat 12-2"
+  expect found("12-1{dash}1017GC", register) == "Kerkstraat 12-1"
 }
 
-expect found(sample_register(), "1017GC 12{each("-1e etage", " etage-1", " etage - 1")}")
-  == "Kerkstraat 12-1"
+expect found("1017GC 12{each("-1e etage", " etage-1", " etage - 1")}") == "Kerkstraat 12-1"
 
 test "ticks that count floors are never dropped" {
   ticks = each("'", "''", "’", "’’", "‘", "\"", "′", "\u{02ba}")
   house = each("10", "10 ", "10A", "10 A ")
   register = sample_register()
-  expect found(register, "1017GC {house}{ticks}") is none
-  expect found(register, "Kerkstraat {house}{ticks}, 1017GC") is none
+  expect found("1017GC {house}{ticks}", register) is none
+  expect found("Kerkstraat {house}{ticks}, 1017GC", register) is none
 }
 
 test "no punctuation hides a minus sign or ticks" {
@@ -112,7 +105,7 @@ test "no punctuation hides a minus sign or ticks" {
     for house in ["12{gap}-1", "12{gap}–2", "10{gap}'", "10{gap}’’", "10A{gap}''"] {
       for layout in layouts {
         address = Address { street: "Kerkstraat", house, postcode: "1017GC", town: "Amsterdam" }
-        expect found(register, address.laid_out(layout)) is none
+        expect found(address.laid_out(layout), register) is none
       }
     }
   }
@@ -121,8 +114,8 @@ test "no punctuation hides a minus sign or ticks" {
 test "an apostrophe in a name is ordinary punctuation" {
   register = sample_register()
   mark = each("'", "’", "‘", "")
-  expect found(register, "2593BT 12 {mark}s-Gravenhage") == "Laan van Nieuw Oost-Indië 12"
-  expect found(register, "Plein {mark}40-{mark}45 1, 1064SW A{mark}dam") == "Plein '40-'45 1"
+  expect found("2593BT 12 {mark}s-Gravenhage", register) == "Laan van Nieuw Oost-Indië 12"
+  expect found("Plein {mark}40-{mark}45 1, 1064SW A{mark}dam", register) == "Plein '40-'45 1"
 }
 
 test "an extra word is never ignored, wherever it stands" {
@@ -130,12 +123,12 @@ test "an extra word is never ignored, wherever it stands" {
   sample = each(Sample.all)
   for layout in layouts {
     words = sample.words(layout)
-    expect found(register, words.join(" ")) == sample.door
+    expect found(words.join(" "), register) == sample.door
     for at in 0..=words.size {
       for extra in ["zolder", "nederland", "haarlem", "prinsengracht", "q", "99", "0", "½", "?"] {
         if extra == "nederland" and at == words.size { continue }  // That's the country's place.
         text = "{words[..at].join(" ")} {extra} {words[at..].join(" ")}"
-        expect resolve(register, text) is :unmatched(_) | :unreadable(_)
+        expect offered(text, register).is_empty()
       }
     }
   }
@@ -150,7 +143,7 @@ test "nor is a word that's mistyped" {
       typo = if word[0].is_digit() { "9" } else { "q" }
       for mistyped in ["{typo}{word}", "{word}{typo}"] {
         text = "{words[..at].join(" ")} {mistyped} {words[at + 1..].join(" ")}"
-        expect resolve(register, text) is :unmatched(_) | :unreadable(_)
+        expect offered(text, register).is_empty()
       }
     }
   }
