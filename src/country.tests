@@ -1,10 +1,10 @@
 // Tries the country on registers whose streets, towns, suffixes and postcodes look like it.
-import ./explain { explain }
 import ./layouts { Address, layouts }
-import ./resolve { Candidate, resolve }
+import ./outcomes { outcome }
+import ./resolve { resolve }
 import ./samples { register_of }
 
-const lookalike_towns = """
+const namesake_towns = """
   \{
     "Amsterdam": \{"also_called": ["Amsterdam-Noord"]},
     "Hoek van Holland": \{}, "Nederland": \{}, "Velsen-Noord": \{}
@@ -12,7 +12,7 @@ const lookalike_towns = """
   """
 
 // An identifier says what's special about its door.
-const lookalike_rows = """
+const namesake_rows = """
   10,Kerkstraat,10,,,1017GC,Amsterdam
   12,Kerkstraat,12,,,1017GC,Amsterdam
   12-NL,Kerkstraat,12,,NL,1017GC,Amsterdam
@@ -32,98 +32,99 @@ const lookalike_rows = """
   velsen,Kerkstraat,10,,,1951AA,Velsen-Noord
   """
 
-fn ids(register: Register, candidates: [Candidate]) -> Text {
-  candidates.map(candidate => "{register.doors[candidate.position].id}").sorted().join(" ")
-}
-
-fn outcome(text: Str) -> Text {
-  register = register_of(lookalike_rows, lookalike_towns)
-  match resolve(register, text) {
-    :found(position) => register.doors[position].id
-    :choose(candidates) => "choose {ids(register, candidates)}"
-    :unreadable(reason) => reason.name
-    :unmatched(readings) => match explain(register, readings) {
-      :disagreement(told) => "{told.about.name}: {ids(register, told.by_street)}"
-      :not_found(reason, nearby) => "{reason.name}: {ids(register, nearby)}"
-    }
-  }
-}
+fn namesake_register() -> Register { register_of(namesake_rows, namesake_towns) }
 
 test "a street or a town keeps the Holland that it ends with" {
+  register = namesake_register()
   country = each("", ", Holland", ", NL")
-  expect outcome("Kerkstraat 10, {each("3151AA", "3151", "")} Hoek van Holland{country}") == "hoek"
-  expect outcome("Kerkstraat 99, 3151AA Hoek van Holland{country}") == "unknown_number: "
-  expect outcome("Kerkstraat 12, 1017GC Hoek van Holland{country}") == "town: "
-  expect outcome("1019AB 10 Hof van Holland{country}") == "hof"
-  expect outcome("1017GC 10 Hof van Holland{country}") == "street: hof"
-  expect outcome("1017GC 12 Hof van Holland{country}") == "street: "
-  expect outcome("Amsterdam, Hof van Holland{country}") == "no_number"
+  expect outcome("Kerkstraat 10, {each("3151AA", "3151", "")} Hoek van Holland{country}", register)
+    == "hoek"
+  expect outcome("Kerkstraat 99, 3151AA Hoek van Holland{country}", register) == "unknown_number: "
+  expect outcome("Kerkstraat 12, 1017GC Hoek van Holland{country}", register)
+    == "town: 12, 12-NL / "
+  expect outcome("1019AB 10 Hof van Holland{country}", register) == "hof"
+  expect outcome("1017GC 10 Hof van Holland{country}", register) == "street: 10 / hof"
+  expect outcome("1017GC 12 Hof van Holland{country}", register) == "street: 12, 12-NL / "
+  expect outcome("Amsterdam, Hof van Holland{country}", register) == "no_number"
 }
 
 test "a town that's called Nederland turns nobody away, and is never a guess" {
-  expect outcome("Kerkstraat 10, 1017GC {each("", "Amsterdam")} Nederland") == "10"
-  expect outcome("Kerkstraat 99, 1017GC Amsterdam, Nederland") == "unknown_number: "
-  expect outcome("Kerkstraat 10, {each("8362AA", "8362", "Nederland,")} Nederland") == "village"
-  expect outcome("Kerkstraat 10, Nederland") == "choose 10 hoek velsen village"
+  register = namesake_register()
+  expect outcome("Kerkstraat 10, 1017GC {each("", "Amsterdam")} Nederland", register) == "10"
+  expect outcome("Kerkstraat 99, 1017GC Amsterdam, Nederland", register) == "unknown_number: "
+  expect outcome("Kerkstraat 10, {each("8362AA", "8362", "Nederland,")} Nederland", register)
+    == "village"
+  expect outcome("Kerkstraat 10, Nederland", register) == "choose 10, hoek, village, velsen"
 }
 
 test "a street that's called Holland disagrees with the postcode if it has the door" {
-  expect outcome(each("1019AC 18 Holland", "Amsterdam 18 Holland")) == "holland"
-  expect outcome("1017GC 18 Holland") == "street: holland"
-  expect outcome("1017GC 10 Holland") == "10"
-  expect outcome("Kerkstraat 18, 1017GC Holland") == "18"
+  register = namesake_register()
+  expect outcome(each("1019AC 18 Holland", "Amsterdam 18 Holland"), register) == "holland"
+  expect outcome("1017GC 18 Holland", register) == "street: 18 / holland"
+  expect outcome("1017GC 10 Holland", register) == "10"
+  expect outcome("Kerkstraat 18, 1017GC Holland", register) == "18"
 }
 
 test "a door with the country's words for its suffix is a rival" {
-  expect outcome("1017GC 12 NL") == "choose 12 12-NL"
-  expect outcome("1017GC 16 The Netherlands") == "choose 16 16-THE 16-ZUID"
-  expect outcome("1017GC 14 NL") == "14-NL"
-  expect outcome("1017GC 12 NL, {each("NL", "Nederland")}") == "12-NL"
-  expect outcome("1017GC 12 Nederland") == "12"
+  register = namesake_register()
+  expect outcome("1017GC 12 NL", register) == "choose 12, 12-NL"
+  expect outcome("1017GC 16 The Netherlands", register) == "choose 16, 16-THE, 16-ZUID"
+  expect outcome("1017GC 14 NL", register) == "14-NL"
+  expect outcome("1017GC 12 NL, {each("NL", "Nederland")}", register) == "12-NL"
+  expect outcome("1017GC 12 Nederland", register) == "12"
 
-  expect outcome("Kerkstraat 12, NL-1017 {each("GC", "")} Amsterdam") == "choose 12 12-NL"
-  expect outcome("Kerkstraat 12-NL, 1017 GC Amsterdam") == "12-NL"
-  expect outcome("Kerkstraat 12-NL, 1017 GC Amsterdam, NL") == "choose 12 12-NL"
-  expect outcome("Kerkstraat 12-NL, NL-1017 GC Amsterdam, NL") == "12-NL"
-  expect outcome("Kerkstraat 14-NL, 1017 GC Amsterdam, NL") == "14-NL"
+  expect outcome("Kerkstraat 12, NL-1017 {each("GC", "")} Amsterdam", register)
+    == "choose 12, 12-NL"
+  expect outcome("Kerkstraat 12-NL, 1017 GC Amsterdam", register) == "12-NL"
+  expect outcome("Kerkstraat 12-NL, 1017 GC Amsterdam, NL", register) == "choose 12, 12-NL"
+  expect outcome("Kerkstraat 12-NL, NL-1017 GC Amsterdam, NL", register) == "12-NL"
+  expect outcome("Kerkstraat 14-NL, 1017 GC Amsterdam, NL", register) == "14-NL"
 }
 
 test "a postcode keeps its NL" {
+  register = namesake_register()
   country = each("", ", NL", ", Nederland")
-  expect outcome("Kerkstraat 20, {each("", "NL-")}1017 NL{country}") == "in-NL"
-  expect outcome("Kerkstraat 1017 NL 1500 Amsterdam{country}") == "number: 1500"
-  expect outcome("Kerkstraat 10, 1017 NL{country}") == "number: 10 hoek velsen village"
-  expect outcome("Kerkstraat 18, 9999 NL{country}") == "unknown_postcode: 18"
-  expect outcome("Amsterdam, Kerkstraat, 1017 NL{country}") == "no_number"
+  expect outcome("Kerkstraat 20, {each("", "NL-")}1017 NL{country}", register) == "in-NL"
+  expect outcome("Kerkstraat 1017 NL 1500 Amsterdam{country}", register) == "number:  / 1500"
+  expect outcome("Kerkstraat 10, 1017 NL{country}", register)
+    == "number:  / 10, hoek, village, velsen"
+  expect outcome("Kerkstraat 18, 9999 NL{country}", register) == "unknown_postcode: 18"
+  expect outcome("Amsterdam, Kerkstraat, 1017 NL{country}", register) == "no_number"
 }
 
 test "the country doesn't make a postcode of other digits" {
-  expect outcome("{each("1017GC", "Amsterdam, Kerkstraat")} 1500, NL") == "1500"
-  expect outcome("Kerkstraat 1500, NL-1017 {each("GC", "")} Amsterdam") == "1500"
-  expect outcome("Kerkstraat 1502, NL-1017 {each("GC", "")} Amsterdam") == "unknown_number: "
-  expect outcome(each("1017GC 1017, NL", "Kerkstraat 1017, NL-1017 GC")) == "1017"
-  expect outcome("Amsterdam, 3 Plein 1944, NL") == "plein"
-  expect outcome("Amsterdam, 99 Plein 1944, NL") == "unknown_number: "
+  register = namesake_register()
+  expect outcome("{each("1017GC", "Amsterdam, Kerkstraat")} 1500, NL", register) == "1500"
+  expect outcome("Kerkstraat 1500, NL-1017 {each("GC", "")} Amsterdam", register) == "1500"
+  expect outcome("Kerkstraat 1502, NL-1017 {each("GC", "")} Amsterdam", register)
+    == "unknown_number: "
+  expect outcome(each("1017GC 1017, NL", "Kerkstraat 1017, NL-1017 GC"), register) == "1017"
+  expect outcome("Amsterdam, 3 Plein 1944, NL", register) == "plein"
+  expect outcome("Amsterdam, 99 Plein 1944, NL", register) == "unknown_number: "
 }
 
 test "NL isn't the country before other digits" {
-  expect outcome("Kerkstraat NL 1500, Amsterdam") == "no_postcode"
-  expect outcome("Kerkstraat NL 1500, 1017GC") == "street: "
-  expect outcome("NL 1500 Kerkstraat, Amsterdam") == "no_postcode"
-  expect outcome("3 Plein NL 1944, Amsterdam") == "no_postcode"
-  expect outcome("Amsterdam, Kerkstraat NL 1500, NL") == "no_number"
+  register = namesake_register()
+  expect outcome("Kerkstraat NL 1500, Amsterdam", register) == "no_postcode"
+  expect outcome("Kerkstraat NL 1500, 1017GC", register) == "street: 1500 / "
+  expect outcome("NL 1500 Kerkstraat, Amsterdam", register) == "no_postcode"
+  expect outcome("3 Plein NL 1944, Amsterdam", register) == "no_postcode"
+  expect outcome("Amsterdam, Kerkstraat NL 1500, NL", register) == "no_number"
 }
 
 test "a province isn't the country, even if its first word could be part of the address" {
-  expect outcome("Kerkstraat 10, 1017GC Amsterdam, Noord-Holland") == "town: "
-  expect outcome("Amsterdam, Kerkstraat 16, Zuid-Holland") == "unknown_suffix: 16 16-THE 16-ZUID"
-  expect outcome("Kerkstraat 10, 1017GC Amsterdam-Noord, Nederland") == "10"
-  expect outcome("1017GC 16 Zuid, Nederland") == "16-ZUID"
+  register = namesake_register()
+  expect outcome("Kerkstraat 10, 1017GC Amsterdam, Noord-Holland", register) == "town: 10 / "
+  expect outcome("Amsterdam, Kerkstraat 16, Zuid-Holland", register)
+    == "unknown_suffix: 16, 16-THE, 16-ZUID"
+  expect outcome("Kerkstraat 10, 1017GC Amsterdam-Noord, Nederland", register) == "10"
+  expect outcome("1017GC 16 Zuid, Nederland", register) == "16-ZUID"
 }
 
 test "a town's own Noord isn't a province" {
-  expect outcome("Kerkstraat 10, {each("1951AA", "")} Velsen-Noord, Holland") == "velsen"
-  expect outcome("Kerkstraat 99, 1951AA Velsen-Noord, Holland") == "unknown_number: "
+  register = namesake_register()
+  expect outcome("Kerkstraat 10, {each("1951AA", "")} Velsen-Noord, Holland", register) == "velsen"
+  expect outcome("Kerkstraat 99, 1951AA Velsen-Noord, Holland", register) == "unknown_number: "
 }
 
 // A house with a door for each suffix that the start of a province could be taken for.

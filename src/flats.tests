@@ -1,9 +1,8 @@
 // Tests the rule against guessing from a resident's side. The tables say where each flat is and how
 // its resident might describe it, so the answers owe nothing to the code's readings or meanings.
-import ./explain { Explanation, explain }
 import ./layouts { Address, Layout, layouts }
+import ./outcomes { found, offered, outcome }
 import ./register { Register }
-import ./resolve { resolve }
 import ./samples
 import ./towns
 
@@ -96,20 +95,6 @@ fn Flat.described(self, floor: Str, layout: Layout) -> Text {
   }.laid_out(layouts[layout])
 }
 
-// Returns the identifier that's found, or those that are offered.
-fn offered(register: Register, text: Str) -> List<Text> {
-  match resolve(register, text) {
-    :found(position) => [register.doors[position].id]
-    :choose(candidates) => candidates.map(candidate => register.doors[candidate.position].id)
-    :unmatched(_) | :unreadable(_) => []
-  }
-}
-
-fn found(register: Register, text: Str) -> Text? {
-  :found(position) = resolve(register, text) else return none
-  register.doors[position].id
-}
-
 // Spacing doesn't matter, so "7 III hoog" also describes the second floor of 7I.
 fn reads_as(mine: Flat, floor: Str, other: Flat) -> Bool {
   (mine.entrance, floor, other.entrance, other.storey.floor) is (:plain, "III hoog", :i, 2)
@@ -118,15 +103,15 @@ fn reads_as(mine: Flat, floor: Str, other: Flat) -> Bool {
 fn check_house(mine: Flat, neighbors: [Flat], layout: Layout) {
   register = house_of(neighbors + [mine])
   for numeral in numerals[mine.storey.floor] {
-    expect offered(register, mine.described(numeral, layout)).has(mine.id())
+    expect offered(mine.described(numeral, layout), register).has(mine.id())
   }
 
   for floor in floor_names[mine.storey.floor] {
     text = mine.described(floor, layout)
-    expect offered(register, text).has(mine.id())
+    expect offered(text, register).has(mine.id())
 
     // Naming the floor and not the side could still mean my flat.
-    expect offered(register, Flat { ..mine, side: :whole }.described(floor, layout)).has(mine.id())
+    expect offered(Flat { ..mine, side: :whole }.described(floor, layout), register).has(mine.id())
 
     // Listing everyone wouldn't do: a flat that has its floor to itself is found.
     // One behind another entrance counts, since its letter could have been left out.
@@ -134,7 +119,7 @@ fn check_house(mine: Flat, neighbors: [Flat], layout: Layout) {
       other == mine or not (other.storey.floor == mine.storey.floor or reads_as(mine, floor, other))
     })
 
-    if is_alone { expect found(register, text) == mine.id() }
+    if is_alone { expect found(text, register) == mine.id() }
   }
 }
 
@@ -142,7 +127,7 @@ fn check_house(mine: Flat, neighbors: [Flat], layout: Layout) {
 fn check_house_without(mine: Flat, neighbors: [Flat], layout: Layout) {
   register = house_of(neighbors.filter(other => not other.is_same_place(mine)))
   for floor in floor_names[mine.storey.floor] {
-    expect found(register, mine.described(floor, layout)) is none
+    expect found(mine.described(floor, layout), register) is none
   }
 }
 
@@ -181,9 +166,7 @@ test "whoever mistypes their house number is told so, and their floor isn't take
   for floor in floor_names[storey.floor] + numerals[storey.floor] {
     for town in ["", storey.town] {
       for text in ["1012JS 99 {floor} {town}", "99 {floor}, 1012JS {town}"] {
-        :unmatched(readings) = resolve(register, text) else panic("{text} matched")
-        expect (text, explain(register, readings))
-          == (text, Explanation.not_found(:unknown_number, []))
+        expect (text, outcome(text, register)) == (text, "unknown_number: ")
       }
     }
   }
@@ -211,8 +194,8 @@ test "whoever names their floor in their town's words is offered their flat, on 
       for other in sides {
         rows = Set.of([mine, other]).map(side => "7-{side},Dam,7,,{code}{side},1012JS,{town}\n")
         register = samples.register_of(rows.join(""))
-        expect offered(register, "1012JS 7 {name}").has("7-{mine}")
-        expect offered(register, "1012JS 7 {name} {mine}").has("7-{mine}")
+        expect offered("1012JS 7 {name}", register).has("7-{mine}")
+        expect offered("1012JS 7 {name} {mine}", register).has("7-{mine}")
       }
     }
   }
@@ -239,13 +222,13 @@ test "no floor's name or town's word is cut up to find a door, though that door 
     for addition in additions.keys().filter(addition => addition.size <= 4) {
       row = "cut,Dam,7,{letter},{addition},1012JS,{town.name}\n"
       alone = samples.register_of(row)
-      expect (word, found(alone, "1012JS 7 {word}")) == (word, none)
+      expect (word, found("1012JS 7 {word}", alone)) == (word, none)
 
       // The door that the pieces would find is a rival, even to the house that it's part of.
-      if found(alone, "1012JS 7 {letter} {rest}") is none { continue }
-      expect offered(alone, "1012JS 7 {word}") == ["cut"]
+      if found("1012JS 7 {letter} {rest}", alone) is none { continue }
+      expect offered("1012JS 7 {word}", alone) == ["cut"]
       shared = samples.register_of("{row}plain,Dam,7,,,1012JS,{town.name}")
-      expect offered(shared, "1012JS 7 {word}").has("cut")
+      expect offered("1012JS 7 {word}", shared).has("cut")
     }
   }
 }

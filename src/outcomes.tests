@@ -12,20 +12,37 @@ import ./register { Register }
 import ./resolve { Candidate, resolve }
 import ./samples { sample_register }
 
-fn ids(register: Register, candidates: [Candidate]) -> List<Text> {
+// A test that says nothing about the order of a list, as a model doesn't, has it `:by_id`.
+pub type Order = as_in_reply | by_id
+
+// Writes a model's list of doors.
+pub fn listed(ids: [Text]) -> Text { ids.sorted().join(", ") }
+
+fn ids_of(register: Register, candidates: [Candidate]) -> List<Text> {
   best_first(register, candidates).map(candidate => "{register.doors[candidate.position].id}")
 }
 
-// A list is in the reply's order, but isn't cut short.
-pub fn outcome(text: Str, register: Register = sample_register()) -> Text {
+fn written(register: Register, candidates: [Candidate], order: Order) -> Text {
+  match order {
+    :as_in_reply => ids_of(register, candidates).join(", ")
+    :by_id => listed(ids_of(register, candidates))
+  }
+}
+
+// No list is cut short here, as a reply's would be.
+pub fn outcome(
+  text: Str,
+  register: Register = sample_register(),
+  order: Order = :as_in_reply,
+) -> Text {
   match resolve(register, text) {
     :found(position) => register.doors[position].id
-    :choose(candidates) => "choose {ids(register, candidates).join(", ")}"
+    :choose(candidates) => "choose {written(register, candidates, order)}"
     :unreadable(reason) => reason.name
     :unmatched(readings) => match explain(register, readings) {
-      :disagreement(told) => "{told.about.name}: {ids(register, told.by_postcode).join(", ")} / "
-        + ids(register, told.by_street).join(", ")
-      :not_found(reason, nearby) => "{reason.name}: {ids(register, nearby).join(", ")}"
+      :disagreement(told) => "{told.about.name}: {written(register, told.by_postcode, order)} / "
+        + written(register, told.by_street, order)
+      :not_found(reason, nearby) => "{reason.name}: {written(register, nearby, order)}"
     }
   }
 }
@@ -34,7 +51,7 @@ pub fn outcome(text: Str, register: Register = sample_register()) -> Text {
 pub fn offered(text: Str, register: Register = sample_register()) -> List<Text> {
   match resolve(register, text) {
     :found(position) => [register.doors[position].id]
-    :choose(candidates) => ids(register, candidates)
+    :choose(candidates) => ids_of(register, candidates)
     :unmatched(_) | :unreadable(_) => []
   }
 }

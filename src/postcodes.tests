@@ -1,33 +1,8 @@
 // Compares the answers to addresses with no postcode, or half of one, with a model. That starts
 // from an address's parts, so it owes nothing to the code's readings or meanings.
-import ./explain { explain }
 import ./layouts { Address, orders }
-import ./register { Register }
-import ./resolve { Candidate, resolve }
+import ./outcomes { listed, offered, outcome }
 import ./samples { register_of }
-
-// `doors` are those that are found, offered, nearby or by the street.
-data Outcome { kind: Text, doors: Set<Text>, by_postcode: Set<Text> = Set() }
-
-fn listed(register: Register, candidates: [Candidate]) -> Set<Text> {
-  Set.of(candidates.map(candidate => "{register.doors[candidate.position].id}"))
-}
-
-fn outcome(register: Register, text: Str) -> Outcome {
-  match resolve(register, text) {
-    :found(position) => Outcome { kind: "found", doors: Set.of(["{register.doors[position].id}"]) }
-    :choose(candidates) => Outcome { kind: "choose", doors: listed(register, candidates) }
-    :unreadable(reason) => Outcome { kind: reason.name, doors: Set() }
-    :unmatched(readings) => match explain(register, readings) {
-      :not_found(reason, nearby) => Outcome { kind: reason.name, doors: listed(register, nearby) }
-      :disagreement(told) => Outcome {
-        kind: told.about.name,
-        doors: listed(register, told.by_street),
-        by_postcode: listed(register, told.by_postcode),
-      }
-    }
-  }
-}
 
 type Town = amsterdam | haarlem
 
@@ -99,45 +74,40 @@ fn Question.fits(self, home: Home) -> Bool {
   @term is :nothing or means(@term, home.town, home.flat)
 }
 
-fn told(kind: Str, homes: [Home], by_postcode: [Home] = []) -> Outcome {
-  Outcome {
-    kind,
-    doors: Set.of(homes.map(home => home.id())),
-    by_postcode: Set.of(by_postcode.map(home => home.id())),
-  }
-}
+fn ids(homes: [Home]) -> Text { listed(homes.map(home => home.id())) }
 
-fn outcome_by_model(homes: [Home], question: Question) -> Outcome {
+fn outcome_by_model(homes: [Home], question: Question) -> Text {
   Question { street, number, term, town, digits } = question
   on_street = homes.filter(home => home.street == street)
   in_town = on_street.filter(home => town is none or town == home.town)
   house = in_town.filter(home => home.number == number)
   fitting = house.filter(home => home.code.digits.starts_with(digits) and question.fits(home))
   exact = fitting.filter(home => means(term, home.town, home.flat))
-  if exact.size == 1 and town is not none { return told("found", exact) }
-  if not fitting.is_empty() { return told("choose", fitting) }
-  if on_street.is_empty() { return told("no_postcode", []) }
+  if exact.size == 1 and town is not none { return exact[0].id() }
+  if not fitting.is_empty() { return "choose {ids(fitting)}" }
+  if on_street.is_empty() { return "no_postcode" }
 
   if digits == "" {
     if in_town.is_empty() {
-      return told("unknown_street", on_street.filter(home => home.number == number))
+      return "unknown_street: {ids(on_street.filter(home => home.number == number))}"
     }
 
-    return told(if house.is_empty() { "unknown_number" } else { "unknown_suffix" }, house)
+    return if house.is_empty() { "unknown_number: " } else { "unknown_suffix: {ids(house)}" }
   }
 
   covered = homes.filter(home => home.code.digits == digits)
   numbered = covered.filter(home => home.number == number)
-  if covered.is_empty() { return told("unknown_postcode", house) }
-  if not covered.any(home => on_street.has(home)) { return told("street", house, numbered) }
-  if not covered.any(home => in_town.has(home)) { return told("town", house, numbered) }
-  if house.is_empty() and numbered.is_empty() { return told("unknown_number", []) }
+  both_sides = "{ids(numbered)} / {ids(house)}"
+  if covered.is_empty() { return "unknown_postcode: {ids(house)}" }
+  if not covered.any(home => on_street.has(home)) { return "street: {both_sides}" }
+  if not covered.any(home => in_town.has(home)) { return "town: {both_sides}" }
+  if house.is_empty() and numbered.is_empty() { return "unknown_number: " }
 
   nearby = house.filter(home => covered.has(home))
   if nearby.is_empty() or house.any(home => question.fits(home)) {
-    told("number", house, numbered)
+    "number: {both_sides}"
   } else {
-    told("unknown_suffix", nearby)
+    "unknown_suffix: {ids(nearby)}"
   }
 }
 
@@ -163,14 +133,14 @@ test "an address without a whole postcode gets the model's answer, in every layo
   for (town, digits) in localities {
     question = Question { street, number, term, town, digits }
     expected = outcome_by_model(homes.keys(), question)
-    has_postcode = (number, term) is (:high, :roman) and expected.kind is not "found" | "choose"
+    is_turned_away = expected == "no_postcode" or expected.contains(":")
     for text in question.texts() {
-      if has_postcode {
+      if (number, term) is (:high, :roman) and is_turned_away {
         // No door fits, so 1500 II is a postcode, and any other number is taken for the house.
         kind = if street is :numbered or digits != "" { "unknown_postcode" } else { "no_number" }
-        expect (text, outcome(register, text).kind) == (text, kind)
+        expect (text, outcome(text, register).cut(':').0) == (text, kind)
       } else {
-        expect (text, outcome(register, text)) == (text, expected)
+        expect (text, outcome(text, register, :by_id)) == (text, expected)
       }
     }
   }
@@ -195,7 +165,7 @@ test "no extra or mistyped word is ignored, wherever it stands" {
   }
 
   for whole in question.texts() {
-    expect outcome(register, whole) == told("found", [home])
+    expect outcome(whole, register) == home.id()
 
     words = whole.words().list()
     for at, word in words {
@@ -205,7 +175,7 @@ test "no extra or mistyped word is ignored, wherever it stands" {
       for changed in changes {
         if changed == "{word} nederland" and at == words.size - 1 { continue }  // It belongs there.
         text = "{words[..at].join(" ")} {changed} {words[at + 1..].join(" ")}"
-        expect (text, resolve(register, text)) is (_, :unmatched(_) | :unreadable(_))
+        expect (text, offered(text, register)) == (text, [])
       }
     }
   }

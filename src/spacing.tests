@@ -1,18 +1,8 @@
 // Tests that spaces and apostrophes between the letters of a name don't matter.
 import ./layouts { Address, Layout, layouts }
+import ./outcomes { outcome }
 import ./register { Register }
-import ./resolve { resolve }
 import ./samples { register_of }
-
-// Returns the identifiers of the door that's found, or of those that are offered.
-fn outcome(register: Register, text: Str) -> Text {
-  match resolve(register, text) {
-    :found(position) => register.doors[position].id
-    :choose(candidates) => "choose "
-      + candidates.map(candidate => "{register.doors[candidate.position].id}").sorted().join(" ")
-    :unmatched(_) | :unreadable(_) => "nothing"
-  }
-}
 
 // Pieces of these look like abbreviations, or are.
 table Name    | official: Str                 | short: Str {
@@ -73,7 +63,7 @@ fn expect_found_as(register: Register, name: Name, typed: Str, layout: Layout) {
     expected.push((in_town.laid_out(layouts[layout]), "town {name.name}"))
   }
 
-  for (text, id) in expected { expect (text, outcome(register, text)) == (text, id) }
+  for (text, id) in expected { expect (text, outcome(text, register)) == (text, id) }
 }
 
 test "a street or a town is found with gaps between any of its letters" (
@@ -96,7 +86,7 @@ test "or with its own spaces left out" (gaps: Gaps, layout: Layout) {
 }
 
 test "a town after half a postcode may have a gap too" {
-  expect outcome(names_register(), "Dam 7, 2000 Lincoln weg") == "town ending"
+  expect outcome("Dam 7, 2000 Lincoln weg", names_register()) == "town ending"
 }
 
 const twin_rows = """
@@ -111,17 +101,19 @@ const twin_rows = """
 
 test "words that could name two streets or towns have the doors of both" {
   register = register_of(twin_rows, `{"Haarlem": {}, "Burgh": {}, "Burgemeester H": {}}`)
-  expect outcome(register, "Burg wal 1, {each("Haarlem", "2011BA")}") == "choose burgwal mayor"
-  expect outcome(register, "Burg wal 2, Haarlem") == "mayor-2"
-  expect outcome(register, "{each("Tiende weg", "Tiendeweg")} 1, Haarlem") == "choose tenth tithe"
-  expect outcome(register, "Tiende weg 1, 2011BB") == "tithe"
-  expect outcome(register, "Dam 1, Burg h") == "choose burgh initial"
+  expect outcome("Burg wal 1, {each("Haarlem", "2011BA")}", register, :by_id)
+    == "choose burgwal, mayor"
+  expect outcome("Burg wal 2, Haarlem", register) == "mayor-2"
+  expect outcome("{each("Tiende weg", "Tiendeweg")} 1, Haarlem", register, :by_id)
+    == "choose tenth, tithe"
+  expect outcome("Tiende weg 1, 2011BB", register) == "tithe"
+  expect outcome("Dam 1, Burg h", register, :by_id) == "choose burgh, initial"
 }
 
 test "a piece of a word is no abbreviation in the register, or where it's typed without a gap" {
   register = register_of(twin_rows, `{"Haarlem": {}, "Burgh": {}, "Burgemeester H": {}}`)
-  expect outcome(register, "Burgwal 1, Haarlem") == "burgwal"
-  expect outcome(register, "Burgemeester Wal 1, Haarlem") == "mayor"
-  expect outcome(register, "10e weg 1, Haarlem") == "tenth"
-  expect outcome(register, "Dam 1, Burgh") == "burgh"
+  expect outcome("Burgwal 1, Haarlem", register) == "burgwal"
+  expect outcome("Burgemeester Wal 1, Haarlem", register) == "mayor"
+  expect outcome("10e weg 1, Haarlem", register) == "tenth"
+  expect outcome("Dam 1, Burgh", register) == "burgh"
 }

@@ -1,29 +1,7 @@
 // Tests streets whose names are easily taken for each other, in every layout.
-import ./explain { Subject, explain }
 import ./layouts { Address, layouts }
-import ./register { Register }
-import ./resolve { Candidate, resolve }
+import ./outcomes { listed, outcome }
 import ./samples { register_of, spread_register }
-
-// Doors go by their identifiers.
-type Outcome = found(Text) | choose(Set<Text>) | wrong_street(by_street: Set<Text>) | no_door
-
-fn ids(register: Register, candidates: [Candidate]) -> Set<Text> {
-  Set.of(candidates.map(candidate => "{register.doors[candidate.position].id}"))
-}
-
-fn outcome(register: Register, text: Str) -> Outcome {
-  match resolve(register, text) {
-    :found(position) => :found(register.doors[position].id)
-    :choose(candidates) => :choose(ids(register, candidates))
-    :unmatched(readings) => match explain(register, readings) {
-      :disagreement(told) if told.about == Subject.street =>
-        :wrong_street(ids(register, told.by_street))
-      else => :no_door
-    }
-    :unreadable(_) => panic("{text} should be readable")
-  }
-}
 
 type Ending = plein | plaats | plantsoen | straat
 
@@ -56,22 +34,21 @@ fn Home.row(self, shape: Shape) -> Text {
   "{@id()},{shape.name.replace("*", @ending.name)},{number},{letter},,{postcode},Amsterdam\n"
 }
 
-// A model of the answer for number 7 in 1012JS, given the homes on the streets that were meant.
-fn outcome_by_model(meant: [Home]) -> Outcome {
-  numbered = meant.filter(home => home.has_number)
-  if not meant.any(home => home.is_in_postcode) {
-    return :wrong_street(Set.of(numbered.map(home => home.id())))
-  }
+// A model of the answer for number 7 in 1012JS, which also has Dam 7. `meant` are the homes on the
+// streets that were meant.
+fn outcome_by_model(homes: [Home], meant: [Home]) -> Text {
+  by_postcode = homes.filter(home => home.has_number and home.is_in_postcode).map(home => home.id())
+  by_street = meant.filter(home => home.has_number).map(home => home.id())
+  both_sides = "{listed(by_postcode + ["dam"])} / {listed(by_street)}"
+  if not meant.any(home => home.is_in_postcode) { return "street: {both_sides}" }
 
-  fits = numbered.filter(home => home.is_in_postcode)
-  if fits.is_empty() { return :no_door }
+  fits = meant.filter(home => home.has_number and home.is_in_postcode)
+  if fits.is_empty() { return "number: {both_sides}" }
   for home in fits {
-    if not home.has_letter and fits.all(other => other.ending == home.ending) {
-      return :found(home.id())
-    }
+    if not home.has_letter and fits.all(other => other.ending == home.ending) { return home.id() }
   }
 
-  :choose(Set.of(fits.map(home => home.id())))
+  "choose {listed(fits.map(home => home.id()))}"
 }
 
 test "an ending means every street that it can stand for, and no other" (
@@ -89,7 +66,8 @@ test "an ending means every street that it can stand for, and no other" (
       if meant.is_empty() and layout[0] is not :street { continue }
 
       text = address.laid_out(layout)
-      expect (text, outcome(register, text)) == (text, outcome_by_model(meant))
+      expect (text, outcome(text, register, :by_id))
+        == (text, outcome_by_model(homes.keys(), meant))
     }
   }
 }
@@ -99,17 +77,17 @@ test "each pl in a name has its own ending, and the other words keep theirs" {
     "a,Hofplaats bij het Plantsoen,7,,,1012JS,Amsterdam\n"
       + "b,Hofplein bij het Plantsoen,7,,,1012JS,Amsterdam"
   )
-  expect outcome(register, "Hofpl. bij het Pl. 7, 1012JS") == :choose(Set.of(["a", "b"]))
-  expect outcome(register, "Hofplaats bij het Pl. 7, 1012JS") == :found("a")
-  expect outcome(register, "Hofpln bij het Pl. 7, 1012JS") == :found("b")
-  expect outcome(register, "{"pl ".repeat(37)} 7, 1012JS") == :wrong_street(Set())
+  expect outcome("Hofpl. bij het Pl. 7, 1012JS", register) == "choose a, b"
+  expect outcome("Hofplaats bij het Pl. 7, 1012JS", register) == "a"
+  expect outcome("Hofpln bij het Pl. 7, 1012JS", register) == "b"
+  expect outcome("{"pl ".repeat(37)} 7, 1012JS", register) == "street: a, b / "
 }
 
 test "pl is only plein in a town's name, and in a street's registered name" {
   register = register_of("a,Kerkpl.,7,,,1012JS,Marktplaats", `{"Marktplaats": {}}`)
-  expect outcome(register, "{each("Kerkpl", "Kerkplein")} 7, 1012JS") == :found("a")
-  expect outcome(register, "Kerkplaats 7, 1012JS") == :wrong_street(Set())
-  expect outcome(register, "Kerkplein 7, 1012JS Marktpl") == :no_door
+  expect outcome("{each("Kerkpl", "Kerkplein")} 7, 1012JS", register) == "a"
+  expect outcome("Kerkplaats 7, 1012JS", register) == "street: a / "
+  expect outcome("Kerkplein 7, 1012JS Marktpl", register) == "town: a / "
 }
 
 // Part of the longer street's name, with the house that's typed, reads as a door on the shorter.
@@ -134,15 +112,16 @@ test "a street in the postcode's town is never read as a shorter one, whatever d
       + "longer,{overlap.longer},{number},{letter},,1012ZZ,{town}"
   )
 
-  by_street: List<Text> = if number == overlap.house { ["longer"] } else { [] }
+  by_postcode = if overlap is :numbered { "" } else { "shorter" }
+  by_street = if number == overlap.house { "longer" } else { "" }
   street = overlap.longer.replace("plaats", "pl.")
   address = Address { street, house: overlap.house, postcode: "1012JS", town }
   for layout in layouts.filter(layout => layout.has(:street)) {
     text = address.laid_out(layout)
-    expect (text, outcome(register, text)) == (text, Outcome.wrong_street(Set.of(by_street)))
+    expect (text, outcome(text, register)) == (text, "street: {by_postcode} / {by_street}")
   }
 
-  expect outcome(register, register.doors[0].spelling()) == :found("shorter")
+  expect outcome(register.doors[0].spelling(), register) == "shorter"
 }
 
 test "a door whose suffix is part of a street that the postcode covers too is only offered" {
@@ -155,32 +134,26 @@ test "a door whose suffix is part of a street that the postcode covers too is on
   address = Address { street, house: "7", postcode: "1012JS", town: "Amsterdam" }
   for layout in layouts.filter(layout => layout.has(:street)) {
     text = address.laid_out(layout)
-    expected: Outcome = if text.contains("7 {street}") {
-      :choose(Set.of(["shorter"]))
-    } else {
-      :no_door
-    }
+    expected = if text.contains("7 {street}") { "choose shorter" } else { "number: shorter / " }
 
-    expect (text, outcome(register, text)) == (text, expected)
+    expect (text, outcome(text, register)) == (text, expected)
   }
 }
 
 test "that door is found if its suffix isn't typed as part of the longer name" {
   register = spread_register("2E,Weteringdwarsstraat,2,E,,1017SV,Amsterdam")
-  expect outcome(register, "16 Tweede Weteringdwarsstraat, 1017SV")
-    == :choose(Set.of(["Weteringdwarsstraat 16-2"]))
-  expect outcome(register, "Weteringdwarsstraat 16 tweede, 1017SV")
-    == :found("Weteringdwarsstraat 16-2")
-  expect outcome(register, "16 tweede etage Weteringdwarsstraat, 1017SV")
-    == :found("Weteringdwarsstraat 16-2")
-  expect outcome(register, "16 tweede 1017SV Weteringdwarsstraat")
-    == :found("Weteringdwarsstraat 16-2")
-  expect outcome(register, "16-2 Weteringdwarsstraat, 1017SV") == :found("Weteringdwarsstraat 16-2")
-  expect outcome(register, "12 Tweede Weteringdwarsstraat, 1017SV")
-    == :found("Tweede Weteringdwarsstraat 12")
+  expect outcome("16 Tweede Weteringdwarsstraat, 1017SV", register)
+    == "choose Weteringdwarsstraat 16-2"
+  expect outcome("Weteringdwarsstraat 16 tweede, 1017SV", register) == "Weteringdwarsstraat 16-2"
+  expect outcome("16 tweede etage Weteringdwarsstraat, 1017SV", register)
+    == "Weteringdwarsstraat 16-2"
+  expect outcome("16 tweede 1017SV Weteringdwarsstraat", register) == "Weteringdwarsstraat 16-2"
+  expect outcome("16-2 Weteringdwarsstraat, 1017SV", register) == "Weteringdwarsstraat 16-2"
+  expect outcome("12 Tweede Weteringdwarsstraat, 1017SV", register)
+    == "Tweede Weteringdwarsstraat 12"
 
-  expect outcome(register, "2e Weteringdwarsstraat, 1017SV") == :choose(Set.of(["2E"]))
-  expect outcome(register, "Weteringdwarsstraat 2e, 1017SV") == :found("2E")
+  expect outcome("2e Weteringdwarsstraat, 1017SV", register) == "choose 2E"
+  expect outcome("Weteringdwarsstraat 2e, 1017SV", register) == "2E"
 }
 
 test "a door is found if it takes just its number from a street's name, or all of that name" {
@@ -188,6 +161,6 @@ test "a door is found if it takes just its number from a street's name, or all o
     "a,Jol,12,,3,1012JS,Amsterdam\nb,Jol 12,99,,,1012JS,Amsterdam\n"
       + "c,Jol,7,,H,1012JS,Amsterdam\nd,Huis,99,,,1012JS,Amsterdam"
   )
-  expect outcome(register, "Jol 12-3, 1012JS") == :found("a")
-  expect outcome(register, each("1012JS 7 huis", "7 huis Jol 1012JS")) == :found("c")
+  expect outcome("Jol 12-3, 1012JS", register) == "a"
+  expect outcome(each("1012JS 7 huis", "7 huis Jol 1012JS"), register) == "c"
 }

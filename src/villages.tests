@@ -1,26 +1,8 @@
 // Tests towns whose names can be read as something else, in every layout.
-import ./explain { explain }
 import ./layouts { Address, layouts, orders }
+import ./outcomes { listed, outcome }
 import ./register { Register }
-import ./resolve { Candidate, resolve }
 import ./samples { register_of }
-
-fn ids(register: Register, candidates: [Candidate]) -> Text {
-  candidates.map(candidate => "{register.doors[candidate.position].id}").sorted().join(" ")
-}
-
-fn outcome(register: Register, text: Str) -> Text {
-  match resolve(register, text) {
-    :found(position) => register.doors[position].id
-    :choose(candidates) => "choose {ids(register, candidates)}"
-    :unreadable(reason) => reason.name
-    :unmatched(readings) => match explain(register, readings) {
-      :disagreement(told) =>
-        "{told.about.name}: {ids(register, told.by_postcode)} / {ids(register, told.by_street)}"
-      :not_found(reason, nearby) => "{reason.name}: {ids(register, nearby)}"
-    }
-  }
-}
 
 // A house that's typed beside "Mond" makes the longer town's name, in the words of `joint`.
 table Overlap | longer: Str   | house: Str | cells: Str | joint: Str {
@@ -48,7 +30,7 @@ fn expect_offered_if_joined(register: Register, overlap: Overlap, texts: [Text])
   for text in texts {
     expected = if text.contains(overlap.joint) { "choose door" } else { "door" }
     for country in ["", ", Nederland"] {
-      expect (text, outcome(register, text + country)) == (text, expected)
+      expect (text, outcome(text + country, register)) == (text, expected)
     }
   }
 }
@@ -74,7 +56,7 @@ test "or its house and its street do, unless a town is typed too" {
   for layout in layouts {
     text = address.laid_out(layout)
     if layout.has(:town) {
-      expect (text, outcome(register, text)) == (text, "door")
+      expect (text, outcome(text, register)) == (text, "door")
     } else {
       expect_offered_if_joined(register, overlap, [text])
     }
@@ -83,8 +65,8 @@ test "or its house and its street do, unless a town is typed too" {
 
 test "a street may make the name of the door's own town, or have a gap after another's" {
   register = register_of("dam,Dam,10,A,,1012JS,Amsterdam\ndamstraat,Damstraat,10,A,,2011AA,Haarlem")
-  expect outcome(register, "10A Dam, {each("1012JS", "Amsterdam", "1012 Amsterdam")}") == "dam"
-  expect outcome(register, "10A Dam straat, {each("2011AA", "Haarlem")}") == "damstraat"
+  expect outcome("10A Dam, {each("1012JS", "Amsterdam", "1012 Amsterdam")}", register) == "dam"
+  expect outcome("10A Dam straat, {each("2011AA", "Haarlem")}", register) == "damstraat"
 }
 
 // A street that has all or part of a town's name.
@@ -109,8 +91,6 @@ fn Home.row(self, shared: Shared) -> Text {
   "{@id()},{street},{number},{letter},,{postcode},{if @is_in_town { shared.town } else { "Ede" }}\n"
 }
 
-fn listed(homes: [Home]) -> Text { homes.map(home => home.id()).sorted().join(" ") }
-
 // A model of the answer to number 7, the town's name and 1696AB. It's none where the name is taken
 // for the town and no door fits, which the town's own tests cover.
 fn outcome_by_model(homes: [Home], shared: Shared, ends_with_town: Bool) -> Text? {
@@ -125,7 +105,8 @@ fn outcome_by_model(homes: [Home], shared: Shared, ends_with_town: Bool) -> Text
   on_street =
     by_postcode.filter(home => home.is_on_street and (shared.is_whole or not ends_with_town))
   if on_street.is_empty() and is_checked {
-    both_sides = "{listed(by_postcode)} / {listed(by_street)}"
+    both_sides =
+      [by_postcode, by_street].map(side => listed(side.map(home => home.id()))).join(" / ")
     if not covered.any(home => home.is_on_street) { return "street: {both_sides}" }
 
     is_further_along = by_street.any(
@@ -142,7 +123,7 @@ fn outcome_by_model(homes: [Home], shared: Shared, ends_with_town: Bool) -> Text
     [only]
       if shared.is_whole or not only.is_on_street or (only.is_in_town and not ends_with_town) =>
         only.id()
-    else => "choose {listed(fitting)}"
+    else => "choose {listed(fitting.map(home => home.id()))}"
   }
 }
 
@@ -165,7 +146,7 @@ test "a name that's a town's and a street's gets the model's answer, in every la
       // The A of "A Dam" can only be a suffix straight after the number.
       ends_with_town = layout == [:house, :postcode, :town]
       is_only_town = ends_with_town or not (shared.is_whole or text.contains("7 A Dam"))
-      actual = outcome(register, text + country)
+      actual = outcome(text + country, register, :by_id)
       if outcome_by_model(homes.keys(), shared, is_only_town) is some(expected) {
         expect (text, actual) == (text, expected)
       } else {
@@ -180,7 +161,7 @@ test "a name that's a town's and a street's gets the model's answer, in every la
 
 test "an apostrophe in the town's name doesn't hide the street's door" {
   register = register_of("dam,Dam,10,A,,1012JS,Amsterdam\nkerk,Kerkstraat,10,,,1017GC,Amsterdam")
-  expect outcome(register, "{each("10A' Dam", "10 A ' dam", "10 A'dam")}, 1017GC")
+  expect outcome("{each("10A' Dam", "10 A ' dam", "10 A'dam")}, 1017GC", register)
     == "street: kerk / dam"
 }
 
@@ -189,12 +170,12 @@ test "a street inside a town's name is only checked if it has the door, even bes
     "kerk,Kerkstraat,7,,,1043AA,Amsterdam\ndijk,Sloterdijk,7,,,1043ZZ,Amsterdam",
     `{"Amsterdam": {"also_called": ["Amsterdam-Sloterdijk"]}}`,
   )
-  expect outcome(register, "Amsterdam Sloterdijk 7, 1043AA") == "street: kerk / dijk"
-  expect outcome(register, "Amsterdam Sloterdijk 8, 1043AA") == "unknown_number: "
-  expect outcome(register, "7, 1043AA Amsterdam Sloterdijk") == "kerk"
+  expect outcome("Amsterdam Sloterdijk 7, 1043AA", register) == "street: kerk / dijk"
+  expect outcome("Amsterdam Sloterdijk 8, 1043AA", register) == "unknown_number: "
+  expect outcome("7, 1043AA Amsterdam Sloterdijk", register) == "kerk"
 }
 
 test "a street beside the town is no part of it, whatever their letters" {
   register = register_of("dam,Dam,10,,,1012JS,Amsterdam\nkerk,Kerkstraat,10,,,1017GC,Amsterdam")
-  expect outcome(register, "Amsterdam 99 Dam, 1017GC") == "street:  / "
+  expect outcome("Amsterdam 99 Dam, 1017GC", register) == "street:  / "
 }
