@@ -1,9 +1,148 @@
-// Tries the country on registers whose streets, towns, suffixes and postcodes look like it.
-import ./layouts { Address, layouts }
-import ./outcomes { outcome }
+// Tests addresses that have the country, or something that looks like it.
+import ./layouts { Address, Layout, layouts }
+import ./outcomes { ask, outcome }
 import ./resolve { resolve }
-import ./samples { register_of }
+import ./samples { register_of, spread_register, village_register }
 
+test "an address may end with the country" {
+  text = each(
+    "Kerkstraat 12-2, 1017 GC Amsterdam, Nederland",
+    "kerkstr 12 second floor, 1017gc amsterdam, the netherlands",
+    "1017GC 12 II (NL)",
+    "1017GC 12 II N.L.",
+  )
+  expect outcome(text) == "Kerkstraat 12-2"
+}
+
+test "NL may come straight before the postcode, whole or half" {
+  text = each(
+    "Kerkstraat 12 II, NL-1017 GC Amsterdam",
+    "NL 1017GC 12-2",
+    "Kerkstraat 12-2, NL-1017 Amsterdam, Holland",
+    "Kerkstraat 12-2, NL -1017 GC",
+  )
+  expect outcome(text) == "Kerkstraat 12-2"
+  expect outcome("Kerkstraat 12-2, NL-9999 ZZ Amsterdam").starts_with("unknown_postcode: ")
+}
+
+test "no prefix but one NL may come before the postcode" {
+  prefix = each("BE", "B", "Nederland", "Holland", "NL-NL", "NL-BE", "BE-NL", "NLD")
+  expect outcome("Kerkstraat 12-2, {prefix}-1017 GC Amsterdam").starts_with("unknown_suffix: ")
+}
+
+test "the country needs no postcode or town" {
+  expect outcome("Oudegracht 12 bis, Utrecht, Netherlands") == "Oudegracht 12-BS"
+  expect outcome("Laan van Nieuw Oost-Indië 12 first floor, The Hague, The Netherlands")
+    == "Laan van Nieuw Oost-Indië 12A"
+  expect outcome("Kerkstraat 12 rood, Nederland") == "choose Kerkstraat 12-RD"
+}
+
+test "the country settles no choice, even after an official spelling" {
+  expect outcome("Kerkstraat 12, 1017 GC Amsterdam, NL")
+    == "choose Kerkstraat 12-H, Kerkstraat 12-1, Kerkstraat 12-2, Kerkstraat 12-3A, Kerkstraat 12-3V"
+  expect outcome("Kerkstraat 16-2, 1017 GC Amsterdam, Nederland")
+    == "choose Kerkstraat 16-II, Kerkstraat 16-2"
+}
+
+test "the country doesn't hide what's wrong with an address" {
+  house = "Kerkstraat 12-2, Kerkstraat 12-H, Kerkstraat 12-1, Kerkstraat 12-3A, Kerkstraat 12-3V"
+  expect outcome("Prinsengracht 12-2, 1017 GC Amsterdam, Nederland")
+    == "street: {house} / Prinsengracht 12-2"
+  expect outcome("Kerkstraat 12-2, 1017 GC Haarlem, Nederland")
+    == "town: {house} / Kerkstraat 12-RD, Kerkstraat 12-ZW"
+  expect outcome("Kerkstraat 99, 1017 GC Amsterdam, Nederland") == "unknown_number: "
+  expect outcome("Kerkstraat, Amsterdam, Nederland") == "no_number"
+  expect outcome("Nederland") == "no_postcode"
+}
+
+test "another country, a province or the country twice is a disagreement about the town" {
+  ending = each(
+    "België",
+    "BE",
+    "Noord-Holland",
+    "New Holland",
+    "Caribisch Nederland",
+    "Netherlands Antilles",
+    "The Holland",
+    "Nederland, NL",
+    "NL, België",
+    "België, NL",
+  )
+  expect outcome("Kerkstraat 12-2, 1017 GC Amsterdam, {ending}").starts_with("town: ")
+}
+
+table Ending      | text: Str {
+  nothing         | ""
+  nederland       | ", Nederland"
+  netherlands     | " NETHERLANDS."
+  the_netherlands | "\nthe  Netherlands"
+  holland         | " - holland"
+  code            | " (NL)"
+}
+
+table NlPrefix | text: Str {
+  nothing      | ""
+  dash         | "NL-"
+  space        | "nl "
+  touching     | "NL"
+  long_dash    | "N.L. – "
+}
+
+// The star is where the prefix goes.
+fn expect_same_reply(register: Register, text: Str, prefix: NlPrefix, ending: Ending) {
+  with_country = text.replace("*", prefix.text) + ending.text
+  plain = text.replace("*", "")
+  expect (with_country, ask(with_country, register)) == (with_country, ask(plain, register))
+}
+
+// Returns every street with every house, so most of these addresses are wrong in some way.
+fn addresses_in(postcode: Str, town: Str) -> List<Address> {
+  streets: [Str] = [
+    "Kerkstraat",
+    "Tweede Weteringdwarsstraat",
+    "IJburglaan",
+    "Plein 1944",
+    "Molenweg",
+  ]
+  houses: [Str] = ["10", "12", "12 II", "12 rood", "14-2", "16", "3 B", "20", "99", "1500 II", ""]
+  streets.flat_map(street => houses.map(house => Address { street, house, postcode, town }))
+}
+
+test "the country changes no reply to text with a whole postcode" (
+  layout: Layout,
+  prefix: NlPrefix,
+  ending: Ending,
+) {
+  register = spread_register()
+  localities: [(Str, Str)] = [
+    ("*1017 GA", "Amsterdam"),
+    ("*1017sv", "Zwolle"),
+    ("*1087BS", "A'dam"),
+    ("*2511 BT", "Den Haag"),
+    ("*9999 ZZ", "Haarlem"),
+  ]
+
+  for (postcode, town) in localities {
+    for address in addresses_in(postcode, town) {
+      expect_same_reply(register, address.laid_out(layouts[layout]), prefix, ending)
+    }
+  }
+}
+
+test "the country changes no reply to text with half a postcode, or none" (
+  layout: Layout,
+  prefix: NlPrefix,
+  ending: Ending,
+) {
+  register = spread_register()
+  for town in ["", "Amsterdam", "Zwolle", "*1017 Amsterdam", "*2511 Den Haag", "*9999 Haarlem"] {
+    for address in addresses_in("", town) {
+      expect_same_reply(register, address.laid_out(layouts[layout]), prefix, ending)
+    }
+  }
+}
+
+// These towns, and the streets, suffixes and postcodes below, look like the country.
 const namesake_towns = """
   \{
     "Amsterdam": \{"also_called": ["Amsterdam-Noord"]},
@@ -125,6 +264,21 @@ test "a town's own Noord isn't a province" {
   register = namesake_register()
   expect outcome("Kerkstraat 10, {each("1951AA", "")} Velsen-Noord, Holland", register) == "velsen"
   expect outcome("Kerkstraat 99, 1951AA Velsen-Noord, Holland", register) == "unknown_number: "
+}
+
+test "a shortened province isn't a suffix and the country" {
+  expect outcome(
+    each("Haarlem, Kerkstraat 12, Z-Holland", "2011KW 12 Z-Holland"),
+    village_register(),
+  ) == "unknown_suffix: Kerkstraat 12-RD, Kerkstraat 12-ZW"
+  expect outcome("1017GC 22 {each("N-Holland", "N. Holland")}", village_register())
+    == "unknown_suffix: Kerkstraat 22, Kerkstraat 22N"
+}
+
+test "a house letter is no province if it touches its number, or isn't before Holland" {
+  text =
+    each("1017GC 22N, Holland", "1017GC 22 N, Nederland", "Kerkstraat 22 N, Amsterdam, Holland")
+  expect outcome(text, village_register()) == "Kerkstraat 22N"
 }
 
 // A house with a door for each suffix that the start of a province could be taken for.

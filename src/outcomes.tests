@@ -6,8 +6,9 @@
 //   street: Dam 7 / Hof 7    The street, town or number disagrees: `by_postcode` / `by_street`.
 //   unknown_suffix: Dam 7    The reason that nothing is found, and the doors nearby.
 //   no_number                The reason that it's unreadable.
+import json
 import ./explain { explain }
-import ./protocol { best_first }
+import ./protocol { best_first, reply_to }
 import ./register { Register }
 import ./resolve { Candidate, resolve }
 import ./samples { sample_register }
@@ -59,4 +60,10 @@ pub fn offered(text: Str, register: Register = sample_register()) -> List<Text> 
 pub fn found(text: Str, register: Register = sample_register()) -> Text? {
   :found(position) = resolve(register, text) else return none
   register.doors[position].id
+}
+
+// Returns the reply itself, for a test that needs more of it than the notation has.
+pub fn ask(text: Str, register: Register) -> Text {
+  reply_to(register, json.object().text("address", text).finish(), :private)
+    else panic("a request gets a reply")
 }

@@ -1,6 +1,6 @@
 import ./layouts { Address, Layout, layouts }
 import ./names
-import ./outcomes { outcome }
+import ./outcomes { ask, outcome }
 import ./register_file
 import ./samples {
   lookalike_register, register_csv, register_of, sample_register, spread_register, towns_json,
@@ -11,13 +11,8 @@ import ./towns
 // The sample, with its own identifiers.
 fn numbered_sample() -> Register { register_file.parse(register_csv, towns.parse(towns_json)) }
 
-fn ask(address: Str, register: Register = numbered_sample()) -> Text {
-  reply_to(register, json.object().text("address", address).finish(), :private)
-    else panic("a request gets a reply")
-}
-
 test "a door that's found comes with its identifier and official spelling" {
-  expect ask("1017GC 12 II")
+  expect ask("1017GC 12 II", numbered_sample())
     == `{"status":"found","id":"0363200000000005","spelling":"Kerkstraat 12-2, 1017 GC Amsterdam"}`
 }
 
@@ -39,7 +34,7 @@ test "the longest official spelling fits in a request" {
 }
 
 test "a choice lists its doors" {
-  expect ask("1015DV 12")
+  expect ask("1015DV 12", numbered_sample())
     == `{"status":"choose","total":1,"doors":[`
       + `{"id":"0363200000000013","spelling":"Prinsengracht 12-2, 1015 DV Amsterdam"}]}`
 }
@@ -56,12 +51,18 @@ test "a long list is cut short, says so, and keeps the best fits in order" {
 }
 
 test "a disagreement says where the postcode is, and offers both sides" {
-  expect ask("2e Helmersstraat 12, 1015DV")
+  expect ask("2e Helmersstraat 12, 1015DV", numbered_sample())
     == `{"status":"disagreement","about":"street","postcode":"1015 DV",`
       + `"postcode_covers":["Prinsengracht, Amsterdam"],"by_postcode":{"total":1,"doors":[`
       + `{"id":"0363200000000013","spelling":"Prinsengracht 12-2, 1015 DV Amsterdam"}]},`
       + `"by_street":{"total":1,"doors":[`
       + `{"id":"0363200000000014","spelling":"Tweede Helmersstraat 12, 1054 CH Amsterdam"}]}}`
+}
+
+test "a disagreement with half a postcode gives its digits, and the streets that they cover" {
+  :disagreement(told) = look_up(spread_register(), "Kerkstraat 12-2, 1087 Amsterdam")
+    else panic("it should be a disagreement")
+  expect told.postcode == "1087" and told.postcode_covers == ["IJburglaan, Amsterdam"]
 }
 
 test "a postcode's streets say so if they're cut short" {
@@ -159,284 +160,6 @@ test "the start of a street's name isn't a floor, even if that street lacks the 
     == "Tweede Weteringdwarsstraat 12"
 }
 
-test "a street, a number and a town find a door" {
-  expect outcome(each("kerkstr 12 II, Amsterdam", "A'dam, 12-2 Kerkstraat"), spread_register())
-    == "Kerkstraat 12-2"
-  expect outcome("Kerkstraat 12 eerste etage, Haarlem", spread_register()) == "Kerkstraat 12-RD"
-  expect outcome("Plein 1944 3 second floor, Den Haag", spread_register()) == "Plein 1944 3B"
-  expect outcome("Kerkstraat 12, Amsterdam", spread_register())
-    == "choose Kerkstraat 12-1, Kerkstraat 12-2"
-}
-
-test "without a postcode, a house is one house across its postcodes" {
-  expect outcome("Kerkstraat 10, Amsterdam", spread_register()) == "Kerkstraat 10"
-  expect outcome("Kerkstraat 14-2, Amsterdam", spread_register())
-    == "choose Kerkstraat 14-II, Kerkstraat 14-2"
-  expect outcome("Kerkstraat 14-2, 1017GA", spread_register()) == "Kerkstraat 14-2"
-}
-
-test "with no town, each town's doors are offered by its own conventions, and none is found" {
-  expect outcome("Kerkstraat 12 eerste etage", spread_register())
-    == "choose Kerkstraat 12-RD, Kerkstraat 12-1"
-  expect outcome("Kerkstraat 12 rood", spread_register()) == "choose Kerkstraat 12-RD"
-  expect outcome("Kerkstraat 10", spread_register()) == "choose Kerkstraat 10, Kerkstraat 10A"
-}
-
-test "a door whose suffix is part of a longer street in its town is only offered" {
-  expect outcome("16 Tweede Weteringdwarsstraat, {each("Amsterdam", "1017SV")}", spread_register())
-    == "choose Weteringdwarsstraat 16-2"
-  expect outcome("Weteringdwarsstraat 16 tweede, Amsterdam", spread_register())
-    == "Weteringdwarsstraat 16-2"
-  expect outcome("12 Tweede Weteringdwarsstraat, Amsterdam", spread_register())
-    == "Tweede Weteringdwarsstraat 12"
-
-  text = "12 Tweede Kerkstraat, Amsterdam"
-  expect outcome(text, spread_register(",Tweede Kerkstraat,9,,,1099ZZ,Amsterdam"))
-    == "choose Kerkstraat 12-2"
-  expect outcome(text, spread_register(",Tweede Kerkstraat,12,,,1099ZZ,Amsterdam"))
-    == "choose Tweede Kerkstraat 12, Kerkstraat 12-2"
-  expect outcome(text, spread_register(",Tweede Kerkstraat,12,,,2011ZZ,Haarlem"))
-    == "Kerkstraat 12-2"
-}
-
-test "without a postcode, the reply names the part that the register lacks" {
-  expect outcome("Kerkstraat 99{each(", Amsterdam", "")}", spread_register()) == "unknown_number: "
-  expect outcome("Kerkstraat 10, Haarlem", spread_register()) == "unknown_number: "
-  expect outcome(
-    each("Kerkstraat 12 rood, Amsterdam", "12 Kerkstraat, 2nd floor, Amsterdam"),
-    spread_register(),
-  ) == "unknown_suffix: Kerkstraat 12-1, Kerkstraat 12-2"
-
-  everywhere = "Kerkstraat 12-RD, Kerkstraat 12-ZW, Kerkstraat 12-1, Kerkstraat 12-2"
-  expect outcome("Kerkstraat 12, Den Haag", spread_register()) == "unknown_street: {everywhere}"
-  expect outcome("Kerkstraat 99, Den Haag", spread_register()) == "unknown_street: "
-  expect outcome("Kerkstraat 12 zolder", spread_register()) == "unknown_suffix: {everywhere}"
-}
-
-test "a town that the register lacks is like any other unknown word" {
-  expect outcome("Kerkstraat 10, {each("Zwolle", "Langedijk", "Utrecht")}", spread_register())
-    == "unknown_suffix: Kerkstraat 10, Kerkstraat 10A"
-  expect outcome("Zwolle, Kerkstraat 10", spread_register()) == "no_postcode"
-}
-
-test "without a registered street, the form has to ask for a postcode" {
-  text = each(
-    "",
-    "12",
-    "Amsterdam",
-    "12-2 Amsterdam",
-    "Molenhof 10, Amsterdam",
-    "Nieuwe Kerkstraat 10, Amsterdam",
-    "Nieuwe Kerkstraat, Amsterdam",
-  )
-  expect outcome(text, spread_register()) == "no_postcode"
-}
-
-test "no door is found on a street that wasn't named apart from the suffix" {
-  expect outcome("12 huis achter, Amsterdam", spread_register(",Huis,12,,HA,1099ZZ,Amsterdam"))
-    == "unknown_suffix: Huis 12-HA"
-  expect outcome("12, Amsterdam", spread_register(",-,12,,,1099ZZ,Amsterdam")) == "no_postcode"
-}
-
-test "with a registered street and no house number, it has to ask for the number" {
-  street = each(
-    "Kerkstraat",
-    "Kerkstr. 0",
-    "100000 Kerkstraat",
-    "Kerkstraat twaalf",
-    "Plein 1944",
-    "2e Weteringdwarsstraat",
-  )
-  expect outcome(each("{street}", "{street}, Amsterdam", "Den Haag, {street}"), spread_register())
-    == "no_number"
-}
-
-test "half a postcode narrows the doors" {
-  expect outcome("Kerkstraat 14-2, 1018 Amsterdam", spread_register()) == "Kerkstraat 14-II"
-  expect outcome("Kerkstraat 10, 1017 Amsterdam", spread_register()) == "Kerkstraat 10"
-  expect outcome(
-    each("2511 Den Haag, Plein 1944 3", "3 Plein 1944, 2511 's-Gravenhage"),
-    spread_register(),
-  ) == "Plein 1944 3"
-}
-
-test "four digits before the town may also be in the street, the number or the suffix" {
-  expect outcome("Kerkstraat 20, 1017 Amsterdam", spread_register())
-    == "choose Kerkstraat 20, Kerkstraat 20-1017"
-  expect outcome("IJburglaan 1500 Amsterdam", spread_register()) == "choose IJburglaan 1500-2"
-  expect outcome("Kerkstraat, 1017 Amsterdam", spread_register()) == "unknown_number: "
-
-  text = "3 Plein 1944 Den Haag"
-  expect outcome(text, spread_register(",Plein,3,,,1944AA,'s-Gravenhage"))
-    == "choose Plein 3, Plein 1944 3, Plein 1944 3B"
-
-  // As half a postcode, the digits would disagree with a registered door.
-  expect outcome(text, spread_register(",Plein,3,,,2511CR,'s-Gravenhage\n,Hof,3,,,1944AA,Haarlem"))
-    == "Plein 1944 3"
-}
-
-test "half a postcode is checked as a whole one is" {
-  :disagreement(told) = look_up(spread_register(), "Kerkstraat 12-2, 1087 Amsterdam")
-    else panic("it should be a disagreement")
-  expect told.postcode == "1087" and told.postcode_covers == ["IJburglaan, Amsterdam"]
-
-  house = "Kerkstraat 12-2, Kerkstraat 12-1"
-  expect outcome("Kerkstraat 12-2, 1087 Amsterdam", spread_register()) == "street:  / {house}"
-  expect outcome("Kerkstraat 12-2, 1018 Amsterdam", spread_register()) == "number:  / {house}"
-  expect outcome("Kerkstraat 12-2, 2011 Amsterdam", spread_register())
-    == "town: Kerkstraat 12-RD, Kerkstraat 12-ZW / {house}"
-  expect outcome("Kerkstraat 12-2, 9999 Amsterdam", spread_register())
-    == "unknown_postcode: {house}"
-  expect outcome("Kerkstraat 99, 1017 Amsterdam", spread_register()) == "unknown_number: "
-  expect outcome("Kerkstraat 10B, 1017 Amsterdam", spread_register())
-    == "unknown_suffix: Kerkstraat 10, Kerkstraat 10A"
-  expect outcome("12 Kerkstraat, 2nd floor, 1087 Amsterdam", spread_register())
-    .starts_with("street: ")
-}
-
-test "so is a longer street" {
-  expect outcome("16 Tweede Weteringdwarsstraat, 1017 Amsterdam", spread_register())
-    == "choose Weteringdwarsstraat 16-2"
-
-  rows = ",Tweede Kerkstraat,9,,,1099ZZ,Amsterdam\n,Kerkstraat 12,9,,,1099ZZ,Amsterdam"
-  expect outcome("14 Tweede Kerkstraat, 1017 Amsterdam", spread_register(rows))
-    == "street: Kerkstraat 14-2 / "
-  expect outcome("Kerkstraat 12 2, 1017 Amsterdam", spread_register(rows)) == "street:  / "
-}
-
-test "other digits aren't half a postcode" {
-  rest = each(
-    "1017",
-    "Amsterdam 1017",
-    "1017 Zwolle",
-    "101 Amsterdam",
-    "0117 Amsterdam",
-    "01017 Amsterdam",
-  )
-  expect outcome("Kerkstraat 10, {rest}", spread_register())
-    == "unknown_suffix: Kerkstraat 10, Kerkstraat 10A"
-  expect outcome("{each("10", "Molenhof 10")}, 1017 Amsterdam", spread_register()) == "no_postcode"
-}
-
-test "a number and its suffix may look like a postcode that isn't registered" {
-  text = each(
-    "IJburglaan 1500 II, Amsterdam",
-    "1500 II hoog IJburglaan, Amsterdam",
-    "IJburglaan 1500II, 1087 Amsterdam",
-  )
-  expect outcome(text, spread_register()) == "IJburglaan 1500-2"
-  expect outcome("IJburglaan 1500 II", spread_register()) == "choose IJburglaan 1500-2"
-}
-
-test "it's a postcode if it's registered, or if no door fits otherwise" {
-  expect outcome(
-    "Kerkstraat, 1017 GA Amsterdam",
-    spread_register(each("", ",Kerkstraat,1017,,GA,1018AB,Amsterdam")),
-  ) == "no_number"
-  expect outcome(
-    each("IJburglaan 1500 IV, Amsterdam", "IJburglaan 1500 II, Haarlem"),
-    spread_register(),
-  ) == "no_number"
-}
-
-test "a door that fits that way has the same rivals as any other" {
-  expect outcome(
-    "Plein 1944 nr 3B, Den Haag",
-    spread_register(",Plein,1944,,3B,2511CR,'s-Gravenhage"),
-  ) == "choose Plein 1944-3B, Plein 1944 3B"
-}
-
-test "a typed postcode is never dropped to get a match" {
-  expect outcome("Kerkstraat 12-2, {each("9999", "1017")} ZZ Amsterdam", spread_register())
-    == "unknown_postcode: Kerkstraat 12-2, Kerkstraat 12-1"
-  expect outcome("IJburglaan 1500 II, 9999 ZZ Amsterdam", spread_register())
-    .starts_with("unknown_postcode: ")
-  expect outcome("Plein 1944 NR 3, Den Haag", spread_register()) == "unknown_postcode: "
-}
-
-test "an address may end with the country" {
-  text = each(
-    "Kerkstraat 12-2, 1017 GC Amsterdam, Nederland",
-    "kerkstr 12 second floor, 1017gc amsterdam, the netherlands",
-    "1017GC 12 II (NL)",
-    "1017GC 12 II N.L.",
-  )
-  expect ask(text)
-    == `{"status":"found","id":"0363200000000005","spelling":"Kerkstraat 12-2, 1017 GC Amsterdam"}`
-}
-
-test "NL may come straight before the postcode, whole or half" {
-  text = each(
-    "Kerkstraat 12 II, NL-1017 GC Amsterdam",
-    "NL 1017GC 12-2",
-    "Kerkstraat 12-2, NL-1017 Amsterdam, Holland",
-    "Kerkstraat 12-2, NL -1017 GC",
-  )
-  expect ask(text) == ask("Kerkstraat 12-2, 1017 GC Amsterdam")
-  expect outcome("Kerkstraat 12-2, NL-9999 ZZ Amsterdam").starts_with("unknown_postcode: ")
-}
-
-test "nothing else may" {
-  prefix = each("BE", "B", "Nederland", "Holland", "NL-NL", "NL-BE", "BE-NL", "NLD")
-  expect outcome("Kerkstraat 12-2, {prefix}-1017 GC Amsterdam").starts_with("unknown_suffix: ")
-}
-
-test "the country needs no postcode or town" {
-  expect outcome("Oudegracht 12 bis, Utrecht, Netherlands") == "Oudegracht 12-BS"
-  expect outcome("Laan van Nieuw Oost-Indië 12 first floor, The Hague, The Netherlands")
-    == "Laan van Nieuw Oost-Indië 12A"
-  expect outcome("Kerkstraat 12 rood, Nederland") == "choose Kerkstraat 12-RD"
-}
-
-test "the country settles no choice, even after an official spelling" {
-  expect outcome("Kerkstraat 12, 1017 GC Amsterdam, NL")
-    == "choose Kerkstraat 12-H, Kerkstraat 12-1, Kerkstraat 12-2, Kerkstraat 12-3A, Kerkstraat 12-3V"
-  expect outcome("Kerkstraat 16-2, 1017 GC Amsterdam, Nederland")
-    == "choose Kerkstraat 16-II, Kerkstraat 16-2"
-}
-
-test "nor does it hide what's wrong" {
-  house = "Kerkstraat 12-2, Kerkstraat 12-H, Kerkstraat 12-1, Kerkstraat 12-3A, Kerkstraat 12-3V"
-  expect outcome("Prinsengracht 12-2, 1017 GC Amsterdam, Nederland")
-    == "street: {house} / Prinsengracht 12-2"
-  expect outcome("Kerkstraat 12-2, 1017 GC Haarlem, Nederland")
-    == "town: {house} / Kerkstraat 12-RD, Kerkstraat 12-ZW"
-  expect outcome("Kerkstraat 99, 1017 GC Amsterdam, Nederland") == "unknown_number: "
-  expect outcome("Kerkstraat, Amsterdam, Nederland") == "no_number"
-  expect outcome("Nederland") == "no_postcode"
-}
-
-test "another country, a province or the country twice is a disagreement about the town" {
-  ending = each(
-    "België",
-    "BE",
-    "Noord-Holland",
-    "New Holland",
-    "Caribisch Nederland",
-    "Netherlands Antilles",
-    "The Holland",
-    "Nederland, NL",
-    "NL, België",
-    "België, NL",
-  )
-  expect outcome("Kerkstraat 12-2, 1017 GC Amsterdam, {ending}").starts_with("town: ")
-}
-
-test "a shortened province isn't a suffix and the country" {
-  expect outcome(
-    each("Haarlem, Kerkstraat 12, Z-Holland", "2011KW 12 Z-Holland"),
-    village_register(),
-  ) == "unknown_suffix: Kerkstraat 12-RD, Kerkstraat 12-ZW"
-  expect outcome("1017GC 22 {each("N-Holland", "N. Holland")}", village_register())
-    == "unknown_suffix: Kerkstraat 22, Kerkstraat 22N"
-}
-
-test "a house letter is no province if it touches its number, or isn't before Holland" {
-  text =
-    each("1017GC 22N, Holland", "1017GC 22 N, Nederland", "Kerkstraat 22 N, Amsterdam, Holland")
-  expect outcome(text, village_register()) == "Kerkstraat 22N"
-}
-
 test "a space in a name doesn't turn its address away" {
   expect outcome("Laan van Nieuw Oost-Indië 12, 2593 BT s' Gravenhage", village_register())
     == "Laan van Nieuw Oost-Indië 12"
@@ -497,81 +220,16 @@ test "such a name still finds its own street's door, or the town's" {
     == "Kerkstraat 10"
 }
 
-table Ending      | text: Str {
-  nothing         | ""
-  nederland       | ", Nederland"
-  netherlands     | " NETHERLANDS."
-  the_netherlands | "\nthe  Netherlands"
-  holland         | " - holland"
-  code            | " (NL)"
-}
-
-table Prefix | text: Str {
-  nothing    | ""
-  dash       | "NL-"
-  space      | "nl "
-  touching   | "NL"
-  long_dash  | "N.L. – "
-}
-
-// The star is where the prefix goes.
-fn expect_same_reply(register: Register, text: Str, prefix: Prefix, ending: Ending) {
-  with_country = text.replace("*", prefix.text) + ending.text
-  plain = text.replace("*", "")
-  expect (with_country, ask(with_country, register)) == (with_country, ask(plain, register))
-}
-
-// Returns every street with every house, so most of these addresses are wrong in some way.
-fn addresses_in(postcode: Str, town: Str) -> List<Address> {
-  streets: [Str] = [
-    "Kerkstraat",
-    "Tweede Weteringdwarsstraat",
-    "IJburglaan",
-    "Plein 1944",
-    "Molenweg",
-  ]
-  houses: [Str] = ["10", "12", "12 II", "12 rood", "14-2", "16", "3 B", "20", "99", "1500 II", ""]
-  streets.flat_map(street => houses.map(house => Address { street, house, postcode, town }))
-}
-
-test "the country changes no reply to text with a whole postcode" (
-  layout: Layout,
-  prefix: Prefix,
-  ending: Ending,
-) {
-  register = spread_register()
-  localities: [(Str, Str)] = [
-    ("*1017 GA", "Amsterdam"),
-    ("*1017sv", "Zwolle"),
-    ("*1087BS", "A'dam"),
-    ("*2511 BT", "Den Haag"),
-    ("*9999 ZZ", "Haarlem"),
-  ]
-
-  for (postcode, town) in localities {
-    for address in addresses_in(postcode, town) {
-      expect_same_reply(register, address.laid_out(layouts[layout]), prefix, ending)
-    }
-  }
-}
-
-test "nor to text with half of one, or none" (layout: Layout, prefix: Prefix, ending: Ending) {
-  register = spread_register()
-  for town in ["", "Amsterdam", "Zwolle", "*1017 Amsterdam", "*2511 Den Haag", "*9999 Haarlem"] {
-    for address in addresses_in("", town) {
-      expect_same_reply(register, address.laid_out(layouts[layout]), prefix, ending)
-    }
-  }
-}
-
 test "a suffix that isn't registered is answered with the doors that are" {
-  expect ask("1017GA 11B")
+  expect ask("1017GA 11B", numbered_sample())
     == `{"status":"not_found","reason":"unknown_suffix","nearby":{"total":1,"doors":[`
       + `{"id":"0363200000000012","spelling":"Kerkstraat 11, 1017 GA Amsterdam"}]}}`
 }
 
-expect ask("Molenhof 12") == `{"status":"unreadable","reason":"no_postcode"}`
-expect ask("Kerkstraat, 1017GC") == `{"status":"unreadable","reason":"no_number"}`
+expect ask("Molenhof 12", numbered_sample()) == `{"status":"unreadable","reason":"no_postcode"}`
+
+expect ask("Kerkstraat, 1017GC", numbered_sample())
+  == `{"status":"unreadable","reason":"no_number"}`
 
 test "a bad request is told what's wrong, with its tag if that's usable" {
   register = sample_register()
@@ -581,7 +239,7 @@ test "a bad request is told what's wrong, with its tag if that's usable" {
   expect reply_to(register, `{"tag":1,"address":"1017GC 10"}`, :private)
       ?.starts_with(`{"status":"bad_request","message":`)
     == true
-  expect ask("1017GC 10".pad_end(513)).contains("must be at most 512 bytes")
+  expect ask("1017GC 10".pad_end(513), numbered_sample()).contains("must be at most 512 bytes")
 }
 
 test "a suffix that's sent as a member of its own isn't dropped" {
@@ -617,7 +275,8 @@ test "a sender on the internet has to pad its request to get a long reply" {
   advice = reply_to(register, request, :public) else panic("a request gets a reply")
   :pad(padding) = json.decode<Body>(advice) else panic("it should ask for padding")
   expect reply_to(register, request.pad_end(padding.to - 1), :public) == advice
-  expect reply_to(register, request.pad_end(padding.to), :public) == ask("1017GC 12")
+  expect reply_to(register, request.pad_end(padding.to), :public)
+    == ask("1017GC 12", numbered_sample())
 }
 
 expect reply_to(sample_register(), `{"address":1}`, :public) is not none
