@@ -1,4 +1,5 @@
-import ./outcomes { outcome }
+import ./layouts { Address, layouts }
+import ./outcomes { ask, outcome }
 import ./samples { sample_register }
 
 test "a street that isn't the postcode's is reported, with the doors on both sides" {
@@ -21,7 +22,7 @@ test "every street disagrees with every other street's postcode" {
   }
 }
 
-test "a street that's unknown or misspelled disagrees too" {
+test "a street that's unknown or misspelled disagrees with the postcode" {
   street = each("Prinsegracht", "Molenhof", "5 Meiplein", "2e Molenhof")
   expect outcome("{street} 12-2, 1015DV") == "street: Prinsengracht 12-2 / "
   expect outcome("1015DV 12-2 Molenweg") == "street: Prinsengracht 12-2 / "
@@ -34,53 +35,43 @@ test "a street after the number is checked even if more follows it" {
     == "unknown_suffix: Prinsengracht 12-2"
 }
 
-test "a street isn't mistaken for a shorter one and a house number" {
-  expect outcome(
-    "Jol 12 3, 8243EB",
-    sample_register(",Jol 12,3,,,8243EA,Utrecht\n,Jol,12,,,8243EB,Utrecht"),
-  ) == "street:  / Jol 12 3"
-}
-
-test "the start of another door's street isn't taken for a suffix" {
-  row = ",Tweede Kerkstraat,12,,,1017ZZ,Amsterdam"
-  told = outcome(
-    each("1017GC 12 Tweede Kerkstraat", "Tweede Kerkstraat 12, 1017GC"),
-    sample_register(row),
+test "any other street is reported against a door's postcode, in every layout" {
+  register = sample_register()
+  street = each(
+    "Kerkstraat",
+    "Prinsengracht",
+    "2e Helmersstr.",
+    "Plein '40-'45",
+    "Oudegracht",
+    "Laan van Nieuw Oost-Indië",
+    "Prinsegracht",
+    "Van Baerlestraat",
+    "5 Meiplein",
   )
-  expect told.starts_with("street: ")
-  expect told.contains("Kerkstraat 12-2") and told.ends_with(" / Tweede Kerkstraat 12")
+  for door in register.doors.filter(door => door.street.key != names.key_of(street)) {
+    postcode = door.postcode.spelling()
+    start = `{"status":"disagreement","about":"street","postcode":"` + postcode + `"`
+    house = "{door.number}{door.letter} {door.addition}"
+    address = Address { street, house, postcode, town: door.street.town.name }
+    for layout in layouts.filter(layout => layout.has(:street)) {
+      text = address.laid_out(layout)
+      expect (text, ask(text, register).cut_text(`,"postcode_covers"`).0) == (text, start)
+    }
+  }
 }
 
-test "a longer street that's only in another town counts only if it has the door" {
-  expect outcome(
-    "1017GC 12 Tweede Kerkstraat",
-    sample_register(",Tweede Kerkstraat,13,,,2011ZZ,Haarlem"),
-  ) == "Kerkstraat 12-2"
-  expect outcome(
-    "1017GC 12 Tweede Kerkstraat",
-    sample_register(",Tweede Kerkstraat,12,,,2011ZZ,Haarlem"),
-  ).starts_with("street: ")
-}
-
-test "a suffix isn't doubted just because a street without that door has its name" {
-  (text, door) = each(("1017GC 12 huis", "Kerkstraat 12-H"), ("12 huis Dam 1012JS", "Dam 12-H"))
-  expect outcome(text, sample_register(",Huis,13,,,1017ZZ,Amsterdam\n,Dam,12,,H,1012JS,Amsterdam"))
-    == door
-}
-
-test "a reading that goes with the postcode beats one that has a shorter street" {
-  expect outcome(
-    "1017ZZ 12 Tweede Kerkstraat",
-    sample_register(",Tweede Kerkstraat,12,,,1017ZZ,Amsterdam"),
-  ) == "Tweede Kerkstraat 12"
-}
-
-test "a street with the town's name, in another town, counts only if it has the door" {
-  row = ",Utrecht,12,,,1017ZZ,Amsterdam"
-  expect outcome("3511AN 12 Utrecht", sample_register(row)).starts_with("street: ")
-  expect outcome("12, 3511AN Utrecht", sample_register(row)) == "Oudegracht 12"
-  expect outcome("3511AN 12 Utrecht", sample_register(",Utrecht,13,,,1017ZZ,Amsterdam"))
-    == "Oudegracht 12"
+test "no extra words hide a registered street that disagrees, wherever they stand" {
+  register = sample_register()
+  street = each("Prinsengracht", "2e Helmersstr.", "Plein '40-'45", "Laan van Nieuw Oost-Indië")
+  address = Address { street, house: "12", postcode: "1017GC", town: "Amsterdam" }
+  for extra in ["second floor", "2nd floor", "Centrum", "Rotterdam", "the Netherlands", "app 3"] {
+    for layout in layouts.filter(layout => layout.has(:street)) {
+      for at in 0..=layout.size {
+        text = "{address.laid_out(layout[..at])} {extra} {address.laid_out(layout[at..])}"
+        expect (text, outcome(text, register).cut(':').0) == (text, "street")
+      }
+    }
+  }
 }
 
 test "a town that isn't the postcode's is reported" {
@@ -95,12 +86,12 @@ test "a house in another part of the street, or in the postcode's other street, 
     == "number: Kerkhof 2 / "
 }
 
-test "so is a flat in a block that has two postcodes" {
+test "a flat in its block's other postcode is reported" {
   expect outcome("Kerkstraat 11-4, 1017GA", sample_register(",Kerkstraat,11,,4,1017GB,Amsterdam"))
     == "number: Kerkstraat 11 / Kerkstraat 11-4, Kerkstraat 11"
 }
 
-test "and a house further along in either of a postcode's towns" {
+test "a house further along the street is reported in either of a postcode's towns" {
   rows = ",Grens,1,,,1165AA,Amsterdam\n,Grens,2,,,1165AA,Haarlem\n"
   expect outcome(
     "Grens 9, 1165AA",
@@ -108,7 +99,7 @@ test "and a house further along in either of a postcode's towns" {
   ) == "number:  / Grens 9"
 }
 
-test "otherwise the reply names the part that the register doesn't have" {
+test "if nothing disagrees, the reply names the part that the register doesn't have" {
   expect outcome("Kerkstraat 11, 9999ZZ") == "unknown_postcode: Kerkstraat 11"
   expect outcome("9999ZZ 11") == "unknown_postcode: "
   expect outcome(each("1017GC 11", "Kerkstraat 11, 2011KW", "1017GC 99-2")) == "unknown_number: "

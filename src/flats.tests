@@ -208,6 +208,19 @@ test "a numeral can also be a house letter and a lower floor" {
   check_house_without(mine, neighbors, 0)
 }
 
+test "a door that takes its letter from a floor's name is only offered" {
+  expect outcome("1017GA 12 III", samples.lookalike_register()) == "choose Kerkstraat 12I-2"
+  expect outcome("1017GA 24 bg", samples.lookalike_register()) == "choose Kerkstraat 24B-G"
+  expect outcome("1017GA 14 III", samples.lookalike_register())
+    == "choose Kerkstraat 14-3, Kerkstraat 14I-2"
+  expect outcome("1017GA 20 III", samples.lookalike_register()) == "choose Kerkstraat 20I-II"
+
+  expect outcome("1017GA 12I II", samples.lookalike_register()) == "Kerkstraat 12I-2"
+  expect outcome("1017GA 12AII", samples.lookalike_register()) == "Kerkstraat 12A-2"
+  expect outcome("Kerkstraat 20I-II, 1017 GA Amsterdam", samples.lookalike_register())
+    == "Kerkstraat 20I-II"
+}
+
 const floor_words: [Str] = [
   "ii", "iii", "iv", "vi", "vii", "viii", "ix", "bg", "een", "drie", "tien", "derde", "first",
   "et 2",

@@ -81,7 +81,7 @@ test "a sender on a local network gets a long reply at once" {
   })
 }
 
-test "any other sender gets it by padding, and a short reply without" {
+test "a sender on the internet gets a long reply by padding, and a short one without" {
   sender = each("8.8.8.8", "172.32.0.1", "100.64.0.1", "203.0.113.5", "2a00:1450::1")
   with_server(() => {
     whole = send(choice)

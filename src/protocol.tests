@@ -1,10 +1,8 @@
-import ./layouts { Address, Layout, layouts }
-import ./names
-import ./outcomes { ask, outcome }
+// Tests the wire format. The other files test which answer an address gets.
+import ./outcomes { ask }
 import ./register_file
 import ./samples {
   lookalike_register, register_csv, register_of, sample_register, spread_register, towns_json,
-  village_register,
 }
 import ./towns
 
@@ -78,146 +76,6 @@ test "a postcode's streets say so if they're cut short" {
     else panic("it should be a disagreement")
   expect told.postcode_covers == List.filled_by(10, street => "Hof {street}, Amsterdam")
   expect told.postcode_covers_total == if count == 11 { 11 } else { none }
-}
-
-test "any other street is reported against a door's postcode, in every layout" {
-  register = sample_register()
-  street = each(
-    "Kerkstraat",
-    "Prinsengracht",
-    "2e Helmersstr.",
-    "Plein '40-'45",
-    "Oudegracht",
-    "Laan van Nieuw Oost-Indië",
-    "Prinsegracht",
-    "Van Baerlestraat",
-    "5 Meiplein",
-  )
-  for door in register.doors.filter(door => door.street.key != names.key_of(street)) {
-    postcode = door.postcode.spelling()
-    house = "{door.number}{door.letter} {door.addition}"
-    address = Address { street, house, postcode, town: door.street.town.name }
-    for layout in layouts.filter(layout => layout.has(:street)) {
-      text = address.laid_out(layout)
-      :disagreement(told) =
-        json.decode<Body>(ask(text, register)) else panic("{text} gave {ask(text, register)}")
-      expect (text, told.about, told.postcode) == (text, Subject.street, postcode)
-    }
-  }
-}
-
-test "no extra words hide a registered street that disagrees, wherever they stand" {
-  register = sample_register()
-  street = each("Prinsengracht", "2e Helmersstr.", "Plein '40-'45", "Laan van Nieuw Oost-Indië")
-  address = Address { street, house: "12", postcode: "1017GC", town: "Amsterdam" }
-  for extra in ["second floor", "2nd floor", "Centrum", "Rotterdam", "the Netherlands", "app 3"] {
-    for layout in layouts.filter(layout => layout.has(:street)) {
-      for at in 0..=layout.size {
-        text = "{address.laid_out(layout[..at])} {extra} {address.laid_out(layout[at..])}"
-        :disagreement(told) =
-          look_up(register, text) else panic("{text} gave {ask(text, register)}")
-        expect (text, told.about) == (text, Subject.street)
-      }
-    }
-  }
-}
-
-test "pl. may stand for plaats as well as plein" {
-  expect outcome("Kerkpl. 1, 1017GC", lookalike_register()) == "choose Kerkplein 1, Kerkplaats 1"
-  expect outcome("Kerkpl. 3, 1017GC", lookalike_register()) == "choose Kerkplein 3, Kerkplaats 3A"
-  expect outcome("Kerkpl. 2, 1017GC", lookalike_register()) == "Kerkplaats 2"
-  expect outcome("Kerkpln 1, 1017GC", lookalike_register()) == "Kerkplein 1"
-  expect outcome("Mariapl. 4, 3511LH", lookalike_register()) == "Mariaplaats 4"
-  expect outcome("Mariaplein 4, 3511LH", lookalike_register()) == "street: Mariaplaats 4 / "
-  expect outcome("Kerkpl. 1, 3511LH", lookalike_register())
-    == "street:  / Kerkplein 1, Kerkplaats 1"
-  expect outcome("4 Mariapl., second floor, 1017GC", lookalike_register())
-    == "street:  / Mariaplaats 4"
-}
-
-test "a door that takes its letter from a floor's name is only offered" {
-  expect outcome("1017GA 12 III", lookalike_register()) == "choose Kerkstraat 12I-2"
-  expect outcome("1017GA 24 bg", lookalike_register()) == "choose Kerkstraat 24B-G"
-  expect outcome("1017GA 14 III", lookalike_register())
-    == "choose Kerkstraat 14-3, Kerkstraat 14I-2"
-  expect outcome("1017GA 20 III", lookalike_register()) == "choose Kerkstraat 20I-II"
-
-  expect outcome("1017GA 12I II", lookalike_register()) == "Kerkstraat 12I-2"
-  expect outcome("1017GA 12AII", lookalike_register()) == "Kerkstraat 12A-2"
-  expect outcome("Kerkstraat 20I-II, 1017 GA Amsterdam", lookalike_register())
-    == "Kerkstraat 20I-II"
-}
-
-test "the start of a street's name isn't a floor, even if that street lacks the door" {
-  expect outcome("16 {each("Tweede", "2e")} Weteringdwarsstraat, 1017SV", lookalike_register())
-    == "street: Weteringdwarsstraat 16-2 / "
-
-  expect outcome("Weteringdwarsstraat 16 tweede, 1017SV", lookalike_register())
-    == "Weteringdwarsstraat 16-2"
-  expect outcome("16-2 Weteringdwarsstraat, 1017SV", lookalike_register())
-    == "Weteringdwarsstraat 16-2"
-  expect outcome("12 Tweede Weteringdwarsstraat, 1017SW", lookalike_register())
-    == "Tweede Weteringdwarsstraat 12"
-}
-
-test "a space in a name doesn't turn its address away" {
-  expect outcome("Laan van Nieuw Oost-Indië 12, 2593 BT s' Gravenhage", village_register())
-    == "Laan van Nieuw Oost-Indië 12"
-  expect outcome("t' Hoogt 4, 3512 GW Utrecht", village_register()) == "'t Hoogt 4"
-  expect outcome("Lincoln weg 1, 1033 SN Amsterdam", village_register()) == "Lincolnweg 1"
-  expect outcome("Tiende weg 1, 2011BB Haarlem", village_register()) == "Tiendeweg 1"
-  expect outcome("Burg wal 1, Haarlem", village_register()) == "Burgwal 1"
-}
-
-test "an apostrophe after a suffix still matches nothing" {
-  expect outcome(
-    each("1017GC 10A '", "1017GC 10A' Kerkstraat", "10 A ' Kerkstraat, Amsterdam"),
-    village_register(),
-  ) == "unknown_suffix: Kerkstraat 10, Kerkstraat 10A"
-}
-
-test "a door that takes its number or suffix from a longer town's name is only offered" {
-  expect outcome("Zuiderdiep 12, 2e Valthermond{each("", ", 7876 AA")}", village_register())
-    == "choose Zuiderdiep 12-2"
-  expect outcome(
-    each("Zuiderdiep, 2e Valthermond", "Zuiderdiep 2E, Valthermond"),
-    village_register(),
-  ) == "choose Zuiderdiep 2E"
-}
-
-test "it's found if the text doesn't have that name, and so is the longer town's door" {
-  expect outcome("Zuiderdiep {each("12-2", "12 2e etage")}, Valthermond", village_register())
-    == "Zuiderdiep 12-2"
-  expect outcome("zuiderdiep 2e, 7876aa valthermond", village_register()) == "Zuiderdiep 2E"
-  expect outcome("Zuiderdiep 14, 2e Valthermond", village_register()) == "Zuiderdiep 14"
-}
-
-test "a street with a town's name is checked against the postcode" {
-  text = each("Oosterblokker 12, 1696 AB", "1696 AB Oosterblokker 12", "12 Oosterblokker, 1696 AB")
-  expect outcome(text, village_register()) == "street: Kerkweg 12 / Oosterblokker 12"
-  expect outcome("Oosterblokker 14, 1696 AB", village_register()) == "street: Kerkweg 14 / "
-  expect outcome("Oosterblokker 12, 1017 GC", village_register())
-    == "street: Kerkstraat 12-H, Kerkstraat 12-1, Kerkstraat 12-2, Kerkstraat 12-3A, "
-      + "Kerkstraat 12-3V / Oosterblokker 12"
-  expect outcome("Oosterblokker 20, 1696 BA", village_register()) == "number:  / Oosterblokker 20"
-  expect outcome("Noordeinde 14, 2514GL", village_register()) == "unknown_number: "
-}
-
-test "so is one that's part of a town's name, if it has the door" {
-  expect outcome("10A Dam, 1017 GC", village_register())
-    == "street: Kerkstraat 10A, Kerkstraat 10 / Dam 10A"
-  expect outcome("1017GC 22 A'dam", village_register()) == "Kerkstraat 22"
-}
-
-test "such a name still finds its own street's door, or the town's" {
-  expect outcome("Oosterblokker 12, 1696 BA", village_register()) == "Oosterblokker 12"
-  expect outcome(
-    each("12, 1696 AB Oosterblokker", "Oosterblokker, Kerkweg 12, 1696 AB"),
-    village_register(),
-  ) == "Kerkweg 12"
-  expect outcome("Noordeinde 1, 1485 EV", village_register()) == "Dorpsweg 1"
-  expect outcome(each("10, 1017 GC A'dam", "Kerkstraat 10 A'dam, 1017 GC"), village_register())
-    == "Kerkstraat 10"
 }
 
 test "a suffix that isn't registered is answered with the doors that are" {

@@ -66,7 +66,7 @@ test "a town's word for a floor could mean any door on it" {
   expect outcome("2011KW 12 rd", register) == "Kerkstraat 12-RD"
 }
 
-test "more words settle it" {
+test "more words settle a choice" {
   expect outcome("1017GC 14 I hoog") == "Kerkstraat 14-1"
   expect outcome("1017GC 12 drie hoog achter") == "Kerkstraat 12-3A"
   expect outcome("1012JS 7 huis", with_house(["H", "-H"])) == "Dam 7-H"

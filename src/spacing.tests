@@ -2,7 +2,16 @@
 import ./layouts { Address, Layout, layouts }
 import ./outcomes { outcome }
 import ./register { Register }
-import ./samples { register_of }
+import ./samples { register_of, village_register }
+
+test "a space in a name doesn't turn its address away" {
+  expect outcome("Laan van Nieuw Oost-Indië 12, 2593 BT s' Gravenhage", village_register())
+    == "Laan van Nieuw Oost-Indië 12"
+  expect outcome("t' Hoogt 4, 3512 GW Utrecht", village_register()) == "'t Hoogt 4"
+  expect outcome("Lincoln weg 1, 1033 SN Amsterdam", village_register()) == "Lincolnweg 1"
+  expect outcome("Tiende weg 1, 2011BB Haarlem", village_register()) == "Tiendeweg 1"
+  expect outcome("Burg wal 1, Haarlem", village_register()) == "Burgwal 1"
+}
 
 // Pieces of these look like abbreviations, or are.
 table Name    | official: Str                 | short: Str {
@@ -78,14 +87,14 @@ test "a street or a town is found with gaps between any of its letters" (
   }
 }
 
-test "or with its own spaces left out" (gaps: Gaps, layout: Layout) {
+test "a street or a town is found with its own spaces left out" (gaps: Gaps, layout: Layout) {
   register = names_register()
   for name in Name.all {
     expect_found_as(register, name, with_gaps(name.official.replace(" ", ""), gaps), layout)
   }
 }
 
-test "a town after half a postcode may have a gap too" {
+test "a town after half a postcode may have a gap" {
   expect outcome("Dam 7, 2000 Lincoln weg", names_register()) == "town ending"
 }
 

@@ -1,7 +1,20 @@
-// Tests streets whose names are easily taken for each other, in every layout.
+// Tests streets whose names are easily taken for each other.
 import ./layouts { Address, layouts }
 import ./outcomes { listed, outcome }
-import ./samples { register_of, spread_register }
+import ./samples { lookalike_register, register_of, sample_register, spread_register }
+
+test "pl. may stand for plaats as well as plein" {
+  expect outcome("Kerkpl. 1, 1017GC", lookalike_register()) == "choose Kerkplein 1, Kerkplaats 1"
+  expect outcome("Kerkpl. 3, 1017GC", lookalike_register()) == "choose Kerkplein 3, Kerkplaats 3A"
+  expect outcome("Kerkpl. 2, 1017GC", lookalike_register()) == "Kerkplaats 2"
+  expect outcome("Kerkpln 1, 1017GC", lookalike_register()) == "Kerkplein 1"
+  expect outcome("Mariapl. 4, 3511LH", lookalike_register()) == "Mariaplaats 4"
+  expect outcome("Mariaplein 4, 3511LH", lookalike_register()) == "street: Mariaplaats 4 / "
+  expect outcome("Kerkpl. 1, 3511LH", lookalike_register())
+    == "street:  / Kerkplein 1, Kerkplaats 1"
+  expect outcome("4 Mariapl., second floor, 1017GC", lookalike_register())
+    == "street:  / Mariaplaats 4"
+}
 
 type Ending = plein | plaats | plantsoen | straat
 
@@ -90,6 +103,59 @@ test "pl is only plein in a town's name, and in a street's registered name" {
   expect outcome("Kerkplein 7, 1012JS Marktpl", register) == "town: a / "
 }
 
+test "the start of a street's name isn't a floor, even if that street lacks the door" {
+  expect outcome("16 {each("Tweede", "2e")} Weteringdwarsstraat, 1017SV", lookalike_register())
+    == "street: Weteringdwarsstraat 16-2 / "
+
+  expect outcome("Weteringdwarsstraat 16 tweede, 1017SV", lookalike_register())
+    == "Weteringdwarsstraat 16-2"
+  expect outcome("16-2 Weteringdwarsstraat, 1017SV", lookalike_register())
+    == "Weteringdwarsstraat 16-2"
+  expect outcome("12 Tweede Weteringdwarsstraat, 1017SW", lookalike_register())
+    == "Tweede Weteringdwarsstraat 12"
+}
+
+test "a street isn't mistaken for a shorter one and a house number" {
+  expect outcome(
+    "Jol 12 3, 8243EB",
+    sample_register(",Jol 12,3,,,8243EA,Utrecht\n,Jol,12,,,8243EB,Utrecht"),
+  ) == "street:  / Jol 12 3"
+}
+
+test "the start of another door's street isn't taken for a suffix" {
+  row = ",Tweede Kerkstraat,12,,,1017ZZ,Amsterdam"
+  told = outcome(
+    each("1017GC 12 Tweede Kerkstraat", "Tweede Kerkstraat 12, 1017GC"),
+    sample_register(row),
+  )
+  expect told.starts_with("street: ")
+  expect told.contains("Kerkstraat 12-2") and told.ends_with(" / Tweede Kerkstraat 12")
+}
+
+test "a longer street that's only in another town counts only if it has the door" {
+  expect outcome(
+    "1017GC 12 Tweede Kerkstraat",
+    sample_register(",Tweede Kerkstraat,13,,,2011ZZ,Haarlem"),
+  ) == "Kerkstraat 12-2"
+  expect outcome(
+    "1017GC 12 Tweede Kerkstraat",
+    sample_register(",Tweede Kerkstraat,12,,,2011ZZ,Haarlem"),
+  ).starts_with("street: ")
+}
+
+test "a suffix isn't doubted just because a street without that door has its name" {
+  (text, door) = each(("1017GC 12 huis", "Kerkstraat 12-H"), ("12 huis Dam 1012JS", "Dam 12-H"))
+  expect outcome(text, sample_register(",Huis,13,,,1017ZZ,Amsterdam\n,Dam,12,,H,1012JS,Amsterdam"))
+    == door
+}
+
+test "a reading that goes with the postcode beats one that has a shorter street" {
+  expect outcome(
+    "1017ZZ 12 Tweede Kerkstraat",
+    sample_register(",Tweede Kerkstraat,12,,,1017ZZ,Amsterdam"),
+  ) == "Tweede Kerkstraat 12"
+}
+
 // Part of the longer street's name, with the house that's typed, reads as a door on the shorter.
 table Overlap | longer: Str        | house: Str | shorter_door: Str {
   ordinal     | "Tweede Hofstraat" | "7"        | "Hofstraat,7,,2"
@@ -140,7 +206,7 @@ test "a door whose suffix is part of a street that the postcode covers too is on
   }
 }
 
-test "that door is found if its suffix isn't typed as part of the longer name" {
+test "a door is found if its suffix isn't typed as part of a longer street's name" {
   register = spread_register("2E,Weteringdwarsstraat,2,E,,1017SV,Amsterdam")
   expect outcome("16 Tweede Weteringdwarsstraat, 1017SV", register)
     == "choose Weteringdwarsstraat 16-2"

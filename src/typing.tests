@@ -1,7 +1,7 @@
 // Tests that how an address is typed doesn't matter, except for the marks that could change a door.
 import ./layouts { Address, Layout, Part, layouts }
-import ./outcomes { found, offered }
-import ./samples { sample_register }
+import ./outcomes { found, offered, outcome }
+import ./samples { sample_register, village_register }
 
 // There's a space wherever one could be typed.
 table Sample | street: Str                 | house: Str          | postcode: Str | town: Str      | door: Str {
@@ -111,6 +111,13 @@ test "no punctuation hides a minus sign or ticks" {
   }
 }
 
+test "an apostrophe after a suffix matches nothing" {
+  expect outcome(
+    each("1017GC 10A '", "1017GC 10A' Kerkstraat", "10 A ' Kerkstraat, Amsterdam"),
+    village_register(),
+  ) == "unknown_suffix: Kerkstraat 10, Kerkstraat 10A"
+}
+
 test "an apostrophe in a name is ordinary punctuation" {
   register = sample_register()
   mark = each("'", "’", "‘", "")
@@ -134,7 +141,7 @@ test "an extra word is never ignored, wherever it stands" {
   }
 }
 
-test "nor is a word that's mistyped" {
+test "a mistyped word is never ignored, wherever it stands" {
   register = sample_register()
   sample = each(Sample.all)
   for layout in layouts {

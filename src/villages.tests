@@ -1,8 +1,60 @@
-// Tests towns whose names can be read as something else, in every layout.
+// Tests towns whose names can be read as something else.
 import ./layouts { Address, layouts, orders }
 import ./outcomes { listed, outcome }
 import ./register { Register }
-import ./samples { register_of }
+import ./samples { register_of, sample_register, village_register }
+
+test "a door that takes its number or suffix from a longer town's name is only offered" {
+  expect outcome("Zuiderdiep 12, 2e Valthermond{each("", ", 7876 AA")}", village_register())
+    == "choose Zuiderdiep 12-2"
+  expect outcome(
+    each("Zuiderdiep, 2e Valthermond", "Zuiderdiep 2E, Valthermond"),
+    village_register(),
+  ) == "choose Zuiderdiep 2E"
+}
+
+test "a door is found if the text lacks the longer town's name, or the door is in that town" {
+  expect outcome("Zuiderdiep {each("12-2", "12 2e etage")}, Valthermond", village_register())
+    == "Zuiderdiep 12-2"
+  expect outcome("zuiderdiep 2e, 7876aa valthermond", village_register()) == "Zuiderdiep 2E"
+  expect outcome("Zuiderdiep 14, 2e Valthermond", village_register()) == "Zuiderdiep 14"
+}
+
+test "a street with a town's name is checked against the postcode" {
+  text = each("Oosterblokker 12, 1696 AB", "1696 AB Oosterblokker 12", "12 Oosterblokker, 1696 AB")
+  expect outcome(text, village_register()) == "street: Kerkweg 12 / Oosterblokker 12"
+  expect outcome("Oosterblokker 14, 1696 AB", village_register()) == "street: Kerkweg 14 / "
+  expect outcome("Oosterblokker 12, 1017 GC", village_register())
+    == "street: Kerkstraat 12-H, Kerkstraat 12-1, Kerkstraat 12-2, Kerkstraat 12-3A, "
+      + "Kerkstraat 12-3V / Oosterblokker 12"
+  expect outcome("Oosterblokker 20, 1696 BA", village_register()) == "number:  / Oosterblokker 20"
+  expect outcome("Noordeinde 14, 2514GL", village_register()) == "unknown_number: "
+}
+
+test "a street that's part of a town's name is checked against the postcode if it has the door" {
+  expect outcome("10A Dam, 1017 GC", village_register())
+    == "street: Kerkstraat 10A, Kerkstraat 10 / Dam 10A"
+  expect outcome("1017GC 22 A'dam", village_register()) == "Kerkstraat 22"
+}
+
+test "a name that's a street's and a town's still finds the street's own door, or the town's" {
+  expect outcome("Oosterblokker 12, 1696 BA", village_register()) == "Oosterblokker 12"
+  expect outcome(
+    each("12, 1696 AB Oosterblokker", "Oosterblokker, Kerkweg 12, 1696 AB"),
+    village_register(),
+  ) == "Kerkweg 12"
+  expect outcome("Noordeinde 1, 1485 EV", village_register()) == "Dorpsweg 1"
+  expect outcome(each("10, 1017 GC A'dam", "Kerkstraat 10 A'dam, 1017 GC"), village_register())
+    == "Kerkstraat 10"
+}
+
+test "a street with the town's name, in another town, counts only if it has the door" {
+  row = ",Utrecht,12,,,1017ZZ,Amsterdam"
+  expect outcome("3511AN 12 Utrecht", sample_register(row)).starts_with("street: ")
+  expect outcome("12, 3511AN Utrecht", sample_register(row)) == "Oudegracht 12"
+  expect outcome("3511AN 12 Utrecht", sample_register(",Utrecht,13,,,1017ZZ,Amsterdam"))
+    == "Oudegracht 12"
+}
 
 // A house that's typed beside "Mond" makes the longer town's name, in the words of `joint`.
 table Overlap | longer: Str   | house: Str | cells: Str | joint: Str {
@@ -49,7 +101,7 @@ test "a door is only offered if its house and its town make a longer town's name
   expect_offered_if_joined(register, overlap, texts)
 }
 
-test "or its house and its street do, unless a town is typed too" {
+test "a door is only offered if its house and its street make a town's name, and no town is typed" {
   overlap = each(Overlap.all)
   register = overlap_register(overlap, "Mond", "Ede", is_official: each(true, false))
   address = Address { street: "Mond", house: overlap.house, postcode: "7876AA", town: "Ede" }
