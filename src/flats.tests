@@ -159,6 +159,23 @@ test "of any two flats in a town, describing one never settles on the other" {
   }
 }
 
+// The neighbors that are drawn above are spread over four towns, so they seldom fill a house.
+test "whoever describes their flat gets it or is offered it, in a crowded house" (
+  is_registered: [Bool; 32],
+  layout: Layout,
+) {
+  flats = [Storey.one, Storey.two].flat_map(storey => {
+    Side.all.flat_map(side => Entrance.all.map(entrance => Flat { storey, side, entrance }))
+  })
+
+  var neighbors = List<Flat>()
+  for at, flat in flats {
+    if is_registered[at] { neighbors.push(flat) }
+  }
+
+  for mine in flats { check_house(mine, neighbors, layout) }
+}
+
 test "whoever mistypes their house number is told so, and their floor isn't taken for a house" {
   storey = each(Storey.all)
   rows = List.filled_by(5, at => "{at},Dam,{at + 1},,,1012JS,{storey.town}\n")

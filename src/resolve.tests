@@ -151,35 +151,3 @@ test "of any two doors, each has its official spelling, and loosening that never
     }
   }
 }
-
-table Floor | digit: Str | roman: Str | spoken: Str {
-  first     | "1"        | "I"        | "eerste verdieping"
-  second    | "2"        | "II"       | "second floor"
-}
-
-table Side | code: Str | word: Str {
-  whole    | ""        | ""
-  front    | "V"       | "voor"
-  back     | "A"       | "achter"
-}
-
-table Entrance | letter: Str {
-  plain        | ""
-  a            | "A"
-  i            | "I"
-}
-
-data Flat { entrance: Entrance, floor: Floor, side: Side }
-
-fn Flat.suffix(self) -> Text { "{@entrance.letter}-{@floor.digit}{@side.code}" }
-
-test "whoever describes their flat gets it or is offered it, and never a neighbor's" (
-  mine: Flat,
-  neighbors: List<Flat>,
-) {
-  register = with_house(Set.of(neighbors + [mine]).keys().map(flat => flat.suffix()))
-  for floor in [mine.floor.digit, mine.floor.roman, mine.floor.spoken] {
-    text = "Dam 7{mine.entrance.letter} {floor} {mine.side.word}, 1012JS"
-    expect offered(text, register).has("Dam 7{mine.suffix()}")
-  }
-}
