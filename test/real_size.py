@@ -60,34 +60,25 @@ def write_register():
             file.write(f"{door:064},{LONGEST_NAME},99999,A,{door},9999ZY,{LONGEST_NAME}\n")
 
 
-def check_word_with_minus_sign_is_refused():
-    with open("towns.json", "w") as file:
-        json.dump({"Stad": {"words": {"-1e etage": ["-O"]}}}, file)
-    run = subprocess.run(COMMAND, capture_output=True, text=True, timeout=30)
-    assert run.returncode == 2 and "Stad" in run.stderr and "-1e etage" in run.stderr, run
-
-
-def check_bad_register_is_refused():
+def expect_refused(register, towns, *messages):
+    """Starts the server on these files, and expects it to end with each message."""
     with open("register.csv", "w") as file:
-        file.write(HEADER + "1,Dam,1,,,1012JS,Stad\n2,Dam,1,,,1012JS,Stad\n")
+        file.write(register)
+    with open("towns.json", "w") as file:
+        json.dump(towns, file)
     run = subprocess.run(COMMAND, capture_output=True, text=True, timeout=30)
-    assert run.returncode == 2 and "line 3" in run.stderr, run
+    assert run.returncode == 2, (register, towns, run)
+    assert all(message in run.stderr for message in messages), (register, towns, run)
 
 
-def check_empty_register_is_refused():
-    open("register.csv", "w").close()
-    run = subprocess.run(COMMAND, capture_output=True, text=True, timeout=30)
-    assert run.returncode == 2 and "no doors" in run.stderr, run
-
-
-def check_register_without_a_door_is_refused():
-    """Cuts the file short at each place before the end of its first door."""
-    whole = HEADER + "1,Dam,1,,,1012JS,Stad"
-    for text in [whole[:size] for size in range(1, len(whole))] + ["\n\n", "Access denied\n"]:
-        with open("register.csv", "w") as file:
-            file.write(text)
-        run = subprocess.run(COMMAND, capture_output=True, text=True, timeout=30)
-        assert run.returncode == 2 and "can't use the register" in run.stderr, (text, run)
+def check_bad_files_are_refused():
+    one_door, towns = HEADER + "1,Dam,1,,,1012JS,Stad", {"Stad": {}}
+    expect_refused(one_door, {"Stad": {"words": {"-1e etage": ["-O"]}}}, "Stad", "-1e etage")
+    expect_refused(one_door + "\n2,Dam,1,,,1012JS,Stad\n", towns, "line 3")
+    expect_refused("", towns, "no doors")
+    cut_short = [one_door[:size] for size in range(1, len(one_door))]
+    for register in cut_short + ["\n\n", "Access denied\n"]:
+        expect_refused(register, towns, "can't use the register")
 
 
 def ask(client, address):
@@ -175,11 +166,8 @@ def check_junk(client):
 
 
 def main():
-    check_word_with_minus_sign_is_refused()
+    check_bad_files_are_refused()
     write_towns()
-    check_bad_register_is_refused()
-    check_register_without_a_door_is_refused()
-    check_empty_register_is_refused()
     write_register()
     start = time.monotonic()
     server = subprocess.Popen(COMMAND, stdout=subprocess.PIPE, text=True)
