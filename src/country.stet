@@ -3,7 +3,7 @@
 // them, and leaves it to the register's doors to rule some out.
 import ./door { Door, Postcode, postcode_digits }
 import ./interpret { readings_of_words }
-import ./reading { postcodes_in }
+import ./parser { postcodes_in }
 import ./register { Register }
 import ./resolve { fits_door }
 import ./words { is_minus, is_number }
@@ -103,7 +103,7 @@ fn last_postcode(words: [Text]) -> Postcode? {
 // Whether the words end with a registered name that begins before `start`.
 fn ends_with_name(register: Register, words: [Text], start: Size) -> Bool {
   for from in 0..start {
-    if register.names.has_name(words[from..]) { return true }
+    if register.names.is_street_or_town(words[from..]) { return true }
   }
 
   false
@@ -126,8 +126,8 @@ fn ends_with_province(register: Register, words: [Text], has_letter: Bool) -> Bo
   if not ends_with_north_or_south(words[..start], has_letter) { return false }
 
   for from in 0..start - 1 {
-    if register.names.has_name(words[from..start])
-        and not register.names.has_name(words[from..start - 1]) {
+    if register.names.is_street_or_town(words[from..start])
+        and not register.names.is_street_or_town(words[from..start - 1]) {
       return false
     }
   }
@@ -193,7 +193,7 @@ fn begins_postcode(register: Register, words: [Text], at: Size) -> Bool {
   if last_postcode(pair) is not none { return true }
 
   for past in at + 2..=words.size {
-    if register.names.has_town(words[at + 1..past]) { return true }
+    if register.names.towns.has(words[at + 1..past]) { return true }
   }
 
   false

@@ -3,7 +3,8 @@
 import ./country
 import ./explain { fits_door_elsewhere }
 import ./namesakes
-import ./reading { Reading, Unreadable, postcodes_in }
+import ./parser { postcodes_in }
+import ./reading { Reading, Unreadable }
 import ./register { Register }
 import ./resolve { any_door_fits, fits_door, fits_no_door, rules_out_every_door }
 import ./words { has_letter_on_last_number, split }
@@ -13,11 +14,11 @@ const max_words = 40
 
 fn on_registered_streets(register: Register, readings: [Reading]) -> List<Reading> {
   readings.filter_map(reading => {
-    if register.names.has_street_of(reading.place) { return reading }
+    if register.names.recognizes_street(reading.place) { return reading }
 
     // A street that's inside the suffix only serves to say what's wrong. The same words mustn't
     // give a door both its street and its suffix, as they could on a street called Huis.
-    named = try register.names.with_street_from_suffix(reading)
+    named = try parser.with_street_from_suffix(register.names, reading)
     if any_door_fits(register, [named]) { none } else { named }
   })
 }
@@ -26,23 +27,23 @@ fn on_registered_streets(register: Register, readings: [Reading]) -> List<Readin
 // fits that way, or if half a postcode would leave no registered street and house number.
 fn without_whole_postcode(register: Register, words: [Text]) -> List<Reading> fails Unreadable {
   // No rival is lost: a reading of a registered street is only left out if it fits no door.
-  claim every reading in register.names.readings_with_half_postcode(words)
-      + register.names.readings_without_postcode(words) {
-    if register.names.has_street_of(reading.place) {
+  claim every reading in parser.readings_with_half_postcode(register.names, words)
+      + parser.readings_without_postcode(register.names, words) {
+    if register.names.recognizes_street(reading.place) {
       fits_no_door(register.doors, reading) or (succeeds and result.has(reading))
     }
   }
 
-  all_with_half = register.names.readings_with_half_postcode(words)
-  all_plain = register.names.readings_without_postcode(words)
-  with_half = all_with_half.filter(reading => register.names.has_street_of(reading.place))
-  plain = all_plain.filter(reading => register.names.has_street_of(reading.place))
+  all_with_half = parser.readings_with_half_postcode(register.names, words)
+  all_plain = parser.readings_without_postcode(register.names, words)
+  with_half = all_with_half.filter(reading => register.names.recognizes_street(reading.place))
+  plain = all_plain.filter(reading => register.names.recognizes_street(reading.place))
   if any_door_fits(register, plain) { return with_half + plain }
   if any_door_fits(register, with_half) { return with_half }
 
   unmatched_with_half = on_registered_streets(register, all_with_half)
   if not unmatched_with_half.is_empty() { return unmatched_with_half }
-  if register.names.is_street_without_number(words) { fail :no_number }
+  if parser.is_street_without_number(register.names, words) { fail :no_number }
 
   unmatched = on_registered_streets(register, all_plain)
   if unmatched.is_empty() { fail :no_postcode }
@@ -55,8 +56,8 @@ fn is_postcode_a_house(register: Register, words: [Text]) -> Bool {
   [(at, postcode)] = postcodes_in(words)[..] else return false
   if not register.lacks_postcode(:whole(postcode)) { return false }
 
-  var readings = register.names.readings_without_postcode(words)
-    + register.names.readings_with_half_postcode(words)
+  var readings = parser.readings_without_postcode(register.names, words)
+    + parser.readings_with_half_postcode(register.names, words)
   readings.retain(
     reading => reading.number == postcode.digits and reading.suffix.first() == words[at + 1]
   )
@@ -68,12 +69,12 @@ pub fn readings_of_words(register: Register, words: [Text]) -> List<Reading> fai
   claim if succeeds and any (_, postcode) in postcodes_in(words) {
     any door in register.doors { door.postcode == postcode }
   } {
-    result == register.names.readings_with_postcode(words)
+    result == parser.readings_with_postcode(register.names, words)
   }
 
   if is_postcode_a_house(register, words) { return without_whole_postcode(register, words) }
 
-  register.names.readings_with_postcode(words) catch :no_postcode {
+  parser.readings_with_postcode(register.names, words) catch :no_postcode {
     without_whole_postcode(register, words)
   }
 }

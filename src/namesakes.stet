@@ -18,7 +18,7 @@ fn are_namesakes(register: Register, as_street: Reading, as_town: Reading) -> Bo
   (place, name) = (as_street.place, as_town.place.town)
   names_only_town(as_town)
     and as_street.postcode == as_town.postcode
-    and register.names.has_street_of(place)
+    and register.names.recognizes_street(place)
     and (name.contains(place.street + place.town) or name.contains(place.town + place.street))
 }
 
@@ -61,7 +61,7 @@ spec fn is_street_read_as_town(register: Register, as_street: Reading, as_town: 
     and as_street.place.town == ""
     and as_town.place.street == ""
     and not as_town.ends_with_town
-    and register.names.has_street_of(as_street.place)
+    and register.names.recognizes_street(as_street.place)
     and is_street_in_town(register.doors, as_street)
 }
 

@@ -1,6 +1,7 @@
 // All the registered doors, with the indexes that find them.
 import ./door { Door, HouseNumber, Postcode }
-import ./reading { KnownNames, Place, TypedPostcode }
+import ./known_names { KnownNames }
+import ./reading { Place, TypedPostcode }
 
 // A door's position in `Register.doors`.
 pub type Position = Size

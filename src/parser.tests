@@ -1,13 +1,15 @@
+import ./door { Door }
 import ./layouts { Address, Layout, layouts }
 import ./samples { register_of }
 import ./words { split }
 
 fn shown(text: Str) -> List<Text> {
-  var known = KnownNames()
-  for name in ["Kerkstraat", "Dam"] { known.streets.add(name) }
-  for name in ["Amsterdam", "Den Haag"] { known.towns.add(name) }
+  register = register_of(
+    ",Kerkstraat,1,,,1017GC,Amsterdam\n,Dam,1,,,2511BT,Den Haag",
+    `{"Amsterdam": {}, "Den Haag": {}}`,
+  )
 
-  known.readings_with_postcode(split(text)).map(reading => {
+  readings_with_postcode(register.names, split(text)).map(reading => {
     Reading { postcode, place, number, suffix, .. } = reading
     "{place.street}|{number}|{suffix.join(" ")}|{postcode.spelling()}|{place.town}"
   })
@@ -122,7 +124,7 @@ test "a door has just the readings that a slow model gives it" (
     }
 
     text = typed.join(" ")
-    readings = register.names.readings_with_postcode(split(text)) catch reason {
+    readings = readings_with_postcode(register.names, split(text)) catch reason {
       if reason is :too_long { continue }
       []
     }
