@@ -10,6 +10,28 @@ import ./words { is_number, is_ordinal_ending }
 // This bounds the work for one datagram, and is far more than an address needs.
 const max_postcodes = 3
 
+// The words at `start..end`. Every position in this file counts from the text's first word.
+data Span { start: Size, end: Size }
+
+fn Span.of(self, words: [Text]) -> [Text] { words[@start..@end] }
+fn Span.is_empty(self) -> Bool { @start == @end }
+fn Span.contains(self, other: Span) -> Bool { @start <= other.start and other.end <= @end }
+
+// The postcode, which the rest of an address is read around. Half of one comes with the town after
+// it, and its span has both. A missing one has an empty span at the end.
+data Anchor { postcode: TypedPostcode, span: Span, town: Place? = none }
+
+data House {
+  number: HouseNumber,
+  start: Size,   // of the number, or of a label before it, as in "nr 12"
+  suffix: Span,  // straight after the number
+  side: Span,    // all the words on its side of the postcode
+}
+
+fn House.span(self) -> Span { Span { start: @start, end: @suffix.end } }
+fn House.number_and_suffix(self) -> Span { Span { start: @suffix.start - 1, end: @suffix.end } }
+fn House.is_before(self, anchor: Anchor) -> Bool { @start < anchor.span.start }
+
 // One run of words is a street, which may have a town at either end, or just a town.
 fn places_in_run(known: KnownNames, words: [Text]) -> List<Place> {
   var places: List<Place> = [known.place(words)]
@@ -24,7 +46,7 @@ fn places_in_run(known: KnownNames, words: [Text]) -> List<Place> {
 }
 
 // `runs` are the words before, between and after the postcode and the number with its suffix.
-fn places(known: KnownNames, runs: [[Text]]) -> List<Place> {
+fn places_in_runs(known: KnownNames, runs: [[Text]]) -> List<Place> {
   match runs.filter(run => not run.is_empty()) {
     [] => [Place {}]
     [run] => places_in_run(known, run)
@@ -46,121 +68,124 @@ fn could_be_names(known: KnownNames, words: [Text]) -> Bool {
   places_in_run(known, words).any(place => known.recognizes_all(place))
 }
 
-// Returns the positions in `from..=to` where a suffix could end, the last one first.
-fn suffix_ends(known: KnownNames, words: [Text], from: Size, to: Size) -> List<Size> {
-  var ends: List<Size> = [to]
-  for at in reverse from..to {
-    if could_be_names(known, words[at..to]) { ends.push(at) }
+// Returns the positions in the span where a suffix could end, the last one first.
+fn suffix_ends(known: KnownNames, words: [Text], span: Span) -> List<Size> {
+  var ends: List<Size> = [span.end]
+  for at in reverse span.start..span.end {
+    if could_be_names(known, words[at..span.end]) { ends.push(at) }
   }
 
   ends
-}
-
-// Returns the registered streets whose names contain that of the place's, and run on into the
-// suffix, which is `words[start..end]`.
-fn longer_streets(
-  known: KnownNames,
-  words: [Text],
-  place: Place,
-  start: Size,
-  end: Size,
-) -> List<Place> {
-  var streets = List<Place>()
-  if start == end or place.street.is_empty() or not known.recognizes_all(place) { return streets }
-
-  for from in 0..end {
-    for size in known.streets.sizes_at_start(words[from..]) {
-      // A name that's wholly in the suffix, as Huis can be, isn't a longer street.
-      if from + size <= if from < start { start } else { end } { continue }
-
-      longer = known.place(words[from..from + size])
-      if longer.street != place.street and longer.street.contains(place.street) {
-        streets.push(longer)
-      }
-    }
-  }
-
-  streets
-}
-
-// Returns the registered towns whose names run into the number and suffix at `start..end`, and
-// contain that of the place's town or, if it has none, its street.
-fn longer_towns(
-  known: KnownNames,
-  words: [Text],
-  place: Place,
-  start: Size,
-  end: Size,
-) -> List<Place> {
-  var towns = List<Place>()
-  shorter = if place.town.is_empty() { place.street } else { place.town }
-  if shorter.is_empty() or not known.recognizes_all(place) { return towns }
-
-  for from in 0..end {
-    for size in known.towns.sizes_at_start(words[from..]) {
-      if from + size <= start { continue }
-
-      longer = known.place([], words[from..from + size])
-      if longer.town != shorter and longer.town.contains(shorter) { towns.push(longer) }
-    }
-  }
-
-  towns
 }
 
 fn house_number(word: Str) -> HouseNumber? { HouseNumber.of(try word.parse_digits(10)) }
 
 fn is_number_label(word: Str) -> Bool { word is "nr" | "nummer" | "huisnr" | "huisnummer" }
 
-// Returns the readings of the words outside `at..past`, which is where the postcode is. Half a
-// postcode has its town there too.
-fn readings_around(
-  known: KnownNames,
-  words: [Text],
-  at: Size,
-  past: Size,
-  postcode: TypedPostcode,
-) -> List<Reading> {
-  claim every reading in result { reading.postcode == postcode }
+// Returns each way to take a number and a suffix from the words on one side of the postcode.
+fn houses_on(known: KnownNames, words: [Text], side: Span) -> List<House> {
+  first = side.start + (side.of(words).find_where(word => is_number(word)) else return [])
+  ends = suffix_ends(known, words, Span { start: first + 1, end: side.end })
+
+  var houses = List<House>()
+  for at in first..side.end {
+    number = house_number(words[at]) else continue
+    start = if at > side.start and is_number_label(words[at - 1]) { at - 1 } else { at }
+    for end in ends {
+      if end <= at { break }
+      houses.push(House { number, start, suffix: Span { start: at + 1, end }, side })
+    }
+  }
+
+  houses
+}
+
+// Returns each way to take the words that are left as a street and a town.
+fn places_around(known: KnownNames, words: [Text], anchor: Anchor, house: House) -> List<Place> {
+  (first, second) = if house.is_before(anchor) {
+    (house.span(), anchor.span)
+  } else {
+    (anchor.span, house.span())
+  }
+
+  var places = places_in_runs(known, [
+    words[..first.start],
+    words[first.end..second.start],
+    words[second.end..],
+  ])
+  if anchor.town is some(town) {
+    places.retain(place => place.town.is_empty())  // An address has one town.
+    return places.map(place => place.in_town_of(town))
+  }
+
+  places
+}
+
+// Returns where the index's names are in `within`, if they have a word in `part`.
+fn names_overlapping(index: names.Index, words: [Text], within: Span, part: Span) -> List<Span> {
+  var spans = List<Span>()
+  for start in within.start..part.end {
+    for size in index.sizes_at_start(words[start..within.end]) {
+      if start + size > part.start { spans.push(Span { start, end: start + size }) }
+    }
+  }
+
+  spans
+}
+
+fn is_longer_name(longer: Str, shorter: Str) -> Bool {
+  longer != shorter and longer.contains(shorter)
+}
+
+// Returns the registered streets whose names contain that of the place's, and run into the suffix.
+fn longer_streets(known: KnownNames, words: [Text], house: House, place: Place) -> List<Place> {
+  if house.suffix.is_empty() or place.street.is_empty() or not known.recognizes_all(place) {
+    return []
+  }
+
+  names_overlapping(known.streets, words, house.side, house.suffix).filter_map(name => {
+    // A name that's wholly in the suffix, as Huis can be, isn't a longer street.
+    if house.suffix.contains(name) { return none }
+
+    longer = known.place(name.of(words))
+    if is_longer_name(longer.street, place.street) { longer } else { none }
+  })
+}
+
+// Returns the registered towns whose names run into the number or the suffix, and contain that of
+// the place's town or, if it has none, its street.
+fn longer_towns(known: KnownNames, words: [Text], house: House, place: Place) -> List<Place> {
+  shorter = if place.town.is_empty() { place.street } else { place.town }
+  if shorter.is_empty() or not known.recognizes_all(place) { return [] }
+
+  everywhere = Span { start: 0, end: words.size }
+  names_overlapping(known.towns, words, everywhere, house.number_and_suffix()).filter_map(name => {
+    longer = known.place([], name.of(words))
+    if is_longer_name(longer.town, shorter) { longer } else { none }
+  })
+}
+
+// Returns the readings of the words that the anchor leaves.
+fn readings_around(known: KnownNames, words: [Text], anchor: Anchor) -> List<Reading> {
+  claim every reading in result { reading.postcode == anchor.postcode }
+
+  before = Span { start: 0, end: anchor.span.start }
+  after = Span { start: anchor.span.end, end: words.size }
 
   var readings = List<Reading>()
-  for (from, to) in [(0, at), (past, words.size)] {
-    first = from + (words[from..to].find_where(word => is_number(word)) else continue)
-    ends = suffix_ends(known, words, first + 1, to)
-    for start in first..to {
-      number = house_number(words[start]) else continue
-      label = if start > from and is_number_label(words[start - 1]) { start - 1 } else { start }
-      for end in ends {
-        if end <= start { break }
-        runs = if start < at {
-          [words[..label], words[end..at], words[past..]]
-        } else {
-          [words[..at], words[past..label], words[end..]]
-        }
-
-        var places = places(known, runs)
-        if postcode is :half(_) {
-          places.retain(place => place.town.is_empty())  // An address has one town.
-          places = places.map(place => place.in_town_of(known.place([], words[at + 1..past])))
-        }
-
-        for place in take places {
-          suffix = words[start + 1..end]
-          longer_streets =
-            longer_streets(known, words[from..to], place, start + 1 - from, end - from)
-          longer_towns = longer_towns(known, words, place, start, end)
-          ends_with_town = start < at and past < words.size and place.street.is_empty()
-          readings.push(Reading {
-            postcode,
-            place,
-            number,
-            suffix,
-            longer_streets,
-            longer_towns,
-            ends_with_town,
-          })
-        }
-      }
+  for house in houses_on(known, words, before) + houses_on(known, words, after) {
+    // With the house before the postcode, any words after it are names.
+    ends_with_name = house.is_before(anchor) and not after.is_empty()
+    for place in take places_around(known, words, anchor, house) {
+      readings.push(Reading {
+        postcode: anchor.postcode,
+        number: house.number,
+        suffix: house.suffix.of(words),
+        longer_streets: longer_streets(known, words, house, place),
+        longer_towns: longer_towns(known, words, house, place),
+        ends_with_town: ends_with_name and place.street.is_empty(),
+        place,
+      })
     }
   }
 
@@ -213,9 +238,11 @@ pub fn readings_with_postcode(known: KnownNames, words: [Text]) -> List<Reading>
   if postcodes.size > max_postcodes { fail :too_long }
   if postcodes.is_empty() { fail :no_postcode }
 
-  var readings = postcodes.flat_map(
-    ((at, postcode)) => readings_around(known, words, at, at + 2, :whole(postcode))
-  )
+  var readings = postcodes.flat_map(((at, postcode)) => {
+    span = Span { start: at, end: at + 2 }
+    readings_around(known, words, Anchor { postcode: :whole(postcode), span })
+  })
+
   if readings.is_empty() { fail :no_number }
   readings.append(readings.filter_map(reading => with_street_from_suffix(known, reading)))
   readings
@@ -223,7 +250,8 @@ pub fn readings_with_postcode(known: KnownNames, words: [Text]) -> List<Reading>
 
 // A town that the register lacks is left to the readings that have it in their street or suffix.
 pub fn readings_without_postcode(known: KnownNames, words: [Text]) -> List<Reading> {
-  var readings = readings_around(known, words, words.size, words.size, :missing)
+  span = Span { start: words.size, end: words.size }
+  var readings = readings_around(known, words, Anchor { postcode: :missing, span })
   readings.retain(reading => reading.place.town.is_empty() or known.recognizes_town(reading.place))
   readings
 }
@@ -233,10 +261,12 @@ pub fn readings_with_half_postcode(known: KnownNames, words: [Text]) -> List<Rea
   var readings = List<Reading>()
   for at, word in words {
     digits = postcode_digits(word) else continue
-    for past in at + 2..=words.size {
-      if known.towns.has(words[at + 1..past]) {
-        readings.append(readings_around(known, words, at, past, :half(digits)))
-      }
+    for end in at + 2..=words.size {
+      if not known.towns.has(words[at + 1..end]) { continue }
+
+      town = known.place([], words[at + 1..end])
+      anchor = Anchor { postcode: :half(digits), span: Span { start: at, end }, town }
+      readings.append(readings_around(known, words, anchor))
     }
   }
 
