@@ -5,7 +5,7 @@ import ./door { Door, Postcode, postcode_digits }
 import ./interpret { readings_of_words }
 import ./parser { postcodes_in }
 import ./register { Register }
-import ./resolve { fits_door }
+import ./search { fits_door }
 import ./words { is_minus, is_number }
 
 // A name comes before any that it ends with.

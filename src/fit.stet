@@ -129,6 +129,7 @@ pub spec fn is_consistent(reading: Reading, door: Door) -> Bool {
 }
 
 // The reading names the door's street, and could mean the door if it weren't for the postcode.
+// Only claims use this.
 pub fn apart_from_postcode(reading: Reading, door: Door) -> Bool {
   reading.number == door.number
     and reading.place.names_street(door.street)

@@ -1,12 +1,12 @@
 // Decides which of a text's readings count, by how much of a postcode it has, whether it has the
 // country, and whether a name is a town's or a street's.
 import ./country
-import ./explain { fits_door_elsewhere }
 import ./namesakes
 import ./parser { postcodes_in }
 import ./reading { Reading, Unreadable }
 import ./register { Register }
-import ./resolve { any_door_fits, fits_door, fits_no_door, rules_out_every_door }
+import ./search { fits_door, fits_door_in_any_postcode, rules_out_every_door }
+import ./street_check { has_wrong_street }
 import ./words { has_letter_on_last_number, split }
 
 // This bounds the work for one datagram, and is far more than an address needs.
@@ -19,7 +19,7 @@ fn on_registered_streets(register: Register, readings: [Reading]) -> List<Readin
     // A street that's inside the suffix only serves to say what's wrong. The same words mustn't
     // give a door both its street and its suffix, as they could on a street called Huis.
     named = try parser.with_street_from_suffix(register.names, reading)
-    if any_door_fits(register, [named]) { none } else { named }
+    if fits_door(register, named) { none } else { named }
   })
 }
 
@@ -30,7 +30,7 @@ fn without_whole_postcode(register: Register, words: [Text]) -> List<Reading> fa
   claim every reading in parser.readings_with_half_postcode(register.names, words)
       + parser.readings_without_postcode(register.names, words) {
     if register.names.recognizes_street(reading.place) {
-      fits_no_door(register.doors, reading) or (succeeds and result.has(reading))
+      rules_out_every_door(register.doors, reading) or (succeeds and result.has(reading))
     }
   }
 
@@ -38,8 +38,8 @@ fn without_whole_postcode(register: Register, words: [Text]) -> List<Reading> fa
   all_plain = parser.readings_without_postcode(register.names, words)
   with_half = all_with_half.filter(reading => register.names.recognizes_street(reading.place))
   plain = all_plain.filter(reading => register.names.recognizes_street(reading.place))
-  if any_door_fits(register, plain) { return with_half + plain }
-  if any_door_fits(register, with_half) { return with_half }
+  if plain.any(reading => fits_door(register, reading)) { return with_half + plain }
+  if with_half.any(reading => fits_door(register, reading)) { return with_half }
 
   unmatched_with_half = on_registered_streets(register, all_with_half)
   if not unmatched_with_half.is_empty() { return unmatched_with_half }
@@ -61,7 +61,7 @@ fn is_postcode_a_house(register: Register, words: [Text]) -> Bool {
   readings.retain(
     reading => reading.number == postcode.digits and reading.suffix.first() == words[at + 1]
   )
-  any_door_fits(register, readings)
+  readings.any(reading => fits_door(register, reading))
 }
 
 pub fn readings_of_words(register: Register, words: [Text]) -> List<Reading> fails Unreadable {
@@ -93,8 +93,11 @@ fn readings_with_door(register: Register, words: [Text]) -> List<Reading> {
   }
 
   readings = readings_of_words(register, words) catch _ { return [] }
-  has_door =
-    readings.any(reading => fits_door(register, reading) or fits_door_elsewhere(register, reading))
+  has_door = readings.any(reading => {
+    fits_door(register, reading)
+      or (has_wrong_street(register, reading) and fits_door_in_any_postcode(register, reading))
+  })
+
   if has_door { readings } else { [] }
 }
 

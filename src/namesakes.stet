@@ -1,10 +1,9 @@
 // Decides between a town and a street that has its name, or part of it. "Oosterblokker 12, 1696 AB"
 // can be read either way, and as a town it would fit number 12 on any street of the postcode.
-import ./explain { has_street_in_town, has_wrong_street, is_street_in_town }
-import ./fit
 import ./reading { Reading }
 import ./register { Register }
-import ./resolve { fits_door, rules_out_every_door }
+import ./search { fits_door, fits_door_in_any_postcode, rules_out_every_door }
+import ./street_check { has_street_in_town, has_wrong_street, is_street_in_town }
 import ./words { is_apostrophes }
 
 fn names_only_town(reading: Reading) -> Bool {
@@ -22,11 +21,8 @@ fn are_namesakes(register: Register, as_street: Reading, as_town: Reading) -> Bo
     and (name.contains(place.street + place.town) or name.contains(place.town + place.street))
 }
 
-// An apostrophe doesn't count here, or "10A' Dam" would be A'dam where "10A Dam" isn't.
-fn has_door_in_any_postcode(register: Register, as_street: Reading) -> Bool {
-  plain = Reading { ..as_street, suffix: as_street.suffix.filter(word => not is_apostrophes(word)) }
-  register.at_house(plain.place, plain.number)
-    .any(position => fit.apart_from_postcode(plain, register.doors[position]))
+fn without_apostrophes(reading: Reading) -> Reading {
+  Reading { ..reading, suffix: reading.suffix.filter(word => not is_apostrophes(word)) }
 }
 
 type Sense = street | town | either
@@ -34,7 +30,9 @@ type Sense = street | town | either
 fn sense(register: Register, as_street: Reading, as_town: Reading) -> Sense {
   if not are_namesakes(register, as_street, as_town) { return :either }
   if as_town.ends_with_town { return :town }
-  if has_door_in_any_postcode(register, as_street) { return :street }
+
+  // An apostrophe doesn't count here, or "10A' Dam" would be A'dam where "10A Dam" isn't.
+  if fits_door_in_any_postcode(register, without_apostrophes(as_street)) { return :street }
   if as_street.place.street != as_town.place.town { return :town }
   if has_street_in_town(register, as_street) { :street } else { :either }
 }

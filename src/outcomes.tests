@@ -10,8 +10,9 @@ import json
 import ./explain { explain }
 import ./protocol { best_first, reply_to }
 import ./register { Register }
-import ./resolve { Candidate, resolve }
+import ./resolve { resolve }
 import ./samples { sample_register }
+import ./search { Candidate }
 
 // A test that says nothing about the order of a list, as a model doesn't, has it `:by_id`.
 pub type Order = as_in_reply | by_id

@@ -3,15 +3,16 @@ import addr
 import format
 import json { Json }
 import ./door { Door }
-import ./explain {
-  Disagreement, Subject, Unknown, disagrees_and_leads, explain, is_longer_street_in_town,
-  likeliest_street_disagrees, lists_distinct_doors, street_disagrees,
-}
+import ./explain { Disagreement, Subject, Unknown, explain, lists_distinct_doors }
 import ./fit
 import ./interpret { readings_of }
 import ./reading { Unreadable }
 import ./register { Register }
-import ./resolve { Candidate, are_distinct_doors, resolve }
+import ./resolve { resolve }
+import ./search { Candidate, are_distinct_doors }
+import ./street_check {
+  disagrees_and_leads, is_longer_street_in_town, likeliest_street_disagrees, street_disagrees,
+}
 
 const max_listed = 10
 

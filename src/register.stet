@@ -120,6 +120,15 @@ fn Register.with_street_key(self, key: Str) -> [Position] {
   @by_street.get(key) else []
 }
 
+// Whether `on_street` has any doors, without gathering them.
+pub fn Register.has_doors_on(self, place: Place) -> Bool {
+  claim every door in @doors {
+    if place.names_street(door.street) { result }
+  }
+
+  @by_street.has(place.street) or place.other_streets.any(key => @by_street.has(key))
+}
+
 // Covers each street that the typed one stands for, in all of the towns.
 pub fn Register.on_street(self, place: Place) -> List<Position> {
   claim every position, door in @doors {
