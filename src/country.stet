@@ -2,8 +2,8 @@
 // 12-NL and 1017 NL. So this gives each wording of the text, with the country's words and without
 // them, and leaves it to the register's doors to rule some out.
 import ./door { Door, Postcode, postcode_digits }
-import ./interpret { readings_of_words }
 import ./parser { postcodes_in }
+import ./postcodes { readings_by_postcode }
 import ./register { Register }
 import ./search { fits_door }
 import ./words { is_minus, is_number }
@@ -202,7 +202,7 @@ fn begins_postcode(register: Register, words: [Text], at: Size) -> Bool {
 // Whether the words fit a door, but only if the digits aren't its postcode, as in
 // "IJburglaan 1500 Amsterdam".
 fn has_other_use_for(register: Register, words: [Text], digits: u16) -> Bool {
-  readings = readings_of_words(register, words) catch _ { return false }
+  readings = readings_by_postcode(register, words) catch _ { return false }
   fitting = readings.filter(reading => fits_door(register, reading))
   not fitting.is_empty() and fitting.all(reading => reading.postcode.digits() != digits)
 }
