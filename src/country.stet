@@ -6,7 +6,7 @@ import ./parser { postcodes_in }
 import ./postcodes { readings_by_postcode }
 import ./register { Register }
 import ./search { fits_door }
-import ./words { is_minus, is_number }
+import ./words { has_letter_on_last_number, is_minus, is_number, split }
 
 // A name comes before any that it ends with.
 const country_names: [Str] = ["thenetherlands", "netherlands", "nederland", "holland", "nl"]
@@ -48,11 +48,11 @@ pub spec fn keeps_all_but_country(wording: [Text], words: [Text]) -> Bool {
   }
 }
 
-// The last word is a name of the Netherlands, and can't be the end of a province's.
-spec fn plainly_ends_with_country(words: [Text], has_letter: Bool) -> Bool {
+// The text's last word is a name of the Netherlands, and can't be the end of a province's.
+spec fn plainly_ends_with_country(words: [Text], text: Str) -> Bool {
   match words {
     [.., "noord" | "zuid" | "north" | "south", "holland"] => false
-    [.., before, "n" | "z", "holland"] => has_letter and is_number(before)
+    [.., before, "n" | "z", "holland"] => is_number(before) and has_letter_on_last_number(text)
     ["n" | "z", "holland"] => false
     [.., "nederland" | "netherlands" | "holland" | "nl"] => true
     else => false
@@ -77,6 +77,35 @@ fn start_of(words: [Text], name: Str) -> Size? {
   }
 
   none
+}
+
+// Whether a last Holland follows north or south. A letter that touches its number is neither.
+fn ends_like_province(words: [Text], text: Str) -> Bool {
+  claim not (result and plainly_ends_with_country(words, text))
+
+  start = start_of(words, "holland") else return false
+  match words[..start] {
+    [.., before, "n" | "z"] if is_number(before) => not has_letter_on_last_number(text)
+    [.., "noord" | "zuid" | "north" | "south" | "n" | "z"] => true
+    else => false
+  }
+}
+
+// A text's words. Those don't tell "22 N, Holland" from "22N, Holland", so whether it may end with
+// a province is settled as it's split.
+pub type Typed { pub readonly words: List<Text>, may_end_with_province: Bool }
+
+spec fn Typed.has_country_last(self) -> Bool {
+  @words.last() is some("nederland" | "netherlands" | "holland" | "nl")
+    and not @may_end_with_province
+}
+
+pub fn Typed.new(text: Str) -> Typed {
+  claim result.words == split(text)
+  claim if plainly_ends_with_country(result.words, text) { result.has_country_last() }
+
+  words = split(text)
+  Typed { may_end_with_province: ends_like_province(words, text), words }
 }
 
 fn is_registered(register: Register, postcode: Postcode) -> Bool {
@@ -109,30 +138,16 @@ fn ends_with_name(register: Register, words: [Text], start: Size) -> Bool {
   false
 }
 
-// Whether the last word could begin a province's name. A letter that touches a digit can't.
-fn ends_with_north_or_south(words: [Text], has_letter: Bool) -> Bool {
-  match words {
-    [.., before, "n" | "z"] if has_letter and is_number(before) => false
-    [.., "noord" | "zuid" | "north" | "south" | "n" | "z"] => true
-    else => false
-  }
-}
-
-// "Velsen-Noord, Holland" has no province, since its Noord is needed to make a registered name.
-fn ends_with_province(register: Register, words: [Text], has_letter: Bool) -> Bool {
-  claim not (result and plainly_ends_with_country(words, has_letter))
-
-  start = start_of(words, "holland") else return false
-  if not ends_with_north_or_south(words[..start], has_letter) { return false }
-
-  for from in 0..start - 1 {
-    if register.names.is_street_or_town(words[from..start])
-        and not register.names.is_street_or_town(words[from..start - 1]) {
-      return false
+// Whether the last word is needed to make a longer registered name, as Noord is in Velsen-Noord.
+fn needs_last_word(register: Register, words: [Text]) -> Bool {
+  for from in 0..words.size - 1 {
+    if register.names.is_street_or_town(words[from..])
+        and not register.names.is_street_or_town(words[from..words.size - 1]) {
+      return true
     }
   }
 
-  true
+  false
 }
 
 // Whether the words from `start` on are the end of a longer registered name or postcode.
@@ -149,16 +164,19 @@ fn ends_with_unknown_postcode(register: Register, words: [Text], start: Size) ->
 }
 
 // Returns the words with and without a country at their end, the likeliest first.
-fn wordings_of_end(register: Register, words: [Text], has_letter: Bool) -> List<List<Text>> {
-  claim every wording in result { keeps_all_but_ending(wording, words) }
-  claim any wording in result { wording[..] == words }
-  claim if plainly_ends_with_country(words, has_letter) {
-    any wording in result { wording[..] == words[..words.size - 1] }
+fn with_and_without_ending(register: Register, typed: Typed) -> List<List<Text>> {
+  claim every wording in result { keeps_all_but_ending(wording, typed.words) }
+  claim any wording in result { wording == typed.words }
+  claim if typed.has_country_last() {
+    any wording in result { wording[..] == typed.words[..typed.words.size - 1] }
   }
 
+  words = typed.words
   starts = country_names.filter_map(name => start_of(words, name))
   start = starts.first() else return [copy words]
-  if ends_with_province(register, words, has_letter) { return [copy words] }
+  if typed.may_end_with_province and not needs_last_word(register, words[..start]) {
+    return [copy words]
+  }
 
   shorter: List<List<Text>> = starts.map(end => copy words[..end])
   if is_spoken_for(register, words, start) or ends_with_unknown_postcode(register, words, start) {
@@ -207,23 +225,24 @@ fn has_other_use_for(register: Register, words: [Text], digits: u16) -> Bool {
   not fitting.is_empty() and fitting.all(reading => reading.postcode.digits() != digits)
 }
 
-fn all_wordings(register: Register, words: [Text], has_letter: Bool) -> List<List<Text>> {
-  claim every wording in result { keeps_all_but_country(wording, words) }
-  claim any wording in result { wording[..] == words }
-  claim if plainly_ends_with_country(words, has_letter) {
-    any wording in result { wording[..] == words[..words.size - 1] }
+// Returns the words with and without an NL before the postcode, and each of those with and without
+// the ending, the likeliest first.
+fn with_and_without_prefix(register: Register, typed: Typed) -> List<List<Text>> {
+  claim every wording in result { keeps_all_but_country(wording, typed.words) }
+  claim any wording in result { wording == typed.words }
+  claim if typed.has_country_last() {
+    any wording in result { wording[..] == typed.words[..typed.words.size - 1] }
   }
 
-  with_prefix = wordings_of_end(register, words, has_letter)
+  words = typed.words
+  with_prefix = with_and_without_ending(register, typed)
   prefixes = prefixes_in(words)
   prefix = prefixes.first_where(prefix => begins_postcode(register, words, prefix.past))
     else return with_prefix
 
-  without_prefix = wordings_of_end(
-    register,
-    words[..prefix.start] + words[prefix.past..],
-    has_letter,
-  ).filter(wording => begins_postcode(register, wording, prefix.start))
+  rest = Typed { ..typed, words: words[..prefix.start] + words[prefix.past..] }
+  without_prefix = with_and_without_ending(register, rest)
+    .filter(wording => begins_postcode(register, wording, prefix.start))
   if has_other_use_for(register, without_prefix[0], prefix.digits) { return with_prefix }
 
   if is_spoken_for(register, words[..prefix.past], prefix.start) {
@@ -239,29 +258,28 @@ pub fn is_mentioned(words: [Text]) -> Bool {
 }
 
 // Returns the wordings, the likeliest first. The words as they were typed are always among them.
-// `has_letter` says whether a letter touched the last number, as in "22N, Holland".
-pub fn wordings(register: Register, words: [Text], has_letter: Bool) -> List<List<Text>> {
-  claim any wording in result { wording[..] == words }
+pub fn wordings(register: Register, typed: Typed) -> List<List<Text>> {
+  claim any wording in result { wording == typed.words }
 
   // The address is always tried without that last word, unless it would lose its postcode.
-  claim if plainly_ends_with_country(words, has_letter) {
-    address = words[..words.size - 1]
+  claim if typed.has_country_last() {
+    address = typed.words[..typed.words.size - 1]
     (any wording in result { wording[..] == address })
-      or (names_postcode_of(register.doors, words)
+      or (names_postcode_of(register.doors, typed.words)
         and not names_postcode_of(register.doors, address))
   }
 
   // No other word is dropped, and so no other country is taken for the Netherlands.
-  claim every wording in result { keeps_all_but_country(wording, words) }
+  claim every wording in result { keeps_all_but_country(wording, typed.words) }
 
-  claim if names_postcode_of(register.doors, words) {
+  claim if names_postcode_of(register.doors, typed.words) {
     every wording in result { names_postcode_of(register.doors, wording) }
   }
 
-  var all = all_wordings(register, words, has_letter)
+  var all = with_and_without_prefix(register, typed)
 
   // Taking its letters for the country mustn't leave the text without its postcode.
-  if has_registered_postcode(register, words) {
+  if has_registered_postcode(register, typed.words) {
     all.retain(wording => has_registered_postcode(register, wording))
   }
 

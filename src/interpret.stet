@@ -8,14 +8,13 @@ import ./reading { Reading, Unreadable }
 import ./register { Register }
 import ./search { fits_door, fits_door_in_any_postcode, rules_out_every_door }
 import ./street_check { has_wrong_street }
-import ./words { has_letter_on_last_number, split }
 
 // This bounds the work for one datagram, and is far more than an address needs.
 const max_words = 40
 
 // Returns all of a wording's readings if one of them fits a door, and otherwise none. The door may
 // be on a street that disagrees with the postcode, since the reply then has to say so.
-fn readings_with_door(register: Register, words: [Text]) -> List<Reading> {
+fn readings_if_door_fits(register: Register, words: [Text]) -> List<Reading> {
   claim every reading in result {
     readings_by_postcode(register, words) returns _
       and readings_by_postcode(register, words).has(reading)
@@ -36,30 +35,30 @@ fn readings_with_door(register: Register, words: [Text]) -> List<Reading> {
   if has_door { readings } else { [] }
 }
 
-fn readings_of_wordings(register: Register, words: [Text], has_letter: Bool) -> List<Reading>
+fn readings_in_any_wording(register: Register, typed: country.Typed) -> List<Reading>
     fails Unreadable {
-  claim if succeeds and not country.is_mentioned(words) {
-    result == readings_by_postcode(register, words)
+  claim if succeeds and not country.is_mentioned(typed.words) {
+    result == readings_by_postcode(register, typed.words)
   }
 
   // Each reading has all the words but the country's, and keeps a registered postcode.
   claim if succeeds {
     every reading in result {
-      any wording in country.wordings(register, words, has_letter) + [copy words] {
-        country.keeps_all_but_country(wording, words)
+      any wording in country.wordings(register, typed) + [copy typed.words] {
+        country.keeps_all_but_country(wording, typed.words)
           and readings_by_postcode(register, wording) returns _
           and readings_by_postcode(register, wording).has(reading)
       }
     }
   }
 
-  claim if succeeds and country.names_postcode_of(register.doors, words) {
+  claim if succeeds and country.names_postcode_of(register.doors, typed.words) {
     every reading in result { reading.postcode is :whole(_) }
   }
 
   // No rival is lost: a reading of any wording is only left out if it fits no door.
-  claim if words.size <= 40 and country.is_mentioned(words) {
-    every wording in country.wordings(register, words, has_letter) {
+  claim if typed.words.size <= 40 and country.is_mentioned(typed.words) {
+    every wording in country.wordings(register, typed) {
       if readings_by_postcode(register, wording) returns readings {
         every reading in readings {
           rules_out_every_door(register.doors, reading) or (succeeds and result.has(reading))
@@ -68,22 +67,21 @@ fn readings_of_wordings(register: Register, words: [Text], has_letter: Bool) -> 
     }
   }
 
-  if words.size > max_words { fail :too_long }
-  if not country.is_mentioned(words) { return readings_by_postcode(register, words) }
+  if typed.words.size > max_words { fail :too_long }
+  if not country.is_mentioned(typed.words) { return readings_by_postcode(register, typed.words) }
 
   // The wordings that fit a door are rivals. If none does, the likeliest says what's wrong.
-  wordings = country.wordings(register, words, has_letter)
-  others = wordings[1..].flat_map(wording => readings_with_door(register, wording))
+  wordings = country.wordings(register, typed)
+  others = wordings[1..].flat_map(wording => readings_if_door_fits(register, wording))
   prove every at in 1..wordings.size {
-    readings_with_door(register, wordings[at]) returns _
-      and every reading in readings_with_door(register, wordings[at]) { others.has(reading) }
+    readings_if_door_fits(register, wordings[at]) returns _
+      and every reading in readings_if_door_fits(register, wordings[at]) { others.has(reading) }
   }
 
   if others.is_empty() { return readings_by_postcode(register, wordings[0]) }
-  readings_with_door(register, wordings[0]) + others
+  readings_if_door_fits(register, wordings[0]) + others
 }
 
 pub fn readings_of(register: Register, text: Str) -> List<Reading> fails Unreadable {
-  readings = readings_of_wordings(register, split(text), has_letter_on_last_number(text))
-  namesakes.decide(register, readings)
+  namesakes.decide(register, readings_in_any_wording(register, country.Typed(text)))
 }
