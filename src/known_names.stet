@@ -23,7 +23,7 @@ pub fn KnownNames.is_street_or_town(self, words: [Text]) -> Bool {
 
 pub fn KnownNames.place(self, street_words: [Text], town_words: [Text] = []) -> Place {
   (street, town) = (names.key(street_words), names.key(town_words))
-  other_streets = Set.of(@streets.other_keys(street_words, street))
+  other_streets = @streets.other_keys(street_words, street)
   Place { street, other_streets, town, other_towns: @towns.other_keys(town_words, town) }
 }
 

@@ -57,7 +57,8 @@ fn joined(words: [Text], in_standard_form: Bool) -> Text {
   text
 }
 
-// Two names count as the same if their keys are equal. A misspelling has a different key.
+// Identifies a name, with its abbreviations written out. A misspelling has a different key. Typed
+// words may stand for other keys besides their own, and `Index` decides which.
 pub fn key(words: [Text]) -> Text { joined(words, in_standard_form: true) }
 
 pub fn key_of(name: Str) -> Text { key(split(name)) }
@@ -179,12 +180,12 @@ pub fn Index.has(self, words: [Text]) -> Bool {
 }
 
 // Returns the keys of all those that they could stand for, except for `own_key`.
-pub fn Index.other_keys(self, words: [Text], own_key: Str) -> List<Text> {
-  var keys = List<Text>()
+pub fn Index.other_keys(self, words: [Text], own_key: Str) -> Set<Text> {
+  var keys = Set<Text>()
   for name in @search(words) {
     if name.size < words.size { continue }
     for other in @keys_at[name.node] {
-      if other != own_key { keys.push_unique(other) }
+      if other != own_key { keys.add(other) }
     }
   }
 

@@ -7,7 +7,7 @@ pub data Place {
   street: Text = "",
   other_streets: Set<Text> = Set(),  // registered ones that it also stands for, as "Kerkpl." can
   town: Text = "",
-  other_towns: List<Text> = [],  // likewise, as "Burg h" stands for Burgh
+  other_towns: Set<Text> = Set(),  // likewise, as "Burg h" stands for Burgh
 }
 
 // Half a postcode is its digits, and counts as if all the postcodes that begin so were one.

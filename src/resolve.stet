@@ -135,7 +135,8 @@ fn settle(register: Register, readings: [Reading]) -> Resolution {
   }
 
   // The same, without relying on how a fit is worked out. One firm reading gives the found door's
-  // house and its whole suffix, by a meaning that isn't doubtful.
+  // house and its whole suffix, by a meaning that isn't doubtful. So nobody is sent to another
+  // postcode, house, street or town than the one that they typed.
   claim if result is :found(found) {
     any reading in readings {
       fit.is_consistent(reading, register.doors[found])
@@ -165,11 +166,6 @@ fn settle(register: Register, readings: [Reading]) -> Resolution {
         }
       }
     }
-  }
-
-  // Nobody is sent to another postcode, house, street or town than the one that they typed.
-  claim if result is :found(found) {
-    any reading in readings { fit.is_consistent(reading, register.doors[found]) }
   }
 
   // A choice has every door that fits, and text isn't turned away while one does.

@@ -8,8 +8,10 @@ import ./words { has_dash_before_digit, split }
 
 pub data Town {
   name: Name,
+  // As they're written, since the index of names needs their letters as well as their keys.
   also_called: List<Name>,
-  keys: List<Text>,  // of each name that it goes by
+  // Of its name and of those. A typed town is compared with these, for each door that's tried.
+  keys: List<Text>,
   conventions: Conventions,
 }
 
