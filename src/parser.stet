@@ -19,7 +19,7 @@ fn Span.contains(self, other: Span) -> Bool { @start <= other.start and other.en
 
 // The postcode, which the rest of an address is read around. Half of one comes with the town after
 // it, and its span has both. A missing one has an empty span at the end.
-data Anchor { postcode: TypedPostcode, span: Span, town: Place? = none }
+data Anchor { postcode: TypedPostcode, span: Span, town: Span? = none }
 
 data House {
   number: HouseNumber,
@@ -115,7 +115,7 @@ fn places_around(known: KnownNames, words: [Text], anchor: Anchor, house: House)
   ])
   if anchor.town is some(town) {
     places.retain(place => place.town.is_empty())  // An address has one town.
-    return places.map(place => place.in_town_of(town))
+    return places.map(place => place.in_town_of(known.place([], town.of(words))))
   }
 
   places
@@ -262,9 +262,9 @@ pub fn readings_with_half_postcode(known: KnownNames, words: [Text]) -> List<Rea
   for at, word in words {
     digits = postcode_digits(word) else continue
     for end in at + 2..=words.size {
-      if not known.towns.has(words[at + 1..end]) { continue }
+      town = Span { start: at + 1, end }
+      if not known.towns.has(town.of(words)) { continue }
 
-      town = known.place([], words[at + 1..end])
       anchor = Anchor { postcode: :half(digits), span: Span { start: at, end }, town }
       readings.append(readings_around(known, words, anchor))
     }
