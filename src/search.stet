@@ -174,7 +174,13 @@ pub fn fits_door_in_any_postcode(register: Register, reading: Reading) -> Bool {
   claim if any door in register.doors { fit.apart_from_postcode(reading, door) } { result }
 
   var matcher = fit.Matcher(reading.suffix)
-  for position in register.at_house(reading.place, reading.number) {
+  positions = register.at_house(reading.place, reading.number)
+  for at, position in positions {
+    invariant matcher.words == reading.suffix
+    invariant every tried in positions[..at] {
+      fit.rules_out(reading.suffix, register.doors[tried])
+    }
+
     if matcher.fit(register.doors[position]) is not :unrelated { return true }
   }
 
