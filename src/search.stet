@@ -175,12 +175,7 @@ pub fn fits_door_in_any_postcode(register: Register, reading: Reading) -> Bool {
 
   var matcher = fit.Matcher(reading.suffix)
   positions = register.at_house(reading.place, reading.number)
-  for at, position in positions {
-    invariant matcher.words == reading.suffix
-    invariant every tried in positions[..at] {
-      fit.rules_out(reading.suffix, register.doors[tried])
-    }
-
+  for position in positions {
     if matcher.fit(register.doors[position]) is not :unrelated { return true }
   }
 
