@@ -43,7 +43,7 @@ README.md's limits give the exceptions that these rules mention.
 
 ### Digits and the country
 - Four digits straight before a registered town may be half a postcode, unless they begin with 0. They may also belong to the street, number or suffix. If no door fits, they're half a postcode whenever that leaves a registered street and a house number, so `Kerkstraat, 1017 Amsterdam` asks for number 1017.
-- Four digits and two letters are only a house number and its suffix, in place of a postcode, if the text has no other postcode.
+- Text like `IJburglaan 1500 II` is only read as having no postcode if nothing else in it looks like one.
 - The country counts once at the end of the text, and once as `NL` straight before the postcode. Anywhere else, its words aren't understood. It's a name, so `N.L.` is `NL`, and the dash in `NL -1017 GC` isn't a minus sign.
 - If no door fits with or without them, the country's words are the country, unless they end a longer registered name or a postcode. A last `NL` after any four digits counts as a postcode's, unless the digits end a registered name or only another postcode is registered.
 - `NL` isn't the country before four digits that a door only fits as its number, or as part of its street or suffix. So `IJburglaan NL 1500, Amsterdam` finds nothing.
